@@ -1,0 +1,165 @@
+// The owner's box, the pieces on the table and the joints between them. Only this file can change
+// those, so its claims hold whatever the rest of the page does.
+import json { Json }
+import ./geometry { Lane, Pose }
+import ./shapes { Port, Shape }
+
+pub type KindId = Int
+pub type PieceId = Int
+
+pub type Name = Text where not it.is_blank() and it.char_count() <= 12, "Enter up to 12 letters."
+pub type Quantity = Int where 0 <= it <= 999, "Enter 0 to 999."
+
+// One sort of piece. `owned` counts those on the table as well as those still in the box.
+pub data Kind { name: Name, shape: Shape, owned: Quantity }
+
+pub data Piece { kind: KindId, pose: Pose }
+
+pub data End { piece: PieceId, port: Port }
+
+pub type Layout {
+  pub readonly kinds: Map<KindId, Kind>,
+  pub readonly pieces: Map<PieceId, Piece>,
+  // Each joint is here twice, once under each of its ends.
+  pub readonly partners: Map<End, End>,
+  next_id: Int,
+}
+  // An end joins at most one other, which is on another piece and joins it back.
+  claim every end, other in @partners { @partners.get(other) == end and other.piece != end.piece }
+  // Only the real ends of pieces on the table are joined.
+  claim every end, _ in @partners { is_real(end, @pieces, @kinds) }
+  // The table never has more of a piece than is owned.
+  // allow(slow-guard): a box has a few dozen kinds, and a table a few hundred pieces.
+  claim every id, kind in @kinds { count_of(id, @pieces) <= kind.owned }
+  claim every _, piece in @pieces { @kinds.has(piece.kind) }
+  claim every id, _ in @kinds { id < @next_id }
+  claim every id, _ in @pieces { id < @next_id }
+
+pub Layout is Json
+
+fn count_of(kind: KindId, pieces: Map<PieceId, Piece>) -> Int {
+  pieces.values().count(piece => piece.kind == kind)
+}
+
+fn is_real(end: End, pieces: Map<PieceId, Piece>, kinds: Map<KindId, Kind>) -> Bool {
+  piece = pieces.get(end.piece) else return false
+  kind = kinds.get(piece.kind) else return false
+  kind.shape.has_port(end.port)
+}
+
+// The same rule from the other side: two ends are never both joined to a third.
+pub proof fn no_end_is_shared(layout: Layout, a: End, b: End, shared: End) {
+  claim if layout.partners.get(a) == shared and layout.partners.get(b) == shared { a == b }
+}
+
+// An empty table, and a box whose kinds are numbered from 0.
+pub fn Layout.new(kinds: [Kind]) -> Layout {
+  var layout = Layout { kinds: Map(), pieces: Map(), partners: Map(), next_id: 0 }
+  for kind in kinds { layout.add_kind(kind) }
+  layout
+}
+
+// ## The box
+
+pub fn Layout.laid(self, kind: KindId) -> Int { count_of(kind, @pieces) }
+
+// How many remain in the box.
+pub fn Layout.spare(self, kind: KindId) -> Int {
+  claim result >= 0
+
+  if @kinds.get(kind) is some(found) { found.owned - @laid(kind) } else { 0 }
+}
+
+pub fn Layout.add_kind(edit self, kind: Kind) {
+  @kinds[@next_id] = kind
+  @next_id += 1
+}
+
+// Returns false if more than that are on the table.
+pub fn Layout.set_owned(edit self, id: KindId, owned: Quantity) -> Bool {
+  if not @kinds.has(id) or owned < @laid(id) { return false }
+  @kinds[id].owned = owned
+  true
+}
+
+// Does nothing while any are on the table.
+pub fn Layout.remove_kind(edit self, id: KindId) {
+  if @pieces.any((_, piece) => piece.kind == id) { return }
+  @kinds.retain((other, _) => other != id)
+}
+
+// ## The table
+
+pub fn Layout.kind_of(self, piece: PieceId) -> read Kind { @kinds[@pieces[piece].kind] }
+
+pub fn Layout.lanes_of(self, piece: PieceId) -> List<Lane> {
+  @kind_of(piece).shape.lanes().map(lane => lane.placed(@pieces[piece].pose))
+}
+
+// Takes a piece from the box and puts it on the table, unless there are none left.
+pub fn Layout.place(edit self, kind: KindId, pose: Pose) -> PieceId? {
+  claim (result is none) == (old @spare(kind) == 0)
+  claim if result is none { identical(self, old self) }
+  claim if result is not none { @spare(kind) == old @spare(kind) - 1 }
+
+  if @spare(kind) == 0 { return none }
+  id = @next_id
+  @pieces[id] = Piece { kind, pose }
+  @next_id += 1
+  id
+}
+
+pub fn Layout.set_pose(edit self, piece: PieceId, pose: Pose) { @pieces[piece].pose = pose }
+
+pub fn Layout.put_back(edit self, piece: PieceId) {
+  claim not @pieces.has(piece)
+
+  @uncouple(piece)
+  _ = @pieces.swap_remove(piece)
+}
+
+// ## Ends and joints
+
+pub fn Layout.ends_of(self, piece: PieceId) -> List<End> {
+  @kind_of(piece).shape.ports().map(port => End { piece, port })
+}
+
+// Where an end is, facing out of its piece.
+pub fn Layout.end_pose(self, end: End) -> Pose {
+  @pieces[end.piece].pose.then(@kind_of(end.piece).shape.port_pose(end.port))
+}
+
+pub fn Layout.is_loose(self, end: End) -> Bool {
+  is_real(end, @pieces, @kinds) and not @partners.has(end)
+}
+
+// They're in the order that their pieces were laid.
+pub fn Layout.loose_ends(self) -> List<End> {
+  @pieces.keys().sorted().flat_map(piece => @ends_of(piece)).filter(end => @is_loose(end))
+}
+
+pub fn Layout.neighbors(self, piece: PieceId) -> List<PieceId> {
+  @ends_of(piece).filter_map(end => @partners.get(end)?.piece)
+}
+
+// Returns false unless they're loose ends of two pieces.
+pub fn Layout.join(edit self, a: End, b: End) -> Bool {
+  claim result == (old @is_loose(a) and old @is_loose(b) and a.piece != b.piece)
+  claim if result { @partners.get(a) == b } else { identical(self, old self) }
+  claim every end, other in old @partners { @partners.get(end) == other }
+
+  if not @is_loose(a) or not @is_loose(b) or a.piece == b.piece { return false }
+  @partners[a] = b
+  @partners[b] = a
+  true
+}
+
+// Parts a piece from its neighbors, and leaves it where it is.
+pub fn Layout.uncouple(edit self, piece: PieceId) {
+  claim every end, _ in @partners { end.piece != piece }
+  claim every end, other in old @partners {
+    end.piece == piece or other.piece == piece or @partners.get(end) == other
+  }
+
+  @partners.retain((end, other) => end.piece != piece and other.piece != piece)
+}

@@ -1,12 +1,16 @@
+import ./building { Step, attach_all }
+import ./fit { Tolerance }
 import ./geometry { Pose, distance, point, turn_between }
 import ./layout { End, Kind, KindId, Layout, PieceId }
-import ./shapes { Arc }
+import ./shapes { Arc, Route }
 
 // The kinds in `empty_table`'s box. Their sizes are round, so answers can be worked out by hand.
 pub const long = 0
 pub const short = 1
 pub const quarter = 2
 pub const fork = 3
+
+pub const usual = Tolerance { gap: 2.00, angle: 1.00 }
 
 pub fn empty_table() -> Layout {
   arc = Arc { radius: 400.0, sweep: 90.0 }
@@ -25,6 +29,16 @@ pub fn put(edit layout: Layout, kind: KindId, at: Pose) -> PieceId {
 pub fn entry_of(piece: PieceId) -> End { End { piece, port: :entry } }
 
 pub fn exit_of(piece: PieceId) -> End { End { piece, port: :exit } }
+
+// A step from a piece's entry to its exit, which takes a curve to the right.
+pub fn forward(kind: KindId) -> Step { Step { kind, route: Route { from: :entry, to: :exit } } }
+
+// Lays a line of pieces forward, and returns its first and last ends, which it leaves loose.
+pub fn line(edit layout: Layout, start: Pose, kinds: [KindId]) -> (End, End) {
+  first = put(edit layout, kinds[0], start)
+  last = attach_all(edit layout, exit_of(first), kinds[1..].map(forward))
+  (entry_of(first), last else panic("the box has run out"))
+}
 
 pub fn is_at(found: Pose, x: F64, y: F64, heading: F64) -> Bool {
   distance(found.at, point(x, y)) < 0.001 and turn_between(found.heading, heading).abs() < 0.001

@@ -1,0 +1,81 @@
+// What a person does with track: adding to a line, pushing sections together and taking pieces up.
+import ./fit { Tolerance, misfit_between }
+import ./geometry { Pose, distance }
+import ./layout { End, KindId, Layout, PieceId }
+import ./sections { Joint, carry, tighten }
+import ./shapes { Route }
+
+// A piece from the box, and which way round it goes.
+pub data Step { kind: KindId, route: Route }
+
+// Joins a new piece to a loose end, and returns its far end. If the end isn't loose or the box has
+// run out, nothing changes.
+pub fn attach(edit layout: Layout, end: End, step: Step) -> End? {
+  if not layout.is_loose(end) { return none }
+
+  shape = (try layout.kinds.get(step.kind)).shape
+  piece = try layout.place(step.kind, shape.pose_against(step.route.from, layout.end_pose(end)))
+  if not layout.join(end, End { piece, port: step.route.from }) {
+    panic("the route isn't this kind's")
+  }
+
+  End { piece, port: step.route.to }
+}
+
+// Attaches each step to the one before. If any can't be attached, nothing changes.
+pub fn attach_all(edit layout: Layout, end: End, steps: [Step]) -> End? {
+  claim if result is none { identical(layout, old layout) }
+
+  var trial = layout, tip = end
+  for step in steps { tip = try attach(edit trial, tip, step) }
+  layout = trial
+  tip
+}
+
+// Of the joints that could be made from a loose end of `pieces`, the one that fits best.
+fn best_joint(layout: Layout, pieces: [PieceId], is_wanted: fn(End, Pose, Pose) -> Bool) -> Joint? {
+  loose = layout.loose_ends().map(end => (end, layout.end_pose(end)))
+  var wanted = List<Joint>()
+  for (near, near_pose) in loose.filter(((end, _)) => pieces.has(end.piece)) {
+    for (far, far_pose) in loose {
+      if far.piece != near.piece and is_wanted(far, near_pose, far_pose) {
+        wanted.push(Joint { near, far })
+      }
+    }
+  }
+
+  wanted.min_by(joint => joint.misfit(layout).strain())
+}
+
+// Joins the loose ends of `pieces` to any others that they meet within the tolerance.
+pub fn join_meeting_ends(edit layout: Layout, pieces: [PieceId], tolerance: Tolerance) {
+  loop {
+    joint =
+      best_joint(layout, pieces, (_, a, b) => tolerance.allows(misfit_between(a, b))) else return
+    _ = layout.join(joint.near, joint.far)
+    tighten(edit layout)
+  }
+}
+
+// If one of a section's loose ends is within `reach` of some other track's, swings the section into
+// line and joins them.
+pub fn snap(edit layout: Layout, section: [PieceId], reach: F64, tolerance: Tolerance) {
+  joint = best_joint(layout, section, (far, a, b) => {
+    distance(a.at, b.at) <= reach and not section.has(far.piece)
+  }) else return
+
+  (from, to) = (layout.end_pose(joint.near), layout.end_pose(joint.far).reversed())
+  carry(edit layout, section, from, to)
+  _ = layout.join(joint.near, joint.far)
+  join_meeting_ends(edit layout, section, tolerance)
+}
+
+pub fn take_up(edit layout: Layout, pieces: [PieceId]) {
+  for piece in pieces { layout.put_back(piece) }
+  tighten(edit layout)
+}
+
+pub fn pull_apart(edit layout: Layout, piece: PieceId) {
+  layout.uncouple(piece)
+  tighten(edit layout)
+}

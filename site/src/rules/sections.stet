@@ -1,0 +1,84 @@
+// A section is all the track that's joined together. It's rigid, so it moves as one.
+import ./fit { Misfit, misfit_between }
+import ./geometry { Point, Pose, point }
+import ./layout { End, Layout, PieceId }
+
+pub data Joint { near: End, far: End }
+
+pub fn Joint.misfit(self, layout: Layout) -> Misfit {
+  misfit_between(layout.end_pose(@near), layout.end_pose(@far))
+}
+
+// The `links` spread out from the root, and each one reaches a new piece at its far end. The joints
+// that are left over are the `seams`, and each of those completes a loop.
+pub data Section { root: PieceId, links: List<Joint> = [], seams: List<Joint> = [] }
+
+pub fn Section.pieces(self) -> List<PieceId> { [@root] + @links.map(link => link.far.piece) }
+
+fn joints_of(layout: Layout, piece: PieceId) -> List<Joint> {
+  layout.ends_of(piece).filter_map(near => some(Joint { near, far: try layout.partners.get(near) }))
+}
+
+// The best joints are followed first, so a loop's seam is its worst one.
+pub fn section_of(layout: Layout, root: PieceId) -> Section {
+  var section = Section { root }, reached = Set.of([root]), frontier = joints_of(layout, root)
+  while not frontier.is_empty() {
+    frontier.sort_by(joint => joint.misfit(layout).strain())
+    joint = frontier.remove(0)
+    if reached.has(joint.far.piece) {
+      section.seams.push(joint)
+      continue
+    }
+
+    reached.add(joint.far.piece)
+    section.links.push(joint)
+    frontier += joints_of(layout, joint.far.piece).filter(next => not reached.has(next.far.piece))
+  }
+
+  section
+}
+
+// Each section's root is its oldest piece.
+pub fn all_sections(layout: Layout) -> List<Section> {
+  var sections = List<Section>(), reached = Set<PieceId>()
+  for root in layout.pieces.keys().sorted() {
+    if reached.has(root) { continue }
+    section = section_of(layout, root)
+    for piece in section.pieces() { reached.add(piece) }
+    sections.push(section)
+  }
+
+  sections
+}
+
+// Pushes every link fully home. All of a loop's error is then at its seam, and a loop that has been
+// opened springs back into shape.
+pub fn tighten(edit layout: Layout) {
+  for link in all_sections(layout).flat_map(section => section.links) {
+    shape = layout.kind_of(link.far.piece).shape
+    layout.set_pose(link.far.piece, shape.pose_against(link.far.port, layout.end_pose(link.near)))
+  }
+}
+
+// Moves some pieces as one, so that whatever was at `from` is at `to`.
+pub fn carry(edit layout: Layout, pieces: [PieceId], from: Pose, to: Pose) {
+  for piece in pieces {
+    layout.set_pose(piece, to.then(from.step_to(layout.pieces[piece].pose)))
+  }
+}
+
+pub fn slide(edit layout: Layout, pieces: [PieceId], offset: Point) {
+  carry(edit layout, pieces, geometry.origin, Pose { at: offset, heading: 0.0 })
+}
+
+pub fn center_of(layout: Layout, pieces: [PieceId]) -> Point {
+  var total = point(0.0, 0.0)
+  for piece in pieces { total += layout.lanes_of(piece)[0].middle().at }
+  total / F64(pieces.size)
+}
+
+// Turns some pieces about their center.
+pub fn turn(edit layout: Layout, pieces: [PieceId], degrees: F64) {
+  at = center_of(layout, pieces)
+  carry(edit layout, pieces, Pose { at, heading: 0.0 }, Pose { at, heading: degrees })
+}

@@ -1,0 +1,78 @@
+import ./building { Step, attach_all }
+import ./geometry { distance, origin, pose }
+import ./helpers { empty_table, fork, forward, line, long, quarter, short, usual }
+import ./layout { End, Kind }
+import ./shapes { Arc }
+
+fn joined_line(edit layout: Layout, kinds: [Int]) -> PieceId {
+  (first, last) = line(edit layout, origin, kinds)
+  expect layout.join(first, last)
+  first.piece
+}
+
+test "ends that touch but aren't joined make no loop" {
+  var layout = empty_table()
+  _ = line(edit layout, origin, [quarter; 4])
+  expect find_loops(layout, usual) == []
+}
+
+test "an oval with one side a millimeter short is closed only if that's allowed" {
+  var layout = empty_table()
+  _ = joined_line(edit layout, [long, quarter, quarter, short, short, quarter, quarter])
+  oval = find_loops(layout, Tolerance { gap: 1.00, angle: 0.00 })[0]
+  expect oval.is_closed and oval.misfit == Misfit { gap: 1.00, angle: 0.00 }
+  expect oval.pieces().sorted() == layout.pieces.keys()
+  expect not find_loops(layout, Tolerance { gap: 0.99, angle: 10.00 })[0].is_closed
+}
+
+test "a kink alone keeps a loop from being closed" {
+  var layout =
+    Layout([Kind { name: "Tight", shape: :curve(Arc { radius: 50.0, sweep: 89.5 }), owned: 4 }])
+  _ = joined_line(edit layout, [0; 4])
+
+  // It's 2° short of a circle, which leaves a gap of 100 sin 1° = 1.745 mm.
+  circle = find_loops(layout, usual)[0]
+  expect circle.misfit == Misfit { gap: 1.75, angle: 2.00 } and not circle.is_closed
+}
+
+test "errors at several joints add up" {
+  var layout = empty_table()
+  first = joined_line(edit layout, [quarter; 4])
+  layout.set_pose(first, pose(1.5, 0.0, 0.0))
+  circle = find_loops(layout, usual)[0]
+  expect circle.misfit.gap == 3.00 and not circle.is_closed
+}
+
+test "a spur isn't part of a circuit, whose lanes follow on from each other" {
+  var layout = empty_table()
+  (_, spur) = line(edit layout, origin, [long])
+  into_fork = Step { kind: fork, route: Route { from: :exit, to: :entry } }
+  to_left = Step { kind: quarter, route: Route { from: :exit, to: :entry } }
+  last =
+    attach_all(edit layout, spur, [into_fork, to_left, to_left, to_left]) else panic("no track")
+  expect layout.join(last, End { piece: spur.piece + 1, port: :branch })
+
+  circle = find_loops(layout, usual)[0]
+  lanes = circle.lanes(layout)
+  expect circle.is_closed and circle.form(layout) == :circuit and lanes.size == 4
+  for i, lane in lanes {
+    expect distance(lane.finish().at, lanes[(i + 1) % 4].start.at) < 0.001
+  }
+}
+
+test "a line from one leg of a switch to the other is a reversing loop" {
+  var layout = empty_table()
+  (first, last) = line(edit layout, origin, [fork, long, long, long, quarter, quarter, quarter])
+  expect layout.join(last, End { piece: first.piece, port: :branch })
+  balloon = find_loops(layout, usual)[0]
+  expect balloon.is_closed and balloon.form(layout) == :reversing
+}
+
+test "two switches that are joined leg to leg make a passing loop" {
+  var layout = empty_table()
+  (_, a) = line(edit layout, origin, [fork])
+  (_, b) = line(edit layout, pose(400.0, 0.0, 180.0), [fork])
+  expect layout.join(a, b) and layout.join(End { ..a, port: :branch }, End { ..b, port: :branch })
+  expect find_loops(layout, usual).map(ring => (ring.form(layout), ring.is_closed))
+    == [(:passing, false)]
+}

@@ -1,0 +1,105 @@
+// Finds where one track comes near another.
+import ./geometry { Lane, Point, Pose, distance }
+import ./layout { End, Layout, PieceId }
+
+// Tracks are compared this many millimeters apart, which is well under the width of any of them.
+pub const station_spacing = 8.0
+
+pub data Spot { piece: PieceId, lane: Lane, along: F64 }
+
+pub fn Spot.pose(self) -> Pose { @lane.pose_at(@along) }
+
+// `b` is the place on another track that's straight across from `a`.
+pub data Encounter { a: Spot, b: Spot, spacing: F64 }
+
+// Just past a switch, tracks are bound to be close, and only one train can be there at a time. This
+// is the track that spreads from a switch, for twice the switch's length.
+data Throat { toe: Point, radius: F64, pieces: Set<PieceId> }
+
+fn throat_of(layout: Layout, switch: PieceId) -> Throat? {
+  :switch(_, length, _) = layout.kind_of(switch).shape else return none
+
+  var throat = Throat {
+    toe: layout.pieces[switch].pose.at,
+    radius: 2.0 * length,
+    pieces: Set.of([switch]),
+  }
+
+  var ends = layout.ends_of(switch).filter(end => end.port != :entry)
+  while ends.pop() is some(end) {
+    next = layout.partners.get(end) else continue
+    if throat.pieces.has(next.piece) or not throat.reaches(layout.end_pose(end)) { continue }
+    throat.pieces.add(next.piece)
+    ends += layout.ends_of(next.piece)
+  }
+
+  throat
+}
+
+fn Throat.reaches(self, place: Pose) -> Bool { distance(@toe, place.at) <= @radius }
+
+fn Throat.covers(self, spot: Spot) -> Bool { @pieces.has(spot.piece) and @reaches(spot.pose()) }
+
+data Track { piece: PieceId, lane: Lane, middle: Point }
+
+fn tracks_of(layout: Layout, pieces: [PieceId]) -> List<Track> {
+  pieces.flat_map(piece => {
+    layout.lanes_of(piece).map(lane => Track { piece, lane, middle: lane.middle().at })
+  })
+}
+
+fn Track.compare(self, other: Track) -> List<Encounter> {
+  @lane.stations(station_spacing).filter_map(along => {
+    here = @lane.pose_at(along).at
+    b = Spot { piece: other.piece, lane: other.lane, along: try other.lane.abreast_of(here) }
+    Encounter {
+      a: Spot { piece: @piece, lane: @lane, along },
+      b,
+      spacing: distance(here, b.pose().at),
+    }
+  })
+}
+
+// The places where the center line of one of `pieces` is closer than `limit` to some other track's.
+pub fn find_encounters(layout: Layout, pieces: [PieceId], limit: F64) -> List<Encounter> {
+  others = tracks_of(layout, layout.pieces.keys())
+  var found = List<Encounter>()
+  for track in tracks_of(layout, pieces) {
+    neighbors = layout.neighbors(track.piece)
+    for other in others {
+      is_far =
+        distance(track.middle, other.middle) > (track.lane.length + other.lane.length) / 2.0 + limit
+      if is_far or other.piece == track.piece or neighbors.has(other.piece) { continue }
+      found += track.compare(other).filter(encounter => encounter.spacing < limit)
+    }
+  }
+
+  throats = layout.pieces.keys().filter_map(piece => throat_of(layout, piece))
+  found.filter(it => not throats.any(throat => throat.covers(it.a) and throat.covers(it.b)))
+}
+
+// Gathers the encounters that run on from one pair of pieces to the next, so that each stretch can
+// be reported once.
+pub fn stretches(layout: Layout, encounters: [Encounter]) -> List<List<Encounter>> {
+  var by_pair = Map<(PieceId, PieceId), List<Encounter>>()
+  for it in encounters {
+    by_pair.get_or_insert(pair(it.a.piece, it.b.piece), []).push(it)
+  }
+
+  var found = List<List<Encounter>>()
+  for first in by_pair.keys().sorted() {
+    var stretch = List<Encounter>(), waiting: List<(PieceId, PieceId)> = [first]
+    while waiting.pop() is some((a, b)) {
+      stretch += by_pair.swap_remove((a, b)) else continue
+      for next_a in layout.neighbors(a) + [a] {
+        for next_b in layout.neighbors(b) + [b] { waiting.push(pair(next_a, next_b)) }
+      }
+    }
+
+    if not stretch.is_empty() { found.push(stretch) }
+  }
+
+  found
+}
+
+fn pair(a: PieceId, b: PieceId) -> (PieceId, PieceId) { (min(a, b), max(a, b)) }

@@ -1,0 +1,44 @@
+import ./building { attach_all }
+import ./geometry { distance, origin, point }
+import ./helpers { empty_table, fork, forward, line, long, put, quarter }
+import ./layout { End, Kind }
+import ./shapes { Arc }
+
+fn all_collisions(layout: Layout) -> List<Point> { collisions(layout, layout.pieces.keys(), :ho) }
+
+test "a piece overhangs if a sleeper does, even with both of its ends on the table" {
+  var layout = empty_table()
+  _ = put(edit layout, long, pose(800.0, 14.5, 0.0))
+  past_the_side = put(edit layout, long, pose(801.0, 100.0, 0.0))
+  past_the_front = put(edit layout, long, pose(0.0, 586.0, 0.0))
+  bulging = put(edit layout, quarter, pose(100.0, 100.0, -45.0))
+  found = overhanging(layout, layout.pieces.keys(), Tabletop { width: 1000, depth: 600 }, :ho)
+  expect found == [past_the_side, past_the_front, bulging]
+}
+
+test "lines that cross at their joints collide once" {
+  var layout = empty_table()
+  _ = line(edit layout, origin, [long, long])
+  _ = line(edit layout, pose(200.0, -200.0, 90.0), [long, long])
+  expect all_collisions(layout) is [spot] and distance(spot, point(200.0, 0.0)) < 5.0
+}
+
+test "tracks side by side collide only if their sleepers touch" {
+  var layout = empty_table()
+  spacing = each(28.9, 29.1)
+  _ = line(edit layout, origin, [long, long])
+  _ = line(edit layout, pose(50.0, spacing, 0.0), [long, long])
+  expect all_collisions(layout).size == if spacing < 29.0 { 1 } else { 0 }
+}
+
+test "a circle doesn't collide with itself, and nor do the legs of a shallow switch" {
+  var layout = empty_table()
+  _ = line(edit layout, pose(0.0, 500.0, 0.0), [fork, quarter, quarter, quarter])
+
+  // Its legs end only 15 mm apart.
+  shape = shapes.Shape.switch(:right, 175.0, Arc { radius: 1000.0, sweep: 10.0 })
+  layout.add_kind(Kind { name: "Shallow", shape, owned: 1 })
+  (first, _) = line(edit layout, origin, [layout.kinds.keys()[4], long])
+  expect attach_all(edit layout, End { ..first, port: :branch }, [forward(long)]) is not none
+  expect all_collisions(layout) == []
+}

@@ -9,10 +9,16 @@ pub fn point(x: F64, y: F64) -> Point { Vec2 { x, y } }
 
 pub fn distance(a: Point, b: Point) -> F64 { (a - b).length() }
 
+pub fn average(points: [Point]) -> Point {
+  point(points.sum(it => it.x), points.sum(it => it.y)) / F64(points.size)
+}
+
 // One millimeter along a heading.
 pub fn direction(heading: F64) -> Point {
   point(heading.to_radians().cos(), heading.to_radians().sin())
 }
+
+pub fn bearing(from: Point, to: Point) -> F64 { (to.y - from.y).atan2(to.x - from.x).to_degrees() }
 
 // The shorter turn from one heading to another, from -180 to 180.
 pub fn turn_between(from: F64, to: F64) -> F64 { (to - from + 180.0).floor_mod(360.0) - 180.0 }

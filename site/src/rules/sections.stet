@@ -1,6 +1,6 @@
 // A section is all the track that's joined together. It's rigid, so it moves as one.
 import ./fit { Misfit, misfit_between }
-import ./geometry { Point, Pose, point }
+import ./geometry { Point, Pose, average }
 import ./layout { End, Layout, PieceId }
 
 pub data Joint { near: End, far: End }
@@ -72,9 +72,7 @@ pub fn slide(edit layout: Layout, pieces: [PieceId], offset: Point) {
 }
 
 pub fn center_of(layout: Layout, pieces: [PieceId]) -> Point {
-  var total = point(0.0, 0.0)
-  for piece in pieces { total += layout.lanes_of(piece)[0].middle().at }
-  total / F64(pieces.size)
+  average(pieces.map(piece => layout.lanes_of(piece)[0].middle().at))
 }
 
 // Turns some pieces about their center.

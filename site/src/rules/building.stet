@@ -8,6 +8,8 @@ import ./shapes { Route }
 // A piece from the box, and which way round it goes.
 pub data Step { kind: KindId, route: Route }
 
+pub fn uses_of(kind: KindId, steps: [Step]) -> Int { steps.count(step => step.kind == kind) }
+
 // Joins a new piece to a loose end, and returns its far end. If the end isn't loose or the box has
 // run out, nothing changes.
 pub fn attach(edit layout: Layout, end: End, step: Step) -> End? {
@@ -25,6 +27,11 @@ pub fn attach(edit layout: Layout, end: End, step: Step) -> End? {
 // Attaches each step to the one before. If any can't be attached, nothing changes.
 pub fn attach_all(edit layout: Layout, end: End, steps: [Step]) -> End? {
   claim if result is none { identical(layout, old layout) }
+  claim if result is not none {
+    every kind: KindId {
+      layout.spare(kind) == old layout.spare(kind) - uses_of(kind, steps)
+    }
+  }
 
   var trial = layout, tip = end
   for step in steps { tip = try attach(edit trial, tip, step) }

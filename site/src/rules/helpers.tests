@@ -1,8 +1,11 @@
 import ./building { Step, attach_all }
+import ./clearance { Car }
 import ./fit { Tolerance }
 import ./geometry { Pose, distance, point, turn_between }
 import ./layout { End, Kind, KindId, Layout, PieceId }
+import ./plan { Plan }
 import ./shapes { Arc, Route }
+import ./tabletop { Tabletop }
 
 // The kinds in `empty_table`'s box. Their sizes are round, so answers can be worked out by hand.
 pub const long = 0
@@ -20,6 +23,11 @@ pub fn empty_table() -> Layout {
     Kind { name: "Quarter", shape: :curve(arc), owned: 8 },
     Kind { name: "Fork", shape: :switch(:right, 200.0, arc), owned: 2 },
   ])
+}
+
+pub fn plan_of(layout: Layout) -> Plan {
+  car = Car { length: 300.0, width: 36.0, trucks: 224.0 }
+  Plan { table: Tabletop { width: 3000, depth: 2000 }, scale: :ho, tolerance: usual, car, layout }
 }
 
 pub fn put(edit layout: Layout, kind: KindId, at: Pose) -> PieceId {

@@ -1,0 +1,193 @@
+// Suggests ways to join two loose ends. The search proposes chains, and each is then laid on a copy
+// of the table and measured there, so a suggestion shows what would really happen.
+import ./building { Step, attach_all, join_meeting_ends, uses_of }
+import ./chains { Chains, Window }
+import ./fit { Misfit, Tolerance, misfit_between }
+import ./geometry { Pose, turn_between }
+import ./layout { End, KindId, Layout, Piece, PieceId }
+import ./plan { Plan }
+import ./sections { tighten }
+import ./tabletop { collisions, overhanging }
+
+pub type Obstacle = table_edge | other_track
+
+pub data Closure {
+  from: End,
+  to: End,
+  steps: List<Step>,
+  pieces: List<Piece>,  // Where the steps would lie.
+  misfit: Misfit,       // What's left over at `to`.
+  fits: Bool,
+  obstacle: Obstacle?,
+}
+
+// `longest` is the most pieces that were tried together.
+pub data Suggestions { closures: List<Closure>, longest: Int }
+
+// The search looks closely first, since a wide window holds a great many chains. The last one is
+// wider than any tolerance, to find the near misses.
+const window_gaps = [1.0, 5.0, 25.0]
+const window_angle = 12.0
+
+const shortlist_size = 40
+const kept_of_each_size = 3
+const enough_suggestions = 4
+
+pub fn suggest(plan: Plan, from: End, to: End) -> Suggestions {
+  // No suggestion uses more of any piece than remains in the box.
+  claim every closure in result.closures {
+    every kind: KindId {
+      closure.steps.count(step => step.kind == kind) <= plan.layout.spare(kind)
+    }
+  }
+
+  claim every it in result.closures {
+    it.fits == (it.misfit.gap <= plan.tolerance.gap and it.misfit.angle <= plan.tolerance.angle)
+  }
+
+  chains = Chains(plan.layout)
+  var all = List<Closure>()
+  for size in 0..=chains.longest() { all += best_of_size(plan, from, to, chains, size) }
+  all.sort_by(closure => (not closure.fits, closure.obstacle is not none, shown_order(closure)))
+  Suggestions { closures: worth_showing(all), longest: chains.longest() }
+}
+
+// The two claims above, as each stage of the search passes them on.
+spec fn is_honest(closure: Closure, plan: Plan) -> Bool {
+  closure.fits == plan.tolerance.allows(closure.misfit)
+    and every kind: KindId { uses_of(kind, closure.steps) <= plan.layout.spare(kind) }
+}
+
+// Of those that fit, the shortest come first. Of those that miss, the nearest do.
+fn shown_order(closure: Closure) -> Int {
+  if closure.fits { closure.steps.size } else { closure.misfit.strain() }
+}
+
+// After the first few, a closure has to earn its place by fitting better than all of them.
+fn worth_showing(closures: [Closure]) -> List<Closure> {
+  claim every closure in result {
+    any given in closures { identical(closure, given) }
+  }
+
+  var shown = List<Closure>()
+  for closure in closures {
+    is_best_yet = shown.all(other => closure.misfit.strain() < other.misfit.strain())
+    if shown.size < enough_suggestions or (closure.is_sound() and is_best_yet) {
+      shown.push(closure)
+    }
+  }
+
+  shown
+}
+
+pub fn Closure.is_sound(self) -> Bool { @fits and @obstacle is none }
+
+// The kinds that it takes from the box, whatever their order.
+fn Closure.parts(self) -> List<KindId> { @steps.map(step => step.kind).sorted() }
+
+fn best_of_size(plan: Plan, from: End, to: End, chains: Chains, size: Int) -> List<Closure> {
+  claim every closure in result { is_honest(closure, plan) }
+
+  target = plan.layout.end_pose(from).step_to(plan.layout.end_pose(to))
+  var tried =
+    shortlist(plan, chains, target, size).filter_map(steps => try_out(plan, from, to, steps))
+  tried.sort_by(closure => (not closure.fits, closure.obstacle is not none))
+
+  var kept = List<Closure>()
+  for closure in tried {
+    if kept.size == kept_of_each_size { break }
+    if kept.all(other => other.parts() != closure.parts()) { kept.push(closure) }
+  }
+
+  kept
+}
+
+// Proposals sort best first. A switch is too dear to use as plain track if something else will do.
+data Rank { misses: Bool, switches: Int, strain: Int }
+Rank is Ordered
+
+data Proposal { rank: Rank, steps: List<Step> }
+
+fn shortlist(plan: Plan, chains: Chains, target: Pose, size: Int) -> List<List<Step>> {
+  var best = List<Proposal>()
+  for gap in window_gaps {
+    best = best_in_window(plan, chains, target, size, Window { gap, angle: window_angle })
+    covers_tolerance = F64(plan.tolerance.gap.units) < gap * 100.0
+    has_enough = best.count(it => covers_tolerance or not it.rank.misses) == shortlist_size
+    if has_enough { break }
+  }
+
+  best.map(proposal => proposal.steps)
+}
+
+fn best_in_window(
+  plan: Plan,
+  chains: Chains,
+  target: Pose,
+  size: Int,
+  window: Window,
+) -> List<Proposal> {
+  var best = List<Proposal>()
+  chains.each_reaching(target.reversed(), size, window, (steps, end) => {
+    misfit = misfit_between(end, target)
+    switches = steps.count(step => plan.layout.kinds[step.kind].shape is :switch(..))
+    rank = Rank { misses: not plan.tolerance.allows(misfit), switches, strain: misfit.strain() }
+    place = best.partition_point(other => other.rank <= rank)
+    if place < shortlist_size {
+      best.insert(place, Proposal { rank, steps })
+      best.truncate(shortlist_size)
+    }
+  })
+
+  best
+}
+
+fn try_out(plan: Plan, from: End, to: End, steps: [Step]) -> Closure? {
+  claim if result is some(closure) { is_honest(closure, plan) }
+
+  var trial = copy plan.layout
+  tip = try attach_all(edit trial, from, steps)
+  if tip.piece == to.piece or turns_full_circle(plan.layout, steps) { return none }
+
+  added = new_pieces(plan.layout, trial)
+  misfit = misfit_between(trial.end_pose(tip), trial.end_pose(to))
+  Closure {
+    from,
+    to,
+    steps,
+    pieces: added.map(piece => trial.pieces[piece]),
+    misfit,
+    fits: plan.tolerance.allows(misfit),
+    obstacle: obstacle_to(plan, trial, added),
+  }
+}
+
+// Any closure would still meet with a whole circle added, but that would run over itself.
+fn turns_full_circle(layout: Layout, steps: [Step]) -> Bool {
+  turns = steps.map(step => layout.kinds[step.kind].shape.advance(step.route).heading)
+  turns.sum(heading => turn_between(0.0, heading)).abs() > 359.0
+}
+
+fn new_pieces(before: Layout, after: Layout) -> List<PieceId> {
+  after.pieces.keys().filter(piece => not before.pieces.has(piece))
+}
+
+fn obstacle_to(plan: Plan, trial: Layout, added: [PieceId]) -> Obstacle? {
+  if not overhanging(trial, added, plan.table, plan.scale).is_empty() { return :table_edge }
+  if not collisions(trial, added, plan.scale).is_empty() { return :other_track }
+  none
+}
+
+// Lays the pieces, and returns the end of the last one. That's joined up only if it's within the
+// tolerance, so a near miss leaves it loose.
+pub fn Closure.lay(self, edit layout: Layout, tolerance: Tolerance) -> End? {
+  before = copy layout
+  tip = try attach_all(edit layout, @from, @steps)
+  if tolerance.allows(misfit_between(layout.end_pose(tip), layout.end_pose(@to))) {
+    _ = layout.join(tip, @to)
+    tighten(edit layout)
+  }
+
+  join_meeting_ends(edit layout, new_pieces(before, layout), tolerance)
+  tip
+}

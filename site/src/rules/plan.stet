@@ -1,9 +1,31 @@
 // Everything that the owner has entered. This is what's saved, and what Undo brings back.
 import json { Json }
+import ./building { Step, attach, join_meeting_ends }
 import ./clearance { Car }
 import ./fit { Tolerance }
-import ./layout { Layout }
-import ./tabletop { Scale, Tabletop }
+import ./geometry { origin, pose }
+import ./layout { End, Layout }
+import ./tabletop { Scale, Tabletop, collisions }
 
 pub data Plan { table: Tabletop, scale: Scale, tolerance: Tolerance, car: Car, layout: Layout }
 pub Plan is Json
+
+// Joins a piece from the box to a loose end, and to whatever else it meets. Returns its far end.
+pub fn Plan.extend(edit self, end: End, step: Step) -> End? {
+  tip = try attach(edit @layout, end, step)
+  join_meeting_ends(edit @layout, [tip.piece], @tolerance)
+  tip
+}
+
+// Puts a piece down by itself, in the first clear place from the back of the table. Returns its far
+// end.
+pub fn Plan.start_line(edit self, step: Step) -> End? {
+  piece = try @layout.place(step.kind, origin)
+  for row in 2..15 {
+    start = pose(F64(@table.width) * 0.4, F64(@table.depth) * F64(row) / 16.0, 0.0)
+    @layout.set_pose(piece, @layout.kind_of(piece).shape.pose_against(step.route.from, start))
+    if collisions(@layout, [piece], @scale).is_empty() { break }
+  }
+
+  End { piece, port: step.route.to }
+}

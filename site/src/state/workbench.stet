@@ -1,10 +1,88 @@
-// The plan that's being worked on, which is saved in the browser.
+// The plan that's being worked on, which is saved in the browser, and the ends that are chosen in
+// it.
 import storage
+import extra/undo { History }
+import ../rules/building { Step }
 import ../rules/example { example }
+import ../rules/layout { End }
+import ../rules/plan { Plan }
+
+// Undo brings back the chosen ends too, so that work goes on from the same place.
+data Snapshot { plan: Plan, chosen: List<End> }
 
 const first_visit = example()
 
-live saved = storage.slot("plan", first_visit.plan)
+var history = History<Snapshot>.new(max_steps: 200)
+
+// Undo would erase another tab's work, and the same numbers may be other pieces there.
+live saved = storage.slot("plan", first_visit.plan, on.outside_change: forget_session())
+
+// It's none until something has been chosen, and the example then shows its own gap.
+var clicked_ends: List<End>? = none
 
 pub live plan = @saved.value
 pub live layout = @plan.layout
+
+// There are up to two. New pieces are joined to the last.
+pub live chosen: List<End> = {
+  at_first: List<End> = if @saved.found is none { first_visit.gap } else { [] }
+  (@clicked_ends else at_first).filter(end => @layout.is_loose(end))
+}
+
+pub live can_undo = @history.can_undo()
+pub live can_redo = @history.can_redo()
+
+fn forget_session() {
+  @history.clear()
+  choose([])
+}
+
+fn snapshot() -> Snapshot { Snapshot { plan: @plan, chosen: @chosen } }
+
+fn restore(state: Snapshot) {
+  @saved.set(state.plan)
+  choose(state.chosen)
+}
+
+// Every change to the plan goes through here, as one step to undo.
+pub fn change(make_change: fn(edit Plan)) {
+  var state = snapshot()
+  @history.change(edit state, it => make_change(edit it.plan))
+  state.chosen.retain(end => state.plan.layout.is_loose(end))
+  restore(state)
+}
+
+pub fn undo() {
+  var state = snapshot()
+  if @history.undo(edit state) { restore(state) }
+}
+
+pub fn redo() {
+  var state = snapshot()
+  if @history.redo(edit state) { restore(state) }
+}
+
+pub fn choose(ends: [End]) { @clicked_ends = ends }
+
+// A third end starts a new pair.
+pub fn toggle_end(end: End) {
+  if @chosen.has(end) {
+    choose(@chosen.filter(other => other != end))
+  } else if @chosen is [first] {
+    choose([first, end])
+  } else {
+    choose([end])
+  }
+}
+
+// The choice moves on to the new piece's far end.
+pub fn add_piece(step: Step) {
+  var ends = copy @chosen
+  from = ends.pop()
+  change(it => {
+    tip = if from is some(end) { it.extend(end, step) } else { it.start_line(step) }
+    if tip is some(end) { ends.push(end) }
+  })
+
+  choose(ends.filter(end => @layout.is_loose(end)))
+}

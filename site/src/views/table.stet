@@ -1,19 +1,24 @@
 // The table as seen from above, with everything that's on it. One unit of the drawing is a
 // millimeter.
-import extra/zoomable { Zoomable }
+import extra/zoomable { Zoom, Zoomable }
 import ../rules/tabletop { Tabletop }
 import ../state/workbench
+import ./loose_ends { LooseEnds }
 import ./track { Track }
+
+var zoom = Zoom.new()
 
 // Labels and markers are sized by this, so they look the same on any table.
 live unit = F64(max(workbench.plan.table.width, 2 * workbench.plan.table.depth)) / 100.0
+
+live marker_unit = @unit / @zoom.scale.sqrt()
 
 live margin = 4.0 * @unit
 live view_width = F64(workbench.plan.table.width) + 2.0 * @margin
 live view_height = F64(workbench.plan.table.depth) + 2.0 * @margin
 
 pub view TableView() {
-  <Zoomable label="Table" fills={true} wheel_zooms={true} most={12.0}>
+  <Zoomable label="Table" zoom={edit @zoom} fills={true} wheel_zooms={true} most={12.0}>
     <svg
       id="table"
       viewBox="{-@margin} {-@margin} {@view_width} {@view_height}"
@@ -25,6 +30,7 @@ pub view TableView() {
         kind = workbench.layout.kinds.get(piece.kind) else continue
         <Track class="piece" shape={kind.shape} pose={piece.pose} scale={workbench.plan.scale}/>
       }
+      <LooseEnds layout={workbench.layout} unit={@marker_unit}/>
     </svg>
   </Zoomable>
 }

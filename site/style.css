@@ -9,3 +9,9 @@
   --signal-yellow: #ffc53d;
   --signal-red: #e5484d;
 }
+
+aside h2 { font-size: 1.05rem }
+
+/* A row of number fields, all as wide as each other. */
+.measures { display: grid; grid-auto-flow: column; grid-auto-columns: minmax(0, 1fr); gap: 0.6rem }
+.measures input { width: 100%; min-width: 0 }

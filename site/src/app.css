@@ -30,3 +30,10 @@ main {
   grid-area: table;
   background: var(--floor);
 }
+
+aside {
+  grid-area: side;
+  padding: 0.5rem 1rem 1rem;
+  border-inline-start: 1px solid var(--border);
+  overflow-y: auto;
+}

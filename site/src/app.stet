@@ -1,8 +1,10 @@
 // A planner for a tabletop railway, which finds the spare pieces that will close a loop.
 import icons { Icon }
+import widgets/toasts
 import widgets/tooltips
 import ./state/workbench
 import ./views/box_tray { BoxTray }
+import ./views/gap_panel { GapPanel }
 import ./views/table { TableView }
 
 view Page() {
@@ -18,6 +20,8 @@ view Page() {
     </header>
     <main><TableView/></main>
     <BoxTray/>
+    <aside><GapPanel/></aside>
+    <toasts.ToastList/>
     <tooltips.Tooltips/>
   </div>
 }

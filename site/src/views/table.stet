@@ -2,7 +2,9 @@
 // millimeter.
 import extra/zoomable { Zoom, Zoomable }
 import ../rules/tabletop { Tabletop }
+import ../state/closing
 import ../state/workbench
+import ./ghost { Ghost }
 import ./loose_ends { LooseEnds }
 import ./track { Track }
 
@@ -30,6 +32,7 @@ pub view TableView() {
         kind = workbench.layout.kinds.get(piece.kind) else continue
         <Track class="piece" shape={kind.shape} pose={piece.pose} scale={workbench.plan.scale}/>
       }
+      if closing.previewed is some(closure) { <Ghost closure={closure} unit={@marker_unit}/> }
       <LooseEnds layout={workbench.layout} unit={@marker_unit}/>
     </svg>
   </Zoomable>

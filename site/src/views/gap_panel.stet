@@ -1,0 +1,141 @@
+// The panel that lists ways to join the two chosen ends.
+import icons { Icon }
+import ../rules/building { Step }
+import ../rules/closures { Closure, Suggestions }
+import ../rules/fit { Hundredths, Misfit, misfit_between }
+import ../state/closing
+import ../state/workbench
+import ./measure { Measure }
+import ./wording
+
+pub view GapPanel() {
+  <div class="stack">
+    <ToleranceFields/>
+    if workbench.chosen is [a, b] and closing.suggestions is some(found) {
+      apart = misfit_between(workbench.layout.end_pose(a), workbench.layout.end_pose(b))
+      <hgroup>
+        <h2>"From A to B"</h2>
+        <p>"They're {apart.gap} mm and {apart.angle}° apart."</p>
+      </hgroup>
+      <Results found={found}/>
+    } else {
+      <div class="empty">
+        <Icon name={icons.spline}/>
+        if workbench.layout.loose_ends().size < 2 {
+          <p>"There's no gap to close. It takes two loose ends."</p>
+        } else if workbench.chosen.is_empty() {
+          <p>
+            "Click two loose ends, which are the white dots, to search your box for pieces that join them."
+          </p>
+        } else {
+          <p>"Now click a second loose end, to search for a way there from A."</p>
+        }
+      </div>
+    }
+  </div>
+}
+
+view ToleranceFields() {
+  live tolerance = workbench.plan.tolerance
+
+  <div class="measures">
+    <Measure label="Gap allowed" unit="mm">
+      <input
+        inputmode="decimal"
+        value={@tolerance.gap}
+        on.change={workbench.change(plan => plan.tolerance.gap = value)}
+      />
+    </Measure>
+    <Measure label="Angle allowed" unit="°">
+      <input
+        inputmode="decimal"
+        value={@tolerance.angle}
+        on.change={workbench.change(plan => plan.tolerance.angle = value)}
+      />
+    </Measure>
+  </div>
+}
+
+view Results(found: Suggestions) {
+  if found.closures.is_empty() {
+    <p class="alert warning">
+      "No run of up to {found.longest} spare pieces comes near. Build the ends closer together, or take up a piece to give the search more room."
+    </p>
+  } else if not found.closures.any(closure => closure.fits) {
+    <p class="alert warning">
+      "No run of up to {found.longest} spare pieces is within your tolerance. Take up a piece beside the gap to give the search more room."
+    </p>
+  }
+  <ol class="closures">
+    for i, closure in found.closures key i { <Suggestion number={i + 1} closure={closure}/> }
+  </ol>
+}
+
+view Suggestion(number: Int, closure: Closure) {
+  live verb = if closure.steps.is_empty() { "Join" } else { "Lay" }
+
+  <li
+    class="closure"
+    class.previewed={closing.previewed?.steps == closure.steps}
+    on.pointerenter={closing.preview(closure)}
+    on.focusin={closing.preview(closure)}
+  >
+    <div class="heading">
+      <strong>{closure.steps.size.with_noun("piece", "pieces")}</strong>
+      <Verdict closure={closure}/>
+      if closure.fits or not closure.steps.is_empty() {
+        <button
+          class="small"
+          class.primary={number == 1 and closure.is_sound()}
+          aria-label="{@verb} suggestion {number}"
+          on.click={closing.lay(closure)}
+        >
+          "{@verb} it"
+        </button>
+      }
+    </div>
+    <p class="steps">
+      if closure.steps.is_empty() { "The ends as they are" }
+      for i, step in closure.steps key i { <StepChip step={step}/> }
+    </p>
+    <Leftover misfit={closure.misfit}/>
+  </li>
+}
+
+view Verdict(closure: Closure) {
+  match (closure.fits, closure.obstacle) {
+    (false, _) => <span class="badge danger">"Near miss"</span>
+    (true, none) => <span class="badge success">"Fits"</span>
+    (true, some(:table_edge)) => <span class="badge warning">"Leaves the table"</span>
+    (true, some(:other_track)) => <span class="badge warning">"Hits other track"</span>
+  }
+}
+
+view StepChip(step: Step) {
+  kind = workbench.layout.kinds.get(step.kind) else return
+  sideways = kind.shape.advance(step.route).at.y
+
+  <span class="step" data-tip={wording.way(kind, step.route)}>
+    {kind.name}
+    if sideways.abs() > 0.0001 {
+      <Icon name={if sideways > 0.0 { icons.corner_up_right } else { icons.corner_up_left }}/>
+    }
+  </span>
+}
+
+pub view Leftover(misfit: Misfit) {
+  <div class="leftover">
+    <Meter label="Gap" unit=" mm" error={misfit.gap} limit={workbench.plan.tolerance.gap}/>
+    <Meter label="Angle" unit="°" error={misfit.angle} limit={workbench.plan.tolerance.angle}/>
+  </div>
+}
+
+// The tolerance is the notch in the middle of the bar.
+view Meter(label: Str, unit: Str, error: Hundredths, limit: Hundredths) {
+  live percent = min(100, error.units * 50 / max(limit.units, 1))
+
+  <div class="meter" class.over={error > limit}>
+    <span class="muted">"{label} "</span><b>"{error}{unit}"</b>
+    <div class="bar"><div style.width="{@percent}%"></div></div>
+  </div>
+}

@@ -1,0 +1,72 @@
+import test_tabs { BrowserTab, css, open_tab }
+import ../page_helpers { drawn_at, open_oval, open_with, spares }
+import ../rules/helpers { fork, long, short }
+import ../rules/layout { Layout }
+
+with test_tabs
+
+fn search(layout: Layout) -> BrowserTab {
+  tab = open_with(layout)
+  tab.click("Loose end 2, on Quarter")
+  expect tab.is_visible("Now click a second loose end, to search for a way there from A.")
+  tab.click("Loose end 1, on Quarter")
+  tab
+}
+
+test "two ends get suggestions, each with its leftover error" {
+  tab = search(open_oval())
+  expect tab.is_visible("They're 200.00 mm and 0.00° apart.")
+  expect tab.texts(css(".closure")) == [
+    "1 piece Fits Lay it Long Gap 0.00 mm Angle 0.00°",
+    "1 piece Fits Lay it Fork Gap 0.00 mm Angle 0.00°",
+    "2 pieces Fits Lay it Short Short Gap 1.00 mm Angle 0.00°",
+  ]
+}
+
+test "the suggestion under the pointer is drawn, and is laid where it was drawn" {
+  tab = search(open_oval())
+  expect tab.count(css(".suggested")) == 1
+  tab.hover("Lay suggestion 3")
+  expect tab.count(css(`.suggested[transform="translate(899.5 100) rotate(0)"]`)) == 1
+  tab.click("Lay suggestion 3")
+  expect tab.is_visible("The loop is closed, with 1.00 mm and 0.00° left over.")
+  expect drawn_at(tab, 800, 100, 0) and spares(tab) == "×9 ×2 ×4 ×2"
+  expect tab.count(css(".loose-end")) == 0 and tab.count(css(".suggested")) == 0
+}
+
+test "a tighter tolerance makes a near miss, which is laid without being joined" {
+  tab = search(open_oval())
+  tab.type("Gap allowed", "0.99")
+  tab.press("enter")
+  expect tab.texts(css(".closure .badge")) == ["Fits", "Fits", "Near miss"]
+  expect tab.texts(css(".meter.over")) == ["Gap 1.00 mm"]
+  tab.click("Lay suggestion 3")
+  expect tab.is_visible("Laid, but not joined. The ends still miss by 1.00 mm and 0.00°.")
+  expect tab.count(css(".loose-end")) == 2 and tab.count(css(".closure button")) == 0
+
+  tab.type("Gap allowed", "1")
+  tab.press("enter")
+  tab.click("Join suggestion 1")
+  expect tab.count(css(".loose-end")) == 0
+}
+
+test "a box that can't close the gap says so" {
+  var layout = open_oval()
+  expect layout.set_owned(long, 1) and layout.set_owned(fork, 0) and layout.set_owned(short, 1)
+  tab = search(layout)
+  expect tab.has_text(css(".alert"), "No run of up to 6 spare pieces comes near.")
+}
+
+test "a tolerance that's out of range isn't taken" {
+  tab = search(open_oval())
+  tab.type("Gap allowed", each("-1", "21", "", "wide"))
+  tab.press("enter")
+  tab.reload()
+  expect tab.value("Gap allowed") == "2.00"
+}
+
+test "a first visit opens on the example's gap" {
+  tab = open_tab("/")
+  tab.click("Lay suggestion 1")
+  expect tab.has_text(css(".toast"), "The loop is closed")
+}

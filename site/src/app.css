@@ -28,6 +28,8 @@ h1 {
 
 main {
   grid-area: table;
+  display: grid;
+  grid-template: auto minmax(0, 1fr) / minmax(0, 1fr);
   background: var(--floor);
 }
 

@@ -5,6 +5,7 @@ import widgets/tooltips
 import ./state/workbench
 import ./views/box_tray { BoxTray }
 import ./views/gap_panel { GapPanel }
+import ./views/piece_tools { PieceTools }
 import ./views/table { TableView }
 
 view Page() {
@@ -18,7 +19,7 @@ view Page() {
         <Icon name={icons.redo_2}/>"Redo"
       </button>
     </header>
-    <main><TableView/></main>
+    <main><PieceTools/><TableView/></main>
     <BoxTray/>
     <aside><GapPanel/></aside>
     <toasts.ToastList/>

@@ -1,7 +1,7 @@
 // The table, and whether the track has room on it.
 import json { Json }
 import ./encounters { find_encounters, station_spacing, stretches }
-import ./geometry { Lane, Point, pose }
+import ./geometry { Lane, Point, point, pose }
 import ./layout { Layout, PieceId }
 
 pub type Side = Int where 300 <= it <= 10_000, "Enter 300 to 10,000 mm."
@@ -16,6 +16,10 @@ pub table Scale | gauge: F64 | bed: F64 {
 }
 
 pub Scale is Json
+
+pub fn Tabletop.nearest_to(self, spot: Point) -> Point {
+  point(spot.x.clamp(0.0, F64(@width)), spot.y.clamp(0.0, F64(@depth)))
+}
 
 // Track may end flush with an edge, give or take a trace from the arithmetic.
 fn Tabletop.holds(self, spot: Point) -> Bool {

@@ -1,5 +1,5 @@
 import ./building { attach_all }
-import ./geometry { distance, origin, point }
+import ./geometry { distance, origin }
 import ./helpers { empty_table, fork, forward, line, long, put, quarter }
 import ./layout { End, Kind }
 import ./shapes { Arc }

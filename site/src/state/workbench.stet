@@ -4,7 +4,7 @@ import storage
 import extra/undo { History }
 import ../rules/building { Step }
 import ../rules/example { example }
-import ../rules/layout { End }
+import ../rules/layout { End, PieceId }
 import ../rules/plan { Plan }
 
 // Undo brings back the chosen ends too, so that work goes on from the same place.
@@ -20,6 +20,8 @@ live saved = storage.slot("plan", first_visit.plan, on.outside_change: forget_se
 // It's none until something has been chosen, and the example then shows its own gap.
 var clicked_ends: List<End>? = none
 
+var clicked_piece: PieceId? = none
+
 pub live plan = @saved.value
 pub live layout = @plan.layout
 
@@ -29,12 +31,19 @@ pub live chosen: List<End> = {
   (@clicked_ends else at_first).filter(end => @layout.is_loose(end))
 }
 
+pub live selected: PieceId? = if @clicked_piece is some(id) and @layout.pieces.has(id) {
+  id
+} else {
+  none
+}
+
 pub live can_undo = @history.can_undo()
 pub live can_redo = @history.can_redo()
 
 fn forget_session() {
   @history.clear()
   choose([])
+  select(none)
 }
 
 fn snapshot() -> Snapshot { Snapshot { plan: @plan, chosen: @chosen } }
@@ -42,6 +51,9 @@ fn snapshot() -> Snapshot { Snapshot { plan: @plan, chosen: @chosen } }
 fn restore(state: Snapshot) {
   @saved.set(state.plan)
   choose(state.chosen)
+
+  // A piece that has gone is forgotten, since a later one may get its number.
+  select(@selected)
 }
 
 // Every change to the plan goes through here, as one step to undo.
@@ -62,7 +74,15 @@ pub fn redo() {
   if @history.redo(edit state) { restore(state) }
 }
 
+pub fn select(piece: PieceId?) { @clicked_piece = piece }
+
 pub fn choose(ends: [End]) { @clicked_ends = ends }
+
+// The oldest choices make room.
+pub fn choose_too(ends: [End]) {
+  all = @chosen + ends
+  choose(all[max(0, all.size - 2)..])
+}
 
 // A third end starts a new pair.
 pub fn toggle_end(end: End) {

@@ -1,23 +1,47 @@
-// The table as seen from above, with everything that's on it. One unit of the drawing is a
-// millimeter.
+// The table as seen from above, with all that's on it. One unit of the drawing is a millimeter.
 import extra/zoomable { Zoom, Zoomable }
+import ../rules/geometry { Point, direction, point }
+import ../rules/layout { PieceId }
+import ../rules/sections { center_of }
 import ../rules/tabletop { Tabletop }
 import ../state/closing
+import ../state/handling { Grip }
 import ../state/workbench
 import ./ghost { Ghost }
 import ./loose_ends { LooseEnds }
 import ./track { Track }
 
+const slack_pixels = 4.0
+
 var zoom = Zoom.new()
+
+// What a press landed on, while that press bubbles up to the drawing, which can say where it is.
+var pressed: (PieceId, Grip)? = none
 
 // Labels and markers are sized by this, so they look the same on any table.
 live unit = F64(max(workbench.plan.table.width, 2 * workbench.plan.table.depth)) / 100.0
-
 live marker_unit = @unit / @zoom.scale.sqrt()
 
 live margin = 4.0 * @unit
 live view_width = F64(workbench.plan.table.width) + 2.0 * @margin
 live view_height = F64(workbench.plan.table.depth) + 2.0 * @margin
+
+fn pixel_size(event: PointerEvent) -> F64 {
+  max(@view_width / event.width, @view_height / event.height)
+}
+
+fn table_point(event: PointerEvent) -> Point {
+  from_center = point(event.x - event.width / 2.0, event.y - event.height / 2.0)
+  point(@view_width, @view_height) / 2.0 - @margin + from_center * pixel_size(event)
+}
+
+// A press on bare table is left for the frame, which pans.
+fn press(event: PointerEvent) {
+  (piece, grip) = replace(edit @pressed, none) else return workbench.select(none)
+  if event.button != 0 { return }
+  event.stop_propagation()
+  handling.grab(piece, grip, event.id, table_point(event), slack_pixels * pixel_size(event))
+}
 
 pub view TableView() {
   <Zoomable label="Table" zoom={edit @zoom} fills={true} wheel_zooms={true} most={12.0}>
@@ -26,14 +50,18 @@ pub view TableView() {
       viewBox="{-@margin} {-@margin} {@view_width} {@view_height}"
       role="group"
       aria-label="Track plan"
+      on.pointerdown={press(event)}
+      on.pointermove={handling.move_to(event.id, table_point(event))}
+      on.pointerup={handling.drop(event.id)}
+      on.pointercancel={handling.cancel_drag()}
     >
       <Baseboard table={workbench.plan.table}/>
-      for id, piece in workbench.layout.pieces key id {
-        kind = workbench.layout.kinds.get(piece.kind) else continue
-        <Track class="piece" shape={kind.shape} pose={piece.pose} scale={workbench.plan.scale}/>
+      <Pieces/>
+      if not handling.is_dragging and closing.previewed is some(closure) {
+        <Ghost closure={closure} unit={@marker_unit}/>
       }
-      if closing.previewed is some(closure) { <Ghost closure={closure} unit={@marker_unit}/> }
-      <LooseEnds layout={workbench.layout} unit={@marker_unit}/>
+      if workbench.selected is some(piece) { <TurnHandle piece={piece}/> }
+      <LooseEnds layout={handling.shown_layout} unit={@marker_unit}/>
     </svg>
   </Zoomable>
 }
@@ -48,4 +76,44 @@ view Baseboard(table: Tabletop) {
   <text class="caption" y={-1.6 * @unit} font-size={1.4 * @unit}>
     "{table.width.with_commas()} × {table.depth.with_commas()} mm, in 100 mm squares"
   </text>
+}
+
+view Pieces() {
+  for id, piece in handling.shown_layout.pieces key id {
+    kind = workbench.layout.kinds.get(piece.kind) else continue
+    <Track
+      class="piece"
+      class.in-section={handling.section.has(id)}
+      class.selected={workbench.selected == id}
+      shape={kind.shape}
+      pose={piece.pose}
+      scale={workbench.plan.scale}
+      on.pointerdown={@pressed = (id, :slide)}
+    />
+  }
+}
+
+// A knob on an arm, which swings round with the section.
+view TurnHandle(piece: PieceId) {
+  center = center_of(handling.shown_layout, handling.section)
+  heading = handling.shown_layout.lanes_of(piece)[0].middle().heading - 90.0
+  knob = center + direction(heading) * 6.0 * @marker_unit
+
+  <line
+    class="arm"
+    x1={center.x}
+    y1={center.y}
+    x2={knob.x}
+    y2={knob.y}
+    stroke-width={0.2 * @marker_unit}
+  />
+  <g
+    class="knob"
+    transform="translate({knob.x} {knob.y}) scale({@marker_unit / 10.0})"
+    on.pointerdown={@pressed = (piece, :turn)}
+  >
+    <title>"Drag to turn the section"</title>
+    <circle r="13"/>
+    <path d="M6 2A6.3 6.3 0 1 1 5.5 -3M6.5 -7.5V-2.5H1.5"/>
+  </g>
 }

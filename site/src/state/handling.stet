@@ -1,0 +1,118 @@
+// The selected piece, and what can be done with it and its section.
+import ../rules/building { pull_apart, snap, take_up }
+import ../rules/geometry { Point, bearing, direction, distance }
+import ../rules/layout { Layout, PieceId }
+import ../rules/sections { center_of, section_of, slide, turn }
+import ./workbench
+
+// The turning handle moves in steps that the usual curves' angles are all multiples of.
+const handle_step = 1.25
+
+pub type Grip = slide | turn
+
+// `slack` is how far the pointer can stray before a click becomes a drag.
+data Drag {
+  grip: Grip,
+  pointer: Int,
+  start: Point,
+  now: Point,
+  slack: F64,
+  has_moved: Bool = false,
+}
+
+var drag: Drag? = none
+
+pub live section: List<PieceId> = if workbench.selected is some(piece) {
+  section_of(workbench.layout, piece).pieces()
+} else {
+  []
+}
+
+pub live is_dragging = @drag?.has_moved else false
+
+// The plan doesn't change until the drop, so a drag that's interrupted leaves no trace.
+pub live shown_layout = if @drag is some(drag) and drag.has_moved {
+  dragged(drag)
+} else {
+  workbench.layout
+}
+
+fn dragged(drag: Drag) -> Layout {
+  var layout = workbench.layout
+  if @section.is_empty() { return layout }
+
+  match drag.grip {
+    :slide => {
+      // The point that's held stays on the table, so track can't be lost over the edge.
+      slide(edit layout, @section, workbench.plan.table.nearest_to(drag.now) - drag.start)
+      snap(edit layout, @section, 1.5 * workbench.plan.scale.bed, workbench.plan.tolerance)
+    }
+    :turn => {
+      center = center_of(layout, @section)
+      angle = bearing(center, drag.now) - bearing(center, drag.start)
+      turn(edit layout, @section, (angle / handle_step).round() * handle_step)
+    }
+  }
+
+  layout
+}
+
+// A second finger is ignored.
+pub fn grab(piece: PieceId, grip: Grip, pointer: Int, at: Point, slack: F64) {
+  if @drag is some(drag) and drag.pointer != pointer { return }
+  workbench.select(piece)
+  @drag = Drag { grip, pointer, start: at, now: at, slack }
+}
+
+pub fn move_to(pointer: Int, at: Point) {
+  if edit @drag is some(drag) and drag.pointer == pointer {
+    drag.now = at
+    if distance(drag.start, at) > drag.slack { drag.has_moved = true }
+  }
+}
+
+pub fn drop(pointer: Int) {
+  if @drag?.pointer != pointer { return }
+  dropped = copy @shown_layout
+  @drag = none
+  workbench.change(plan => plan.layout = dropped)
+}
+
+pub fn cancel_drag() { @drag = none }
+
+pub fn turn_section(degrees: F64) {
+  pieces = copy @section
+  workbench.change(plan => turn(edit plan.layout, pieces, degrees))
+}
+
+// As in a drag, the selected piece stays on the table.
+pub fn nudge_section(offset: Point) {
+  start = center_of(workbench.layout, [workbench.selected else return])
+  pieces = copy @section
+  workbench.change(
+    plan => slide(edit plan.layout, pieces, plan.table.nearest_to(start + offset) - start)
+  )
+}
+
+// The piece is drawn a little to one side, so that it's plain that it has come free.
+pub fn uncouple_piece() {
+  piece = workbench.selected else return
+  aside = direction(workbench.layout.lanes_of(piece)[0].middle().heading + 90.0)
+  workbench.change(plan => {
+    pull_apart(edit plan.layout, piece)
+    slide(edit plan.layout, [piece], aside * plan.scale.bed * 1.05)
+  })
+}
+
+// The ends that this frees are chosen, ready for something else to go there.
+pub fn put_back_piece() {
+  piece = workbench.selected else return
+  freed = workbench.layout.ends_of(piece).filter_map(end => workbench.layout.partners.get(end))
+  workbench.change(plan => take_up(edit plan.layout, [piece]))
+  if not freed.is_empty() { workbench.choose_too(freed) }
+}
+
+pub fn put_back_section() {
+  pieces = copy @section
+  workbench.change(plan => take_up(edit plan.layout, pieces))
+}

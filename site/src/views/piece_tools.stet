@@ -1,0 +1,46 @@
+// The buttons for the selected piece and its section.
+import icons { Icon }
+import ../state/handling
+import ../state/workbench
+
+pub view PieceTools() {
+  <div class="piece-tools">
+    if workbench.selected is some(piece) {
+      is_alone = handling.section.size == 1
+      <strong>{workbench.layout.kind_of(piece).name}</strong>
+      <button
+        class="small icon"
+        aria-label="Turn left"
+        data-tip="Turn the section 15° left"
+        on.click={handling.turn_section(-15.0)}
+      >
+        <Icon name={icons.rotate_ccw}/>
+      </button>
+      <button
+        class="small icon"
+        aria-label="Turn right"
+        data-tip="Turn the section 15° right"
+        on.click={handling.turn_section(15.0)}
+      >
+        <Icon name={icons.rotate_cw}/>
+      </button>
+      <button class="small" disabled={is_alone} on.click={handling.uncouple_piece()}>
+        <Icon name={icons.unlink}/>"Uncouple"
+      </button>
+      <button class="small" on.click={handling.put_back_piece()}>
+        <Icon name={icons.package_open}/>"Put back"
+      </button>
+      if not is_alone {
+        <button class="small" on.click={handling.put_back_section()}>
+          "Put back all {handling.section.size}"
+        </button>
+      }
+    } else if workbench.layout.pieces.is_empty() {
+      <span class="muted">"The table is bare. Pick a first piece from your box."</span>
+    } else {
+      <span class="muted">
+        "Drag track to move its whole section. Click a piece to turn it or put it back."
+      </span>
+    }
+  </div>
+}

@@ -1,0 +1,110 @@
+import test_tabs { BrowserTab, css }
+import ../page_helpers { drawn_at, open_oval, open_with, spares }
+import ../rules/geometry { Point, distance, point, pose }
+import ../rules/helpers { empty_table, line, long }
+
+with test_tabs
+
+// One straight from (500, 500) to (700, 500), and a pair from (1000, 1000) to (1400, 1000).
+fn two_sections() -> BrowserTab {
+  var layout = empty_table()
+  _ = line(edit layout, pose(500.0, 500.0, 0.0), [long])
+  _ = line(edit layout, pose(1000.0, 1000.0, 0.0), [long, long])
+  open_with(layout)
+}
+
+fn hold(tab: BrowserTab, from: Point, to: Point) {
+  tab.point_at(css("#table"), from.x, from.y)
+  tab.pointer_down()
+  tab.point_at(css("#table"), to.x, to.y)
+}
+
+fn drag(tab: BrowserTab, from: Point, to: Point) {
+  hold(tab, from, to)
+  tab.pointer_up()
+}
+
+fn select(tab: BrowserTab, x: F64, y: F64) { drag(tab, point(x, y), point(x + 6.0, y)) }
+
+// A pointer lands on a whole pixel, which is about five millimeters here.
+fn is_selected_near(tab: BrowserTab, x: F64, y: F64) -> Bool {
+  transform = tab.attribute(css(".piece.selected"), "transform") else ""
+  numbers =
+    transform.replace("(", " ").replace(")", " ").split(' ').list().filter_map(it => it.to_float())
+  distance(point(numbers[0], numbers[1]), point(x, y)) < 10.0
+}
+
+test "a section that's dropped near a loose end snaps to it, as one step to undo" {
+  tab = two_sections()
+  drag(tab, point(1300.0, 1000.0), point(1015.0, 520.0))
+  expect drawn_at(tab, 700, 500, 0) and drawn_at(tab, 900, 500, 0)
+  expect tab.count(css(".loose-end")) == 2
+  tab.click("Undo")
+  expect drawn_at(tab, 1000, 1000, 0) and tab.is_disabled("Undo")
+}
+
+test "track follows the pointer, even when zoomed in" {
+  tab = two_sections()
+  if each(false, true) {
+    tab.click("Zoom in")
+    test_tabs.wait(1s)
+  }
+
+  drag(tab, point(1300.0, 1000.0), point(1600.0, 1200.0))
+  expect is_selected_near(tab, 1500.0, 1200.0)
+}
+
+test "track can't be dragged right off the table" {
+  tab = two_sections()
+  drag(tab, point(1300.0, 1000.0), point(1300.0, 2400.0))
+  expect is_selected_near(tab, 1200.0, 2000.0)
+}
+
+test "a click that wobbles selects a piece without moving it" {
+  tab = two_sections()
+  select(tab, 1300.0, 1000.0)
+  expect tab.count(css(".in-section")) == 2 and tab.is_disabled("Undo")
+  select(tab, 2500.0, 300.0)
+  expect tab.count(css(".in-section")) == 0
+}
+
+test "a second finger doesn't take over a drag, and an interrupted one changes nothing" {
+  tab = two_sections()
+  tab.finger_down(css("#table"), 1200.0, 1000.0)
+  tab.finger_move(css("#table"), 2000.0, 1500.0)
+  tab.finger_down(css("#table"), 600.0, 500.0, finger: 2)
+  tab.finger_move(css("#table"), 600.0, 800.0, finger: 2)
+  expect drawn_at(tab, 500, 500, 0) and not drawn_at(tab, 1000, 1000, 0)
+  tab.cancel_touch()
+  expect drawn_at(tab, 1000, 1000, 0) and tab.is_disabled("Undo")
+}
+
+test "a section turns about its middle, by its handle or its buttons" {
+  tab = two_sections()
+  select(tab, 1300.0, 1000.0)
+  drag(tab, point(1200.0, 760.0), point(2900.0, 1000.0))
+  expect drawn_at(tab, 1200, 800, 90) and drawn_at(tab, 1200, 1000, 90)
+  tab.click("Turn left")
+  expect drawn_at(tab, 1200, 1000, 75)
+}
+
+test "a piece that's put back leaves its gap chosen" {
+  tab = open_with(open_oval())
+  select(tab, 900.0, 900.0)
+  tab.click("Put back")
+  expect spares(tab) == "×10 ×4 ×4 ×2" and tab.is_visible("They're 200.00 mm and 0.00° apart.")
+
+  // The oval is still open at the back, so nothing may be called closed.
+  tab.click("Lay suggestion 1")
+  expect tab.is_visible("The two ends are joined.")
+}
+
+test "uncoupling a piece splits its section, and each part can be put back" {
+  tab = open_with(open_oval())
+  select(tab, 900.0, 900.0)
+  tab.click("Uncouple")
+  expect tab.count(css(".loose-end")) == 6
+  select(tab, 1398.0, 530.0)
+  tab.click("Put back all 2")
+  expect spares(tab) == "×9 ×4 ×6 ×2"
+}

@@ -11,6 +11,10 @@
 }
 
 aside h2 { font-size: 1.05rem }
+[role=tabpanel] { padding-top: 0.8rem }
+
+/* Toasts keep clear of the box and the side panel. */
+@media (min-width: 50rem) { .toasts { --toasts-inset: auto 29rem 10.5rem auto } }
 
 /* A row of number fields, all as wide as each other. */
 .measures { display: grid; grid-auto-flow: column; grid-auto-columns: minmax(0, 1fr); gap: 0.6rem }

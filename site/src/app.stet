@@ -4,8 +4,8 @@ import widgets/toasts
 import widgets/tooltips
 import ./state/workbench
 import ./views/box_tray { BoxTray }
-import ./views/gap_panel { GapPanel }
 import ./views/piece_tools { PieceTools }
+import ./views/side_panel { SidePanel }
 import ./views/table { TableView }
 
 view Page() {
@@ -21,7 +21,7 @@ view Page() {
     </header>
     <main><PieceTools/><TableView/></main>
     <BoxTray/>
-    <aside><GapPanel/></aside>
+    <aside><SidePanel/></aside>
     <toasts.ToastList/>
     <tooltips.Tooltips/>
   </div>

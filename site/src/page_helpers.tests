@@ -1,7 +1,7 @@
 import json
 import test_tabs { BrowserTab, css, open_blank_tab }
 import ./rules/geometry { pose }
-import ./rules/helpers { empty_table, line, long, plan_of, quarter }
+import ./rules/helpers { empty_table, line, long, plan_of, quarter, short }
 import ./rules/layout { Layout }
 
 pub fn open_with(layout: Layout) -> BrowserTab {
@@ -17,6 +17,22 @@ pub fn open_oval() -> Layout {
   _ = line(edit layout, pose(1000.0, 100.0, 0.0), [quarter, quarter, long, quarter, quarter])
   layout
 }
+
+// Its front is a millimeter shorter than its back.
+pub fn closed_oval() -> Layout {
+  var layout = empty_table()
+  pieces = [long, quarter, quarter, short, short, quarter, quarter]
+  (first, last) = line(edit layout, pose(800.0, 100.0, 0.0), pieces)
+  expect layout.join(first, last)
+  layout
+}
+
+pub fn enter(tab: BrowserTab, field: Str, text: Str) {
+  tab.type(field, text)
+  tab.press("enter")
+}
+
+pub fn open_checks(tab: BrowserTab) { tab.click(css("[role=tab]", showing: "Checks")) }
 
 // Whether a piece is drawn with its entry there.
 pub fn drawn_at(tab: BrowserTab, x: Int, y: Int, heading: Int) -> Bool {

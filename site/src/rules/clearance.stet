@@ -12,6 +12,12 @@ pub type CarWidth = F64 where 10.0 <= it <= 80.0, "Enter 10 to 80 mm."
 pub data Car { length: CarLength, width: CarWidth, trucks: CarLength } where trucks <= length
 pub Car is Json
 
+// If the trucks would no longer fit under the car, they move in to the same share of its length.
+pub fn Car.with_length(self, length: CarLength) -> Car {
+  if @trucks <= length { return Car { ..self, length } }
+  Car { ..self, length, trucks: (length * @trucks / @length).round().clamp(20.0, length) }
+}
+
 // Tracks that meet at a wider angle than this are crossing, and not running side by side.
 const widest_parallel = 30.0
 
@@ -78,8 +84,16 @@ fn Car.needed_spacing(self, encounter: Encounter) -> F64 {
 
 fn Car.overlap(self, encounter: Encounter) -> F64 { @needed_spacing(encounter) - encounter.spacing }
 
-// A stretch where two cars would touch. The rest describes its worst place.
-pub data Scrape { pieces: List<PieceId>, at: Point, spacing: F64, needed: F64, cars: (Pose, Pose) }
+// A stretch where two cars would touch. `extent` dots the line between its tracks, and the rest
+// describes its worst place.
+pub data Scrape {
+  pieces: List<PieceId>,
+  extent: List<Point>,
+  at: Point,
+  spacing: F64,
+  needed: F64,
+  cars: (Pose, Pose),
+}
 
 pub fn find_scrapes(layout: Layout, car: Car) -> List<Scrape> {
   near = find_encounters(layout, layout.pieces.keys(), 2.0 * longest_reach(layout, car))
@@ -104,20 +118,22 @@ fn is_parallel(encounter: Encounter) -> Bool {
 }
 
 fn describe(stretch: [Encounter], car: Car) -> Scrape {
-  worst = worst_of(stretch, car)
+  worst = stretch.max_by(it => car.overlap(it)) else panic("a stretch is never empty")
+
+  // Concentric curves are equally bad all the way round, so the cars are shown in the middle.
+  as_bad = stretch.filter(it => car.overlap(it) >= car.overlap(worst) * 0.99)
+  center = average(as_bad.map(midpoint))
+  shown = as_bad.min_by(it => distance(midpoint(it), center)) else worst
   Scrape {
-    pieces: Set.of(stretch.flat_map(it => [it.a.piece, it.b.piece])).keys().sorted(),
-    at: (worst.a.pose().at + worst.b.pose().at) / 2.0,
+    pieces: Set.of(stretch.flat_map(it => [it.a.piece, it.b.piece])).keys(),
+    extent: stretch.map(midpoint),
+    at: midpoint(shown),
     spacing: worst.spacing,
     needed: car.needed_spacing(worst),
-    cars: (car.worst_pose(worst.a, worst.b), car.worst_pose(worst.b, worst.a)),
+    cars: (car.worst_pose(shown.a, shown.b), car.worst_pose(shown.b, shown.a)),
   }
 }
 
-// Concentric curves are equally bad all the way round, so this takes the middle of the worst part.
-fn worst_of(stretch: [Encounter], car: Car) -> Encounter {
-  deepest = stretch.map(it => car.overlap(it)).max() else panic("a stretch is never empty")
-  worst = stretch.filter(it => car.overlap(it) >= deepest - 0.001)
-  center = average(worst.map(it => it.a.pose().at))
-  worst.min_by(it => distance(it.a.pose().at, center)) else panic("the deepest is among them")
+fn midpoint(encounter: Encounter) -> Point {
+  average([encounter.a.pose().at, encounter.b.pose().at])
 }

@@ -4,7 +4,7 @@ import widgets/toasts
 import ../rules/building { Step }
 import ../rules/closures { Closure, Suggestions, suggest }
 import ../rules/layout { End }
-import ../rules/loops { find_loops }
+import ./checks
 import ./workbench
 
 var previewed_steps: List<Step>? = none
@@ -25,12 +25,8 @@ pub live previewed: Closure? = if @suggestions is some(found) {
 
 pub fn preview(closure: Closure) { @previewed_steps = closure.steps }
 
-fn count_closed_loops() -> Int {
-  find_loops(workbench.layout, workbench.plan.tolerance).count(ring => ring.is_closed)
-}
-
 pub fn lay(closure: Closure) {
-  closed_before = count_closed_loops()
+  closed_before = checks.closed_count
   var tip: End? = none
   workbench.change(plan => tip = closure.lay(edit plan.layout, plan.tolerance))
   last = tip else return
@@ -40,7 +36,7 @@ pub fn lay(closure: Closure) {
   if workbench.layout.is_loose(last) {
     workbench.choose([last, closure.to])
     toasts.show("Laid, but not joined. The ends still miss by {leftover}.", kind: :warning)
-  } else if count_closed_loops() > closed_before {
+  } else if checks.closed_count > closed_before {
     toasts.show("The loop is closed, with {leftover} left over.", kind: :success)
   } else {
     toasts.show("The two ends are joined.")

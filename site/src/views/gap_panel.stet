@@ -2,9 +2,10 @@
 import icons { Icon }
 import ../rules/building { Step }
 import ../rules/closures { Closure, Suggestions }
-import ../rules/fit { Hundredths, Misfit, misfit_between }
+import ../rules/fit { misfit_between }
 import ../state/closing
 import ../state/workbench
+import ./leftover { Leftover }
 import ./measure { Measure }
 import ./wording
 
@@ -121,21 +122,4 @@ view StepChip(step: Step) {
       <Icon name={if sideways > 0.0 { icons.corner_up_right } else { icons.corner_up_left }}/>
     }
   </span>
-}
-
-pub view Leftover(misfit: Misfit) {
-  <div class="leftover">
-    <Meter label="Gap" unit=" mm" error={misfit.gap} limit={workbench.plan.tolerance.gap}/>
-    <Meter label="Angle" unit="°" error={misfit.angle} limit={workbench.plan.tolerance.angle}/>
-  </div>
-}
-
-// The tolerance is the notch in the middle of the bar.
-view Meter(label: Str, unit: Str, error: Hundredths, limit: Hundredths) {
-  live percent = min(100, error.units * 50 / max(limit.units, 1))
-
-  <div class="meter" class.over={error > limit}>
-    <span class="muted">"{label} "</span><b>"{error}{unit}"</b>
-    <div class="bar"><div style.width="{@percent}%"></div></div>
-  </div>
 }

@@ -28,6 +28,9 @@ pub fn rails(lanes: [Lane], scale: Scale) -> Text {
   lanes.map(lane => parallel(lane, -half) + parallel(lane, half)).join("")
 }
 
+// Each point is a line with no length, which a round cap draws as a dot.
+pub fn dots(spots: [Point]) -> Text { spots.map(spot => "M{pair(spot)}h0").join("") }
+
 fn across(lane: Lane, along: F64, length: F64) -> Text {
   "M{beside(lane, along, -length / 2.0)}L{beside(lane, along, length / 2.0)}"
 }

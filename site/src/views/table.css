@@ -8,6 +8,8 @@ svg { touch-action: none; user-select: none; overflow: visible }
 .piece, .knob { cursor: grab }
 .piece:hover { --ballast: #f4eedf }
 .piece.in-section { --ballast: #cfe3ee }
+.piece.overhanging { --ballast: #ff9e8a }
+.piece.highlighted { --ballast: #d9b8ff }
 .piece.selected { --ballast: #6cc4f5 }
 
 .arm { stroke: #6cc4f5; stroke-linecap: round; pointer-events: none }

@@ -4,12 +4,14 @@ import ../rules/geometry { Point, direction, point }
 import ../rules/layout { PieceId }
 import ../rules/sections { center_of }
 import ../rules/tabletop { Tabletop }
+import ../state/checks
 import ../state/closing
 import ../state/handling { Grip }
 import ../state/workbench
 import ./ghost { Ghost }
 import ./loose_ends { LooseEnds }
 import ./track { Track }
+import ./warnings { Warnings }
 
 const slack_pixels = 4.0
 
@@ -57,8 +59,9 @@ pub view TableView() {
     >
       <Baseboard table={workbench.plan.table}/>
       <Pieces/>
-      if not handling.is_dragging and closing.previewed is some(closure) {
-        <Ghost closure={closure} unit={@marker_unit}/>
+      if not handling.is_dragging {
+        if closing.previewed is some(closure) { <Ghost closure={closure} unit={@marker_unit}/> }
+        <Warnings unit={@marker_unit}/>
       }
       if workbench.selected is some(piece) { <TurnHandle piece={piece}/> }
       <LooseEnds layout={handling.shown_layout} unit={@marker_unit}/>
@@ -84,6 +87,8 @@ view Pieces() {
     <Track
       class="piece"
       class.in-section={handling.section.has(id)}
+      class.overhanging={checks.overhanging.has(id)}
+      class.highlighted={checks.highlighted.has(id)}
       class.selected={workbench.selected == id}
       shape={kind.shape}
       pose={piece.pose}

@@ -1,4 +1,5 @@
 // How the page puts pieces and measurements into words.
+import ../rules/geometry { Lane }
 import ../rules/layout { Kind }
 import ../rules/shapes { Arc, Route, Shape }
 
@@ -6,6 +7,8 @@ import ../rules/shapes { Arc, Route, Shape }
 pub fn letter(position: Int) -> Text {
   if position == 0 { "A" } else { "B" }
 }
+
+pub fn meters(lanes: [Lane]) -> Text { "{(lanes.sum(lane => lane.length) / 1000.0).to_fixed(2)} m" }
 
 fn arc_size(arc: Arc) -> Text { "r {arc.radius.round_to(2)} mm, {arc.sweep.round_to(2)}°" }
 

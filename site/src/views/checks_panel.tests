@@ -1,0 +1,54 @@
+import test_tabs { BrowserTab, css, open_tab }
+import ../page_helpers { closed_oval, enter, open_checks, open_oval, open_with }
+import ../rules/geometry { pose }
+import ../rules/helpers { line, long }
+
+with test_tabs
+
+test "a loop is called closed only while the tolerance allows its gap" {
+  tab = open_with(closed_oval())
+  open_checks(tab)
+
+  // It's 800π + 200 + 199 = 2,912 mm round.
+  expect tab.texts(css(".loop")) == ["Circuit 1 2.91 m Closed Gap 1.00 mm Angle 0.00°"]
+  tab.click("Close a gap")
+  enter(tab, "Gap allowed", "0.5")
+  expect tab.texts(css("[role=tab]")) == ["Close a gap", "Checks 1"]
+  expect tab.texts(css(".flag")) == ["Not closed"]
+  open_checks(tab)
+  expect tab.texts(css(".loop")) == ["Circuit 1 2.91 m Not closed Gap 1.00 mm Angle 0.00°"]
+}
+
+test "the example's double curve is too tight for its car, but not for a shorter one" {
+  tab = open_tab("/")
+  open_checks(tab)
+
+  // A corner swings 31.60 outside a radius of 360, and a side comes 32.32 inside one of 421.88.
+  expect tab.texts(css(".scrape")) == [
+    "Scrape 1 2.2 mm too close The tracks are 61.8 mm apart, center to center, and two cars need 64.0 mm.",
+  ]
+  expect tab.count(css(".scraping")) == 2
+  enter(tab, "Length", "200")
+  expect tab.is_visible("No scrapes were found between parallel tracks.")
+    and tab.count(css(".scraping")) == 0
+  expect tab.value("Truck centers") == "144"
+}
+
+test "trucks can't be further apart than the car is long" {
+  tab = open_tab("/")
+  open_checks(tab)
+  enter(tab, "Truck centers", "304")
+  expect tab.is_visible("The trucks can't be further apart than the car is long.")
+  expect tab.value("Truck centers") == "218"
+}
+
+test "track that overhangs or overlaps is counted and marked" {
+  var layout = open_oval()
+  _ = line(edit layout, pose(900.0, 800.0, 90.0), [long; 8])
+  tab = open_with(layout)
+  open_checks(tab)
+  expect tab.is_visible("No track joins up in a loop yet.")
+  expect tab.texts(css(".alert"))
+    == ["2 pieces hang over the edge.", "Track runs into other track in 1 place."]
+  expect tab.count(css(".overhanging")) == 2 and tab.texts(css(".flag")) == ["Overlap"]
+}

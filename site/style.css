@@ -18,4 +18,5 @@ aside h2 { font-size: 1.05rem }
 
 /* A row of number fields, all as wide as each other. */
 .measures { display: grid; grid-auto-flow: column; grid-auto-columns: minmax(0, 1fr); gap: 0.6rem }
+.measures.thirds { grid-template-columns: repeat(3, minmax(0, 1fr)) }
 .measures input { width: 100%; min-width: 0 }

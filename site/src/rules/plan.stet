@@ -5,7 +5,8 @@ import ./clearance { Car }
 import ./fit { Tolerance }
 import ./geometry { origin, pose }
 import ./layout { End, Layout }
-import ./tabletop { Scale, Tabletop, collisions }
+import ./sections { all_sections, center_of, slide }
+import ./tabletop { Scale, Side, Tabletop, collisions }
 
 pub data Plan { table: Tabletop, scale: Scale, tolerance: Tolerance, car: Car, layout: Layout }
 pub Plan is Json
@@ -28,4 +29,16 @@ pub fn Plan.start_line(edit self, step: Step) -> End? {
   }
 
   End { piece, port: step.route.to }
+}
+
+// A section that a smaller table leaves wholly in the air is moved to the edge, where it can still
+// be reached.
+pub fn Plan.resize(edit self, width: Side, depth: Side) {
+  @table = Tabletop { width, depth }
+  for section in all_sections(@layout) {
+    middles = section.pieces().map(piece => center_of(@layout, [piece]))
+    offset = middles.map(middle => @table.nearest_to(middle) - middle).min_by(it => it.length())
+      else continue
+    if offset.length() > 0.0 { slide(edit @layout, section.pieces(), offset) }
+  }
 }

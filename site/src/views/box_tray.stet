@@ -13,7 +13,7 @@ pub view BoxTray() {
       <h2>"Your box"</h2>
       <p class="muted">
         if workbench.layout.kinds.is_empty() {
-          "It's empty. Enter the pieces that you own."
+          "It's empty. Enter the pieces that you own under “Table and box”."
         } else if workbench.chosen.is_empty() {
           "Click a piece to start a new line, or first choose a loose end to add to."
         } else {

@@ -42,3 +42,15 @@ pub fn Plan.resize(edit self, width: Side, depth: Side) {
     if offset.length() > 0.0 { slide(edit @layout, section.pieces(), offset) }
   }
 }
+
+// Reads a file that may have been edited by hand. It's none if the file breaks a rule, or has track
+// at numbers too large to do geometry with.
+pub fn read_plan(text: Str) -> Plan? {
+  var plan = try json.try_decode<Plan>(text)
+  for _, piece in plan.layout.pieces {
+    if piece.pose.at.max_abs_component() > 1e7 or piece.pose.heading.abs() > 360.0 { return none }
+  }
+
+  plan.resize(plan.table.width, plan.table.depth)
+  plan
+}

@@ -2,6 +2,7 @@
 // it.
 import storage
 import extra/undo { History }
+import widgets/toasts
 import ../rules/building { Step }
 import ../rules/example { example }
 import ../rules/layout { End, PieceId }
@@ -10,7 +11,7 @@ import ../rules/plan { Plan }
 // Undo brings back the chosen ends too, so that work goes on from the same place.
 data Snapshot { plan: Plan, chosen: List<End> }
 
-const first_visit = example()
+pub const first_visit = example()
 
 var history = History<Snapshot>.new(max_steps: 200)
 
@@ -39,6 +40,16 @@ pub live selected: PieceId? = if @clicked_piece is some(id) and @layout.pieces.h
 
 pub live can_undo = @history.can_undo()
 pub live can_redo = @history.can_redo()
+
+task report_unreadable_plan {
+  run while @saved.is_unreadable
+
+  toasts.show(
+    "Your saved plan couldn't be read, so this is the example.",
+    kind: :error,
+    duration: 0s,
+  )
+}
 
 fn forget_session() {
   @history.clear()

@@ -1,5 +1,9 @@
 // The page's title, and the buttons that act on the whole plan.
 import icons { Icon }
+import uploads
+import widgets/menus
+import ../rules/starter_boxes { StarterBox }
+import ../state/files
 import ../state/workbench
 import ./setup_dialog { SetupDialog }
 
@@ -14,9 +18,38 @@ pub view TopBar() {
     <button class="ghost" disabled={not workbench.can_redo} on.click={workbench.redo()}>
       <Icon name={icons.redo_2}/><span>"Redo"</span>
     </button>
+    <NewMenu/>
+    <uploads.FileButton
+      class="ghost"
+      accept=".json"
+      multiple={false}
+      on.files={for file in value { files.open(file) }}
+    >
+      <Icon name={icons.folder_open}/><span>"Open"</span>
+    </uploads.FileButton>
+    <button class="ghost" on.click={files.download()}>
+      <Icon name={icons.download}/><span>"Save"</span>
+    </button>
     <button on.click={@is_setting_up = true}>
       <Icon name={icons.ruler}/><span>"Table and box"</span>
     </button>
   </header>
   if @is_setting_up { <SetupDialog on.close={@is_setting_up = false}/> }
+}
+
+view NewMenu() {
+  <menus.Menu class="ghost">
+    view label() { <Icon name={icons.file_plus}/><span>"New"</span> }
+    <menus.MenuItem on.click={files.clear_table()}>
+      "Clear the table, and keep my box"
+    </menus.MenuItem>
+    <hr/>
+    for starter in StarterBox.all {
+      <menus.MenuItem on.click={files.start_from(starter)}>
+        "{starter.label}: {starter.detail}"
+      </menus.MenuItem>
+    }
+    <hr/>
+    <menus.MenuItem on.click={files.show_example()}>"Show the example"</menus.MenuItem>
+  </menus.Menu>
 }

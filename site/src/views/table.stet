@@ -7,10 +7,12 @@ import ../rules/tabletop { Tabletop }
 import ../state/checks
 import ../state/closing
 import ../state/handling { Grip }
+import ../state/running
 import ../state/workbench
 import ./ghost { Ghost }
 import ./loose_ends { LooseEnds }
 import ./track { Track }
+import ./train_view { Trains }
 import ./warnings { Warnings }
 
 const slack_pixels = 4.0
@@ -61,6 +63,7 @@ pub view TableView() {
       <Pieces/>
       if not handling.is_dragging {
         if closing.previewed is some(closure) { <Ghost closure={closure} unit={@marker_unit}/> }
+        if running.is_running { <Trains/> }
         <Warnings unit={@marker_unit}/>
       }
       if workbench.selected is some(piece) { <TurnHandle piece={piece}/> }

@@ -6,6 +6,7 @@ import ../rules/starter_boxes { StarterBox }
 import ../state/files
 import ../state/workbench
 import ./setup_dialog { SetupDialog }
+import ./train_view { RunButton }
 
 pub view TopBar() {
   var is_setting_up = false
@@ -18,6 +19,7 @@ pub view TopBar() {
     <button class="ghost" disabled={not workbench.can_redo} on.click={workbench.redo()}>
       <Icon name={icons.redo_2}/><span>"Redo"</span>
     </button>
+    <RunButton/>
     <NewMenu/>
     <uploads.FileButton
       class="ghost"

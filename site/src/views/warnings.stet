@@ -1,6 +1,7 @@
 // Marks on the table where the checks have found trouble.
 import ../rules/geometry { Point }
 import ../state/checks
+import ../state/running
 import ../state/workbench
 import ./car_body { CarBody }
 import ./paths
@@ -8,8 +9,10 @@ import ./paths
 pub view Warnings(unit: F64) {
   for i, scrape in checks.scrapes key i {
     <path class="extent" d={paths.dots(scrape.extent)}/>
-    <CarBody class="scraping" car={workbench.plan.car} pose={scrape.cars.0}/>
-    <CarBody class="scraping" car={workbench.plan.car} pose={scrape.cars.1}/>
+    if not running.is_running {
+      <CarBody class="scraping" car={workbench.plan.car} pose={scrape.cars.0}/>
+      <CarBody class="scraping" car={workbench.plan.car} pose={scrape.cars.1}/>
+    }
     <Flag at={scrape.at} unit={unit} words="Scrape {i + 1}"/>
   }
   for i, spot in checks.collisions key i { <Flag at={spot} unit={unit} words="Overlap"/> }

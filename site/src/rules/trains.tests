@@ -1,0 +1,17 @@
+import math { pi }
+import ./geometry { origin }
+import ./helpers { empty_table, is_at, line, quarter, usual }
+import ./loops { find_loops }
+
+test "a car's trucks stay on the track, lap after lap" {
+  var layout = empty_table()
+  (first, last) = line(edit layout, origin, [quarter; 4])
+  expect layout.join(first, last)
+  [course] = courses(layout, find_loops(layout, usual)) else panic("expected one course")
+
+  // Its trucks are 60° apart, so its middle is 400 (1 - cos 30°) = 53.59 inside the circle.
+  car = Car { length: 500.0, width: 30.0, trucks: 400.0 * pi / 3.0 }
+  cars = course.cars(car, F64(each(0, 1, 7)) * 800.0 * pi)
+  lane = course.lanes[0]
+  expect cars.size == 2 and is_at(lane.start.step_to(cars[0]), 0.0, 53.59 * lane.bend.sign(), 0.0)
+}

@@ -1,6 +1,7 @@
 // A planner for a tabletop railway, which finds the spare pieces that will close a loop.
 import widgets/toasts
 import widgets/tooltips
+import ./state/commands
 import ./views/box_tray { BoxTray }
 import ./views/piece_tools { PieceTools }
 import ./views/side_panel { SidePanel }
@@ -8,7 +9,7 @@ import ./views/table { TableView }
 import ./views/top_bar { TopBar }
 
 view Page() {
-  <div class="planner">
+  <div class="planner" on.keydown={commands.press(event)}>
     <TopBar/>
     <main><PieceTools/><TableView/></main>
     <BoxTray/>

@@ -1,4 +1,6 @@
 import test_tabs { css, open_tab }
+import ./page_helpers { drawn_at, open_oval, open_with }
+import ./rules/helpers { empty_table }
 
 with test_tabs
 
@@ -7,4 +9,30 @@ test "a first visit shows the example on its table" {
   expect tab.is_visible("2,400 × 1,200 mm, in 100 mm squares")
   expect tab.count(css(".piece")) == 51
   expect tab.count(css(`.piece[transform="translate(939.07 180) rotate(0)"]`)) == 1
+}
+
+test "the keyboard selects, moves, turns and puts back" {
+  tab = open_with(empty_table())
+  for key in ["d", "e", "u", "n", "t", "delete"] { tab.press(key) }
+  expect tab.is_disabled("Undo")
+
+  tab.click("Add Long")
+  for key in ["n", "d", "d", "s", "e"] { tab.press(key) }
+  expect not drawn_at(tab, 1220, 260, 0)
+  tab.press("q")
+  expect drawn_at(tab, 1220, 260, 0)
+  tab.press(each("delete", "backspace"))
+  expect tab.count(css(".piece")) == 0
+  tab.press("ctrl+z")
+  expect drawn_at(tab, 1220, 260, 0)
+}
+
+test "keys in a field or a dialog leave the track alone" {
+  tab = open_with(open_oval())
+  tab.press("p")
+  tab.press_in("Gap allowed", "delete")
+  tab.click("Help")
+  tab.press("delete")
+  tab.click("Done")
+  expect tab.count(css(".piece")) == 5 and tab.count(css(".selected")) == 1
 }

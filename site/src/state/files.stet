@@ -10,8 +10,7 @@ import ./workbench
 
 fn switch_to(other: Plan, news: Str) {
   workbench.change(plan => plan = other)
-  workbench.choose([])
-  workbench.select(none)
+  workbench.choose_nothing()
   toasts.show("{news} Undo brings back what you had.")
 }
 

@@ -80,6 +80,15 @@ pub fn drop(pointer: Int) {
 
 pub fn cancel_drag() { @drag = none }
 
+// Steps through the pieces in the order that they were laid.
+pub fn select_another(step: Int) {
+  pieces = workbench.layout.pieces.keys().sorted()
+  if pieces.is_empty() or @drag is not none { return }
+
+  current = pieces.find_where(piece => piece == workbench.selected) else min(0, -step)
+  workbench.select(pieces[(current + step).floor_mod(pieces.size)])
+}
+
 pub fn turn_section(degrees: F64) {
   pieces = copy @section
   workbench.change(plan => turn(edit plan.layout, pieces, degrees))

@@ -53,8 +53,7 @@ task report_unreadable_plan {
 
 fn forget_session() {
   @history.clear()
-  choose([])
-  select(none)
+  choose_nothing()
 }
 
 fn snapshot() -> Snapshot { Snapshot { plan: @plan, chosen: @chosen } }
@@ -88,6 +87,11 @@ pub fn redo() {
 pub fn select(piece: PieceId?) { @clicked_piece = piece }
 
 pub fn choose(ends: [End]) { @clicked_ends = ends }
+
+pub fn choose_nothing() {
+  choose([])
+  select(none)
+}
 
 // The oldest choices make room.
 pub fn choose_too(ends: [End]) {

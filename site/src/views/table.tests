@@ -108,3 +108,16 @@ test "uncoupling a piece splits its section, and each part can be put back" {
   tab.click("Put back all 2")
   expect spares(tab) == "×9 ×4 ×6 ×2"
 }
+
+test "Escape cancels a drag, and a piece that's put back during one stays gone" {
+  tab = two_sections()
+  hold(tab, point(600.0, 500.0), point(600.0, 1500.0))
+  tab.press("escape")
+  tab.pointer_up()
+  expect drawn_at(tab, 500, 500, 0) and tab.is_disabled("Undo")
+
+  hold(tab, point(600.0, 500.0), point(600.0, 1500.0))
+  tab.press("delete")
+  tab.pointer_up()
+  expect tab.count(css(".piece")) == 2
+}

@@ -5,11 +5,13 @@ import widgets/menus
 import ../rules/starter_boxes { StarterBox }
 import ../state/files
 import ../state/workbench
+import ./help_dialog { HelpDialog }
 import ./setup_dialog { SetupDialog }
 import ./train_view { RunButton }
 
 pub view TopBar() {
   var is_setting_up = false
+  var shows_help = false
 
   <header>
     <h1><Icon name={icons.train_track}/>"Track Closer"</h1>
@@ -35,7 +37,11 @@ pub view TopBar() {
     <button on.click={@is_setting_up = true}>
       <Icon name={icons.ruler}/><span>"Table and box"</span>
     </button>
+    <button class="ghost icon" aria-label="Help" data-tip="Help" on.click={@shows_help = true}>
+      <Icon name={icons.circle_question_mark}/>
+    </button>
   </header>
+  if @shows_help { <HelpDialog on.close={@shows_help = false}/> }
   if @is_setting_up { <SetupDialog on.close={@is_setting_up = false}/> }
 }
 

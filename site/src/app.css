@@ -20,3 +20,13 @@ aside {
   border-inline-start: 1px solid var(--border);
   overflow-y: auto;
 }
+
+/* On a small screen the parts are stacked, and the page scrolls. */
+@media (max-width: 50rem), (max-height: 32rem) {
+  .planner {
+    grid-template: "top" auto "table" min(85vw, 75dvh) "box" auto "side" auto / minmax(0, 1fr);
+    height: auto;
+  }
+
+  aside { border-inline-start: none }
+}

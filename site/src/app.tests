@@ -36,3 +36,11 @@ test "keys in a field or a dialog leave the track alone" {
   tab.click("Done")
   expect tab.count(css(".piece")) == 5 and tab.count(css(".selected")) == 1
 }
+
+test "the page fits a phone and a tablet" {
+  tab = open_tab("/")
+  for width in [360, 600, 820, 980] {
+    tab.resize(width, 800)
+    expect not tab.overflows_horizontally(css("html"))
+  }
+}

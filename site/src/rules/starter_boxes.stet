@@ -6,11 +6,11 @@ import ./plan { Plan }
 import ./shapes { Arc, Length, Radius, Sweep }
 import ./tabletop { Scale, Tabletop }
 
-pub table StarterBox | label: Str     | detail: Str                                  | scale: Scale {
-  ho                 | "HO"           | "30° curves and 15° switches"                | :ho
-  oo                 | "OO"           | "45° curves and 22.5° switches"              | :ho
-  inches             | "HO in inches" | "9 in straights, and 18 in and 22 in curves" | :ho
-  n                  | "N"            | "45° curves and 15° switches"                | :n
+pub table StarterBox | label: Str     | detail: Str                     | scale: Scale {
+  ho                 | "HO"           | "30° curves and 15° switches"   | :ho
+  oo                 | "OO"           | "45° curves and 22.5° switches" | :ho
+  inches             | "HO in inches" | "18-inch and 22-inch curves"    | :ho
+  n                  | "N"            | "45° curves and 15° switches"   | :n
 }
 
 // A bare table, with everything still in the box.

@@ -45,7 +45,10 @@ fn dragged(drag: Drag) -> Layout {
     :slide => {
       // The point that's held stays on the table, so track can't be lost over the edge.
       slide(edit layout, @section, workbench.plan.table.nearest_to(drag.now) - drag.start)
-      snap(edit layout, @section, 1.5 * workbench.plan.scale.bed, workbench.plan.tolerance)
+
+      // Where the track is drawn small, it snaps from further away.
+      reach = max(1.5 * workbench.plan.scale.bed, 3.0 * drag.slack)
+      snap(edit layout, @section, reach, workbench.plan.tolerance)
     }
     :turn => {
       center = center_of(layout, @section)

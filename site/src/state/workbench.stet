@@ -86,7 +86,7 @@ pub fn redo() {
 
 pub fn select(piece: PieceId?) { @clicked_piece = piece }
 
-pub fn choose(ends: [End]) { @clicked_ends = ends }
+pub fn choose(ends: [End]) { @clicked_ends = copy ends }
 
 pub fn choose_nothing() {
   choose([])

@@ -2,7 +2,7 @@
 import ../rules/building { Step }
 import ../rules/geometry { average, pose }
 import ../rules/layout { Kind, KindId }
-import ../rules/shapes { Route, Shape }
+import ../rules/shapes { Arc, Route, Shape }
 import ../state/workbench
 import ./paths
 import ./wording
@@ -41,12 +41,26 @@ view Compartment(id: KindId, kind: Kind, spare: Int) {
           disabled={spare == 0}
           on.click={workbench.add_piece(Step { kind: id, route })}
         >
-          <WayPicture shape={kind.shape} route={route}/>
+          <WayPicture shape={emphasized(kind.shape)} route={route}/>
         </button>
       }
     </div>
     <small>{wording.short_size(kind.shape)}</small>
   </li>
+}
+
+// A slight bend wouldn't show in so small a picture, so it's drawn sharper at the same length.
+fn emphasized(shape: Shape) -> Shape {
+  match shape {
+    :straight(_) => shape
+    :curve(arc) => :curve(sharper(arc))
+    :switch(hand, length, arc) => :switch(hand, length, sharper(arc))
+  }
+}
+
+fn sharper(arc: Arc) -> Arc {
+  sweep = min(arc.sweep * 0.6 + 28.0, 90.0)
+  Arc { radius: (arc.radius * arc.sweep / sweep).clamp(50.0, 10_000.0), sweep }
 }
 
 // The piece as it leaves an end at the bottom of the picture. The dot is where the line goes on.

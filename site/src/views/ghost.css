@@ -11,3 +11,6 @@ text {
   dominant-baseline: central;
   pointer-events: none;
 }
+
+/* The names would be too small to read on a phone, and the list has them too. */
+@media (max-width: 34rem) { text { display: none } }

@@ -5,3 +5,6 @@
 .disc { fill: white; stroke: #b97700; stroke-width: 3 }
 [aria-pressed="true"] .disc { fill: var(--signal-yellow); stroke: #3b2a00; stroke-width: 2 }
 text { fill: #3b2a00; font-size: 15px; font-weight: 700; text-anchor: middle }
+
+/* The table is drawn small on a phone, where a finger needs a bigger target. */
+@media (max-width: 34rem) { .loose-end > * { scale: 2.2 } }

@@ -15,3 +15,8 @@ svg { touch-action: none; user-select: none; overflow: visible }
 .arm { stroke: #6cc4f5; stroke-linecap: round; pointer-events: none }
 .knob circle { fill: #6cc4f5 }
 .knob path { fill: none; stroke: #0c3349; stroke-width: 2; stroke-linecap: round }
+
+@media (max-width: 34rem) {
+  .knob > * { scale: 2.2 }
+  .caption { display: none }
+}

@@ -54,7 +54,7 @@ view NewMenu() {
     <hr/>
     for starter in StarterBox.all {
       <menus.MenuItem on.click={files.start_from(starter)}>
-        "{starter.label}: {starter.detail}"
+        "A new box of {starter.label}: {starter.detail}"
       </menus.MenuItem>
     }
     <hr/>

@@ -12,3 +12,5 @@ text {
   font-size: 15px;
   font-weight: 700;
 }
+
+@media (max-width: 34rem) { .flag > * { scale: 2 } }

@@ -114,7 +114,7 @@ fn shortlist(plan: Plan, chains: Chains, target: Pose, size: Int) -> List<List<S
     best = best_in_window(plan, chains, target, size, Window { gap, angle: window_angle })
     covers_tolerance = F64(plan.tolerance.gap.units) < gap * 100.0
     has_enough = best.count(it => covers_tolerance or not it.rank.misses) == shortlist_size
-    if has_enough { break }
+    if has_enough or (covers_tolerance and chains.is_crowded(size)) { break }
   }
 
   best.map(proposal => proposal.steps)

@@ -86,7 +86,7 @@ pub fn redo() {
 
 pub fn select(piece: PieceId?) { @clicked_piece = piece }
 
-pub fn choose(ends: [End]) { @clicked_ends = copy ends }
+pub fn choose(take ends: List<End>) { @clicked_ends = ends }
 
 pub fn choose_nothing() {
   choose([])
@@ -94,7 +94,7 @@ pub fn choose_nothing() {
 }
 
 // The oldest choices make room.
-pub fn choose_too(ends: [End]) {
+pub fn choose_too(ends: List<End>) {
   all = @chosen + ends
   choose(all[max(0, all.size - 2)..])
 }

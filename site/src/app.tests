@@ -44,3 +44,8 @@ test "the page fits a phone and a tablet" {
     expect not tab.overflows_horizontally(css("html"))
   }
 }
+
+test "random clicking and typing doesn't break the page" {
+  set_time_limit(120s)
+  open_tab("/").run_random_steps(60)
+}

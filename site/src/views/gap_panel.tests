@@ -1,6 +1,7 @@
 import test_tabs { BrowserTab, css, open_tab }
-import ../page_helpers { drawn_at, open_oval, open_with, spares }
-import ../rules/helpers { fork, long, short }
+import ../page_helpers { drawn_at, enter, open_oval, open_with, spares }
+import ../rules/geometry { pose }
+import ../rules/helpers { empty_table, fork, line, long, short }
 import ../rules/layout { Layout }
 
 with test_tabs
@@ -36,16 +37,14 @@ test "the suggestion under the pointer is drawn, and is laid where it was drawn"
 
 test "a tighter tolerance makes a near miss, which is laid without being joined" {
   tab = search(open_oval())
-  tab.type("Gap allowed", "0.99")
-  tab.press("enter")
+  enter(tab, "Gap allowed", "0.99")
   expect tab.texts(css(".closure .badge")) == ["Fits", "Fits", "Near miss"]
   expect tab.texts(css(".meter.over")) == ["Gap 1.00 mm"]
   tab.click("Lay suggestion 3")
   expect tab.is_visible("Laid, but not joined. The ends still miss by 1.00 mm and 0.00°.")
   expect tab.count(css(".loose-end")) == 2 and tab.count(css(".closure button")) == 0
 
-  tab.type("Gap allowed", "1")
-  tab.press("enter")
+  enter(tab, "Gap allowed", "1")
   tab.click("Join suggestion 1")
   expect tab.count(css(".loose-end")) == 0
 }
@@ -59,8 +58,7 @@ test "a box that can't close the gap says so" {
 
 test "a tolerance that's out of range isn't taken" {
   tab = search(open_oval())
-  tab.type("Gap allowed", each("-1", "21", "", "wide"))
-  tab.press("enter")
+  enter(tab, "Gap allowed", each("-1", "21", "", "wide"))
   tab.reload()
   expect tab.value("Gap allowed") == "2.00"
 }
@@ -69,4 +67,22 @@ test "a first visit opens on the example's gap" {
   tab = open_tab("/")
   tab.click("Lay suggestion 1")
   expect tab.has_text(css(".toast"), "The loop is closed")
+}
+
+test "a kink is judged by the angle allowed, and its bar shows how much of that it uses" {
+  var layout = empty_table()
+  _ = line(edit layout, pose(500.0, 900.0, 0.0), [long])
+  _ = line(edit layout, pose(1100.0, 499.5, 271.5), [long])
+  tab = open_with(layout)
+  tab.click("Loose end 2, on Long")
+  tab.click("Loose end 3, on Long")
+  best = css(".closure:first-child")
+  expect tab.texts(best) == ["1 piece Near miss Lay it Quarter Gap 0.50 mm Angle 1.50°"]
+  expect tab.attribute(css(".closure:first-child .step"), "data-tip") == "Quarter to the left"
+  expect tab.has_text(css(".alert"), "No run of up to 6 spare pieces is within your tolerance.")
+
+  enter(tab, "Angle allowed", "3")
+  expect tab.texts(best) == ["1 piece Fits Lay it Quarter Gap 0.50 mm Angle 1.50°"]
+  bar = tab.attribute(css(".closure:first-child .meter:last-child .bar div"), "style") else ""
+  expect bar.contains("25%")
 }

@@ -1,0 +1,91 @@
+import ./building { pull_apart, snap, take_up }
+import ./closures { suggest }
+import ./fit { perfect }
+import ./helpers { empty_table, line, long, plan_of, quarter, short, fork }
+import ./loops { find_loops }
+import ./sections { section_of, turn }
+
+// The numbers pick from whatever there is at the time.
+type Edit =
+  | add(end: u8, kind: u8, route: u8)
+  | take_up(u8)
+  | uncouple(u8)
+  | turn(u8)
+  | snap(u8)
+  | close(from: u8, to: u8, closure: u8)
+
+fn pick<T: Copy + Owned>(items: [T], number: u8) -> T? {
+  items.get(Int(number) % max(1, items.size))
+}
+
+fn apply(edit plan: Plan, change: Edit) {
+  (ends, pieces) = (plan.layout.loose_ends(), plan.layout.pieces.keys())
+  match change {
+    :add(end, number, route) => {
+      kind = Int(number) % 4
+      step = Step { kind, route: pick(plan.layout.kinds[kind].shape.routes(), route) else return }
+      _ = if pick(ends, end) is some(from) {
+        plan.extend(from, step)
+      } else {
+        plan.start_line(step)
+      }
+    }
+    :take_up(piece) => take_up(edit plan.layout, [pick(pieces, piece) else return])
+    :uncouple(piece) => pull_apart(edit plan.layout, pick(pieces, piece) else return)
+    :turn(piece) => {
+      section = section_of(plan.layout, pick(pieces, piece) else return).pieces()
+      turn(edit plan.layout, section, F64(piece))
+    }
+    :snap(piece) => {
+      section = section_of(plan.layout, pick(pieces, piece) else return).pieces()
+      snap(edit plan.layout, section, 500.0, plan.tolerance)
+    }
+    :close(from, to, closure) =>
+      close(edit plan, pick(ends, from) else return, pick(ends, to) else return, closure)
+  }
+}
+
+// A suggestion can always be laid, and joins the ends just when it said that it would.
+fn close(edit plan: Plan, from: End, to: End, number: u8) {
+  if from == to { return }
+  closure = pick(suggest(plan, from, to).closures, number) else return
+  tip = closure.lay(edit plan.layout, plan.tolerance)
+  expect tip is not none and (plan.layout.partners.get(to) == tip) == closure.fits
+}
+
+test "whatever is done to an oval, track stays rigid and every loop is found" (
+  changes: List<Edit>,
+) {
+  var plan = plan_of(empty_table())
+  (first, last) = line(edit plan.layout, pose(900.0, 500.0, 0.0), [
+    fork,
+    long,
+    quarter,
+    quarter,
+    short,
+    short,
+    fork,
+    quarter,
+    quarter,
+  ])
+  expect plan.layout.join(first, last)
+
+  for change in changes {
+    apply(edit plan, change)
+    layout = plan.layout
+    sections = all_sections(layout)
+    expect sections.all(section => section.links.all(link => link.misfit(layout) == perfect))
+
+    // Euler's formula says how many independent loops there are.
+    found = find_loops(layout, plan.tolerance)
+    expect found.size == layout.partners.size / 2 - layout.pieces.size + sections.size
+    for ring in found {
+      for i, joint in ring.joints {
+        expect layout.partners.get(joint.near) == joint.far
+        expect joint.far.piece == ring.joints[(i + 1) % ring.joints.size].near.piece
+      }
+    }
+  }
+
+  expect json.try_decode<Plan>(json.encode(plan)) == plan
+}

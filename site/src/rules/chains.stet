@@ -34,7 +34,7 @@ pub fn Chains.new(layout: Layout) -> Chains {
 pub fn Chains.longest(self) -> Int { 2 * (@halves.size - 1) }
 
 // Whether there are so many chains of this size that a wide window would take seconds.
-pub fn Chains.is_crowded(self, size: Int) -> Bool { @halves[size / 2].size > 25_000 }
+pub fn Chains.is_crowded(self, size: Int) -> Bool { @halves[size - size / 2].size > 25_000 }
 
 fn moves_in_box(layout: Layout) -> List<Move> {
   var moves = List<Move>()

@@ -24,10 +24,8 @@ pub data Closure {
 // `longest` is the most pieces that were tried together.
 pub data Suggestions { closures: List<Closure>, longest: Int }
 
-// The search looks closely first, since a wide window holds a great many chains. The last one is
-// wider than any tolerance, to find the near misses.
-const window_gaps = [1.0, 5.0, 25.0]
-const window_angle = 12.0
+// This is wider than any tolerance.
+const near_misses = Window { gap: 25.0, angle: 12.0 }
 
 const shortlist_size = 40
 const kept_of_each_size = 3
@@ -110,14 +108,26 @@ data Proposal { rank: Rank, steps: List<Step> }
 
 fn shortlist(plan: Plan, chains: Chains, target: Pose, size: Int) -> List<List<Step>> {
   var best = List<Proposal>()
-  for gap in window_gaps {
-    best = best_in_window(plan, chains, target, size, Window { gap, angle: window_angle })
-    covers_tolerance = F64(plan.tolerance.gap.units) < gap * 100.0
-    has_enough = best.count(it => covers_tolerance or not it.rank.misses) == shortlist_size
-    if has_enough or (covers_tolerance and chains.is_crowded(size)) { break }
+  for window in windows(plan.tolerance, chains.is_crowded(size)) {
+    best = best_in_window(plan, chains, target, size, window)
+    if best.count(proposal => not proposal.rank.misses) == shortlist_size { break }
   }
 
   best.map(proposal => proposal.steps)
+}
+
+// The search looks closely first, since a wide window holds a great many chains. Where it would
+// hold too many, near misses are left out.
+fn windows(tolerance: Tolerance, is_crowded: Bool) -> List<Window> {
+  allowed = Window {
+    gap: F64(tolerance.gap.units + 1) / 100.0,
+    angle: F64(tolerance.angle.units + 1) / 100.0,
+  }
+
+  var found: List<Window> = [Window { ..allowed, gap: 1.0 }]
+  if allowed.gap > 1.0 { found.push(allowed) }
+  if not is_crowded { found.push(near_misses) }
+  found
 }
 
 fn best_in_window(

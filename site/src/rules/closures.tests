@@ -85,3 +85,13 @@ test "a closure that's in trouble says why, and comes after those that aren't" {
   found = suggest(plan, from, to).closures.map(it => (it.parts()[0], it.obstacle))
   expect found == [(long, none), (short, none), (fork, some(obstacle))]
 }
+
+test "a crowded box still yields a closure of six at the very edge of the tolerance" {
+  var (plan, from, to) = two_straights(1202.0, 1.0)
+  for i in 0..50 {
+    plan.layout.add_kind(Kind { name: "Filler", shape: :straight(F64(i + 20)), owned: 6 })
+  }
+
+  expect plan.layout.set_owned(fork, 0) and Chains(plan.layout).is_crowded(6)
+  expect summary(plan, from, to) == ["Long Long Long Long Long Long: 2.00 1.00 fits"]
+}

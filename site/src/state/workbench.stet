@@ -94,8 +94,9 @@ pub fn choose_nothing() {
 }
 
 // The oldest choices make room.
-pub fn choose_too(ends: List<End>) {
-  all = @chosen + ends
+pub fn choose_too(ends: [End]) {
+  var all = copy @chosen
+  all.extend(ends)
   choose(all[max(0, all.size - 2)..])
 }
 

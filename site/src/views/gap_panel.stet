@@ -60,7 +60,7 @@ view ToleranceFields() {
 view Results(found: Suggestions) {
   if found.closures.is_empty() {
     <p class="alert warning">
-      "No run of up to {found.longest} spare pieces comes near. Build the ends closer together, or take up a piece to give the search more room."
+      "No run of up to {found.longest} spare pieces joins them. Build the ends closer together, or take up a piece to give the search more room."
     </p>
   } else if not found.closures.any(closure => closure.fits) {
     <p class="alert warning">

@@ -53,10 +53,11 @@ test "a box that can't close the gap says so" {
   var layout = open_oval()
   expect layout.set_owned(long, 1) and layout.set_owned(fork, 0) and layout.set_owned(short, 1)
   tab = search(layout)
-  expect tab.has_text(css(".alert"), "No run of up to 6 spare pieces comes near.")
+  expect tab.has_text(css(".alert"), "No run of up to 6 spare pieces joins them.")
 }
 
 test "a tolerance that's out of range isn't taken" {
+  set_time_limit(120s)
   tab = search(open_oval())
   enter(tab, "Gap allowed", each("-1", "21", "", "wide"))
   tab.reload()

@@ -1,6 +1,6 @@
 import json
 import test_tabs { BrowserTab, css, open_blank_tab }
-import ./rules/geometry { pose }
+import ./rules/geometry { Point, point, pose }
 import ./rules/helpers { empty_table, line, long, plan_of, quarter, short }
 import ./rules/layout { Layout }
 
@@ -37,6 +37,14 @@ pub fn open_checks(tab: BrowserTab) { tab.click(css("[role=tab]", showing: "Chec
 // Whether a piece is drawn with its entry there.
 pub fn drawn_at(tab: BrowserTab, x: Int, y: Int, heading: Int) -> Bool {
   tab.count(css(`.piece[transform="` + "translate({x} {y}) rotate({heading})" + `"]`)) == 1
+}
+
+// Where on the table something is drawn.
+pub fn place_of(tab: BrowserTab, selector: Str) -> Point {
+  transform = tab.attribute(css(selector), "transform") else panic("it has no transform")
+  words = transform.replace("(", " ").replace(")", " ")
+  numbers = words.split(' ').list().filter_map(word => word.to_float())
+  point(numbers[0], numbers[1])
 }
 
 pub fn spares(tab: BrowserTab) -> Text { tab.texts(css(".spare")).join(" ") }

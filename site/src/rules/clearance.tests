@@ -68,3 +68,17 @@ fn car_on_circle(radius: F64, angle: F64) -> Pose {
   half = (112.0 / radius).asin().to_degrees()
   car_pose(geometry.direction(angle - half) * radius, geometry.direction(angle + half) * radius)
 }
+
+test "the branch of a left switch is a curve like any other" {
+  var layout = Layout([
+    Kind {
+      name: "Left",
+      shape: :switch(:left, 20.0, Arc { radius: 400.0, sweep: 90.0 }),
+      owned: 1,
+    },
+    Kind { name: "Outer", shape: :curve(Arc { radius: 460.0, sweep: 90.0 }), owned: 1 },
+  ])
+  _ = line(edit layout, pose(0.0, 400.0, 0.0), [0])
+  _ = line(edit layout, pose(460.0, 0.0, 90.0), [1])
+  expect find_scrapes(layout, coach) is [scrape] and scrape.needed.is_near(60.916, 0.001)
+}

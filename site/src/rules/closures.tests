@@ -95,3 +95,18 @@ test "a crowded box still yields a closure of six at the very edge of the tolera
   expect plan.layout.set_owned(fork, 0) and Chains(plan.layout).is_crowded(6)
   expect summary(plan, from, to) == ["Long Long Long Long Long Long: 2.00 1.00 fits"]
 }
+
+test "a longer closure is listed after four short ones only if it fits better" {
+  var (plan, from, to) = two_straights(199.0, 0.0)
+  for extra in [0.2, 0.4, 0.6, 0.8] {
+    plan.layout.add_kind(Kind { name: "Near", shape: :straight(199.0 + extra), owned: 1 })
+  }
+
+  for length in [100.0, 33.0] {
+    plan.layout.add_kind(Kind { name: "Bit", shape: :straight(length), owned: 3 })
+  }
+
+  expect plan.layout.set_owned(short, 0)
+  gaps = suggest(plan, from, to).closures.map(it => "{it.steps.size}: {it.misfit.gap}")
+  expect gaps == ["1: 0.20", "1: 0.40", "1: 0.60", "2: 1.00", "4: 0.00"]
+}

@@ -42,3 +42,17 @@ test "a circle doesn't collide with itself, and nor do the legs of a shallow swi
   expect attach_all(edit layout, End { ..first, port: :branch }, [forward(long)]) is not none
   expect all_collisions(layout) == []
 }
+
+test "legs that are still touching well past their switch do collide" {
+  var layout = Layout([
+    Kind {
+      name: "Slight",
+      shape: :switch(:right, 175.0, Arc { radius: 10_000.0, sweep: 1.0 }),
+      owned: 1,
+    },
+    Kind { name: "Meter", shape: :straight(1000.0), owned: 2 },
+  ])
+  (first, _) = line(edit layout, origin, [0, 1])
+  expect attach_all(edit layout, End { ..first, port: :branch }, [forward(1)]) is not none
+  expect all_collisions(layout) is [spot] and spot.x.is_near(350.0, 9.0)
+}

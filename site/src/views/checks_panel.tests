@@ -1,6 +1,6 @@
 import test_tabs { BrowserTab, css, open_tab }
-import ../page_helpers { closed_oval, enter, open_checks, open_oval, open_with }
-import ../rules/geometry { pose }
+import ../page_helpers { closed_oval, enter, open_checks, open_oval, open_with, place_of }
+import ../rules/geometry { distance, point, pose }
 import ../rules/helpers { line, long }
 
 with test_tabs
@@ -15,6 +15,7 @@ test "a loop is called closed only while the tolerance allows its gap" {
   enter(tab, "Gap allowed", "0.5")
   expect tab.texts(css("[role=tab]")) == ["Close a gap", "Checks 1"]
   expect tab.texts(css(".flag")) == ["Not closed"]
+  expect distance(place_of(tab, ".flag"), point(800.0, 100.0)) <= 1.0
   open_checks(tab)
   expect tab.texts(css(".loop")) == ["Circuit 1 2.91 m Not closed Gap 1.00 mm Angle 0.00°"]
 }
@@ -28,6 +29,16 @@ test "the example's double curve is too tight for its car, but not for a shorter
     "Scrape 1 2.2 mm too close The tracks are 61.8 mm apart, center to center, and two cars need 64.0 mm.",
   ]
   expect tab.count(css(".scraping")) == 2
+
+  // The cars' middles are √(360² - 109²) and √(421.88² - 109²) from the center of the curves.
+  radii = [1, 2].map(n => {
+    distance(place_of(tab, ":nth-child({n} of .scraping)"), point(1879.07, 540.0)).round()
+  })
+
+  expect radii.has(343.0) and radii.has(408.0)
+
+  enter(tab, "Width", "40")
+  expect tab.texts(css(".scrape .badge")) == ["6.0 mm too close"]
   enter(tab, "Length", "200")
   expect tab.is_visible("No scrapes were found between parallel tracks.")
     and tab.count(css(".scraping")) == 0

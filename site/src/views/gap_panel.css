@@ -24,3 +24,5 @@
   background: var(--floor);
   font-size: 0.8rem;
 }
+
+.step [role=img] { display: flex }

@@ -118,8 +118,10 @@ view StepChip(step: Step) {
 
   <span class="step" data-tip={wording.way(kind, step.route)}>
     {kind.name}
-    if sideways.abs() > 0.0001 {
-      <Icon name={if sideways > 0.0 { icons.corner_up_right } else { icons.corner_up_left }}/>
+    if sideways > 0.0001 {
+      <span role="img" aria-label="to the right"><Icon name={icons.corner_up_right}/></span>
+    } else if sideways < -0.0001 {
+      <span role="img" aria-label="to the left"><Icon name={icons.corner_up_left}/></span>
     }
   </span>
 }

@@ -80,10 +80,22 @@ test "a kink is judged by the angle allowed, and its bar shows how much of that 
   best = css(".closure:first-child")
   expect tab.texts(best) == ["1 piece Near miss Lay it Quarter Gap 0.50 mm Angle 1.50°"]
   expect tab.attribute(css(".closure:first-child .step"), "data-tip") == "Quarter to the left"
+  expect tab.name_of(css(".closure:first-child .step > span")) == "to the left"
   expect tab.has_text(css(".alert"), "No run of up to 6 spare pieces is within your tolerance.")
 
   enter(tab, "Angle allowed", "3")
   expect tab.texts(best) == ["1 piece Fits Lay it Quarter Gap 0.50 mm Angle 1.50°"]
   bar = tab.attribute(css(".closure:first-child .meter:last-child .bar div"), "style") else ""
   expect bar.contains("25%")
+}
+
+test "a suggestion that has no room says why" {
+  (y, verdict) = each((1700.0, "Leaves the table"), (500.0, "Hits other track"))
+  var layout = empty_table()
+  for x in [500.0, 900.0] { _ = line(edit layout, pose(x, y, 0.0), [long]) }
+  for side in [-200.0, 200.0] { _ = line(edit layout, pose(500.0, y + side, 0.0), [long; 3]) }
+  tab = open_with(layout)
+  tab.click("Loose end 2, on Long")
+  tab.click("Loose end 3, on Long")
+  expect tab.texts(css(".closure .badge")) == ["Fits", "Fits", verdict]
 }

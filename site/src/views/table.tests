@@ -1,5 +1,5 @@
 import test_tabs { BrowserTab, css }
-import ../page_helpers { drawn_at, open_oval, open_with, spares }
+import ../page_helpers { drawn_at, open_oval, open_with, place_of, spares }
 import ../rules/geometry { Point, distance, point, pose }
 import ../rules/helpers { empty_table, line, long }
 
@@ -28,10 +28,7 @@ fn select(tab: BrowserTab, x: F64, y: F64) { drag(tab, point(x, y), point(x + 6.
 
 // A pointer lands on a whole pixel, which is about five millimeters here.
 fn is_selected_near(tab: BrowserTab, x: F64, y: F64) -> Bool {
-  transform = tab.attribute(css(".piece.selected"), "transform") else ""
-  numbers =
-    transform.replace("(", " ").replace(")", " ").split(' ').list().filter_map(it => it.to_float())
-  distance(point(numbers[0], numbers[1]), point(x, y)) < 10.0
+  distance(place_of(tab, ".piece.selected"), point(x, y)) < 10.0
 }
 
 test "a section that's dropped near a loose end snaps to it, as one step to undo" {

@@ -66,6 +66,7 @@ pub fn Layout.laid(self, kind: KindId) -> Int { count_of(kind, @pieces) }
 // How many remain in the box.
 pub fn Layout.spare(self, kind: KindId) -> Int {
   claim result >= 0
+  claim result + @pieces.values().count(it => it.kind == kind) == (@kinds.get(kind)?.owned else 0)
 
   if @kinds.get(kind) is some(found) { found.owned - @laid(kind) } else { 0 }
 }

@@ -1,5 +1,5 @@
 /* The frame lets a finger scroll the page, which would cancel a drag. */
-svg { touch-action: none; user-select: none; overflow: visible }
+svg { touch-action: none; margin-inline: auto; user-select: none; overflow: visible }
 .frame { stroke: #a9794a; stroke-linejoin: round }
 .baize { fill: light-dark(#47755a, #2f5240) }
 .grid { fill: none; stroke: rgb(255 255 255 / 0.13) }

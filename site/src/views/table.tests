@@ -118,3 +118,10 @@ test "Escape cancels a drag, and a piece that's put back during one stays gone" 
   tab.pointer_up()
   expect tab.count(css(".piece")) == 2
 }
+
+test "the table is in the middle of a wide window" {
+  tab = two_sections()
+  tab.resize(1900, 800)
+  (drawing, space) = (tab.bounding_box(css("#table")), tab.bounding_box(css("main")))
+  expect (drawing.x + drawing.width / 2.0).is_near(space.x + space.width / 2.0, 1.0)
+}

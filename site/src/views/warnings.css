@@ -1,4 +1,4 @@
-.scraping { --livery: #c62d33 }
+.scraping { --livery: #1d4e89 }
 .extent { stroke: var(--signal-red); stroke-width: 13; stroke-linecap: round }
 .extent, .flag { pointer-events: none }
 circle { fill: rgb(229 72 77 / 0.3); stroke: white; stroke-width: 2.5 }

@@ -20,7 +20,13 @@ h1 {
 /* Where there's no room for the buttons' words, only screen readers get them. */
 @media (max-width: 60rem) {
   header { gap: 0 }
-  header :global(button > span) { position: absolute; width: 1px; overflow: hidden; clip-path: inset(50%) }
+
+  header :global(button > span) {
+    position: absolute;
+    width: 1px;
+    overflow: hidden;
+    clip-path: inset(50%);
+  }
 }
 
 @media (max-width: 34rem) {

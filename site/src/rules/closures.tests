@@ -1,8 +1,12 @@
+import ./building { take_up }
 import ./fit { perfect }
 import ./geometry { pose }
-import ./helpers { empty_table, entry_of, exit_of, fork, line, long, plan_of, put, quarter, short }
-import ./layout { Kind }
+import ./helpers {
+  backward, empty_table, entry_of, exit_of, fork, forward, line, long, plan_of, put, quarter, short,
+}
+import ./layout { Kind, Quantity }
 import ./loops { find_loops }
+import ./shapes { Arc, Length, Shape }
 
 // An oval that lacks one 200 mm straight.
 fn open_oval() -> (Plan, End, End) {
@@ -109,4 +113,124 @@ test "a longer closure is listed after four short ones only if it fits better" {
   expect plan.layout.set_owned(short, 0)
   gaps = suggest(plan, from, to).closures.map(it => "{it.steps.size}: {it.misfit.gap}")
   expect gaps == ["1: 0.20", "1: 0.40", "1: 0.60", "2: 1.00", "4: 0.00"]
+}
+
+// ## Whether a run hits other track
+
+const shallow_switch = Shape.switch(:right, 246.0, Arc { radius: 867.0, sweep: 10.0 })
+const sharper_switch = Shape.switch(:right, 228.6, Arc { radius: 457.2, sweep: 20.0 })
+
+fn straights(owned: Quantity, length: Length) -> Kind {
+  Kind { name: "Straight", shape: :straight(length), owned }
+}
+
+fn quarters(owned: Quantity) -> Kind {
+  Kind { name: "Quarter", shape: :curve(Arc { radius: 400.0, sweep: 90.0 }), owned }
+}
+
+fn build_on(edit layout: Layout, end: End, steps: [Step]) -> End {
+  attach_all(edit layout, end, steps) else panic("the box has run out")
+}
+
+// Each suggestion's number of pieces, what it leaves over, and how it's judged.
+fn verdicts(plan: Plan, from: End, to: End) -> List<Text> {
+  suggest(plan, from, to).closures.map(it => {
+    verdict = if it.fits { it.obstacle?.name else "fits" } else { "misses" }
+    "{it.steps.size}: {it.misfit.gap} {it.misfit.angle} {verdict}"
+  })
+}
+
+fn with_best_laid(plan: Plan, from: End, to: End) -> Plan {
+  var laid = plan
+  expect suggest(plan, from, to).closures[0].lay(edit laid.layout, plan.tolerance) is not none
+  laid
+}
+
+// How many places Checks would report.
+fn collision_count(plan: Plan) -> Int {
+  collisions(plan.layout, plan.layout.pieces.keys(), plan.scale).size
+}
+
+// A switch, with a gap of one 200 mm straight between its branch and the next straight.
+fn gap_at_branch(shape: Shape) -> (Plan, End, End) {
+  var layout = Layout([straights(3, 200.0), Kind { name: "Switch", shape, owned: 1 }])
+  branch = End { piece: put(edit layout, 1, pose(500.0, 500.0, 0.0)), port: :branch }
+  beside = build_on(edit layout, branch, [forward(0)])
+  beyond = build_on(edit layout, beside, [forward(0)])
+  take_up(edit layout, [beside.piece])
+  (plan_of(layout), branch, entry_of(beyond.piece))
+}
+
+// An oval that lacks 200 mm, with 5 mm allowed and only `spares` left in the box.
+fn oval_with(spares: [Kind]) -> (Plan, End, End) {
+  var plan = plan_of(Layout([quarters(4), straights(1, 200.0)] + spares))
+  plan.tolerance.gap = 5
+  (first, last) = line(edit plan.layout, pose(1000.0, 100.0, 0.0), [0, 0, 1, 0, 0])
+  (plan, last, first)
+}
+
+test "a straight fits onto a switch's branch, whichever end is chosen first" {
+  (plan, branch, other) = gap_at_branch(each(shallow_switch, sharper_switch))
+  (from, to) = each((branch, other), (other, branch))
+  expect verdicts(plan, from, to) == ["1: 0.00 0.00 fits"]
+  expect collision_count(with_best_laid(plan, from, to)) == 0
+}
+
+test "a run that's a little long fits, as one that's a little short does" {
+  (plan, a, b) = oval_with([straights(1, each(195.5, 204.5))])
+  (from, to) = each((a, b), (b, a))
+  expect verdicts(plan, from, to) == ["1: 4.50 0.00 fits"]
+  laid = with_best_laid(plan, from, to)
+  expect find_loops(laid.layout, laid.tolerance).map(it => it.is_closed) == [true]
+  expect collision_count(laid) == 0
+}
+
+test "a run that's a little long comes before one of more pieces" {
+  (plan, from, to) = oval_with([straights(1, 204.5), straights(2, 100.0)])
+  expect verdicts(plan, from, to) == ["1: 4.50 0.00 fits", "2: 0.00 0.00 fits"]
+}
+
+test "a full box doesn't crowd out a run that's a little long" {
+  (plan, from, to) = oval_with([204.5, 40.0, 50.0, 60.0, 100.0].map(it => straights(6, it)))
+  expect verdicts(plan, from, to)
+    == ["1: 4.50 0.00 fits", "2: 0.00 0.00 fits", "3: 0.00 0.00 fits", "3: 0.00 0.00 fits"]
+}
+
+test "a run that's too long for the tolerance is a near miss, and isn't joined" {
+  (plan, from, to) = oval_with([straights(1, 205.5)])
+  expect verdicts(plan, from, to) == ["1: 5.50 0.00 misses"]
+  expect with_best_laid(plan, from, to).layout.is_loose(to)
+}
+
+test "a near miss that overlaps the far end comes after one that stops short" {
+  (plan, from, to) = oval_with([straights(1, 205.5), straights(1, 190.0)])
+  expect verdicts(plan, from, to) == ["1: 10.00 0.00 misses", "1: 5.50 0.00 misses"]
+}
+
+test "a run hits track that lies across the gap" {
+  var (plan, a, b) = two_straights(200.0, 0.0)
+  _ = put(edit plan.layout, long, pose(400.0, 400.0, 90.0))
+  for (kind, owned) in [(long, 4), (short, 0), (quarter, 0), (fork, 0)] {
+    expect plan.layout.set_owned(kind, owned)
+  }
+
+  (from, to) = each((a, b), (b, a))
+  expect verdicts(plan, from, to) == ["1: 0.00 0.00 other_track"]
+}
+
+test "the straight that would finish a figure of eight hits the other one" {
+  var layout = Layout([quarters(6), straights(2, 800.0)])
+  (first, middle) = line(edit layout, pose(1500.0, 600.0, 270.0), [0, 0, 0, 1])
+  last = build_on(edit layout, middle, [backward(0); 3])
+  (from, to) = each((first, last), (last, first))
+  expect verdicts(plan_of(layout), from, to) == ["1: 0.00 0.00 other_track"]
+}
+
+test "a run hits the very piece that it starts from or ends on, if it crosses it" {
+  var layout = Layout([quarters(3), straights(2, 800.0), straights(1, 200.0)])
+  crossed = exit_of(put(edit layout, 1, pose(500.0, 800.0, 0.0)))
+  beyond = entry_of(put(edit layout, 2, pose(900.0, 400.0, 270.0)))
+  (from, to) = each((crossed, beyond), (beyond, crossed))
+  expect verdicts(plan_of(layout), from, to) == ["4: 0.00 0.00 other_track"]
+  expect collision_count(with_best_laid(plan_of(layout), from, to)) == 1
 }

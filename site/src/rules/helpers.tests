@@ -41,6 +41,9 @@ pub fn exit_of(piece: PieceId) -> End { End { piece, port: :exit } }
 // A step from a piece's entry to its exit, which takes a curve to the right.
 pub fn forward(kind: KindId) -> Step { Step { kind, route: Route { from: :entry, to: :exit } } }
 
+// The other way round, which takes a curve to the left.
+pub fn backward(kind: KindId) -> Step { Step { kind, route: Route { from: :exit, to: :entry } } }
+
 // Lays a line of pieces forward, and returns its first and last ends, which it leaves loose.
 pub fn line(edit layout: Layout, start: Pose, kinds: [KindId]) -> (End, End) {
   first = put(edit layout, kinds[0], start)

@@ -1,8 +1,10 @@
 import test_tabs { BrowserTab, css, open_tab }
-import ../page_helpers { drawn_at, enter, open_oval, open_with, spares }
+import ../page_helpers { drawn_at, enter, open_checks, open_oval, open_with, spares }
+import ../rules/building { attach_all, take_up }
 import ../rules/geometry { pose }
-import ../rules/helpers { empty_table, fork, line, long, short }
-import ../rules/layout { Layout }
+import ../rules/helpers { empty_table, fork, forward, line, long, put, short }
+import ../rules/layout { End, Kind, Layout }
+import ../rules/shapes { Arc, Shape }
 
 with test_tabs
 
@@ -98,4 +100,39 @@ test "a suggestion that has no room says why" {
   tab.click("Loose end 2, on Long")
   tab.click("Loose end 3, on Long")
   expect tab.texts(css(".closure .badge")) == ["Fits", "Fits", verdict]
+}
+
+test "a straight onto a switch's branch reads Fits from either end, and Checks agrees" {
+  shape = Shape.switch(:right, 246.0, Arc { radius: 867.0, sweep: 10.0 })
+  var layout = Layout([
+    Kind { name: "Long", shape: :straight(200.0), owned: 3 },
+    Kind { name: "Switch", shape, owned: 1 },
+  ])
+  branch = End { piece: put(edit layout, 1, pose(500.0, 500.0, 0.0)), port: :branch }
+  expect attach_all(edit layout, branch, [forward(0); 2]) is not none
+  take_up(edit layout, layout.neighbors(branch.piece))
+
+  tab = open_with(layout)
+  ends = ["Loose end 3, on Switch", "Loose end 4, on Long"]
+  for i in each([0, 1], [1, 0]) { tab.click(ends[i]) }
+  expect tab.texts(css(".closure")) == ["1 piece Fits Lay it Long Gap 0.00 mm Angle 0.00°"]
+  tab.click("Lay suggestion 1")
+  open_checks(tab)
+  expect tab.is_visible("Nothing hangs over the edge or runs into other track.")
+}
+
+test "a straight that's a little long reads Fits, comes first and closes the loop" {
+  var layout = open_oval()
+  expect layout.set_owned(long, 1) and layout.set_owned(fork, 0)
+  layout.add_kind(Kind { name: "Longer", shape: :straight(204.5), owned: 1 })
+  tab = search(layout)
+  enter(tab, "Gap allowed", "5")
+  expect tab.texts(css(".closure")) == [
+    "1 piece Fits Lay it Longer Gap 4.50 mm Angle 0.00°",
+    "2 pieces Fits Lay it Short Short Gap 1.00 mm Angle 0.00°",
+  ]
+  tab.click("Lay suggestion 1")
+  expect tab.is_visible("The loop is closed, with 4.50 mm and 0.00° left over.")
+  open_checks(tab)
+  expect tab.is_visible("Nothing hangs over the edge or runs into other track.")
 }

@@ -1,4 +1,6 @@
+import random { Rng }
 import ./building { take_up }
+import ./encounters { find_encounters }
 import ./fit { perfect }
 import ./geometry { pose }
 import ./helpers {
@@ -6,6 +8,7 @@ import ./helpers {
 }
 import ./layout { Kind, Quantity }
 import ./loops { find_loops }
+import ./sections { carry, section_of }
 import ./shapes { Arc, Length, Shape }
 
 // An oval that lacks one 200 mm straight.
@@ -233,4 +236,84 @@ test "a run hits the very piece that it starts from or ends on, if it crosses it
   (from, to) = each((crossed, beyond), (beyond, crossed))
   expect verdicts(plan_of(layout), from, to) == ["4: 0.00 0.00 other_track"]
   expect collision_count(with_best_laid(plan_of(layout), from, to)) == 1
+}
+
+fn give_or_take(edit rng: Rng, most: F64) -> F64 { most * (2.0 * rng.float() - 1.0) }
+
+// Anywhere within `reach` of `center` each way, and turned by up to `angle`.
+fn pose_near(edit rng: Rng, center: Pose, reach: F64, angle: F64) -> Pose {
+  center.then(
+    pose(
+      give_or_take(edit rng, reach),
+      give_or_take(edit rng, reach),
+      give_or_take(edit rng, angle),
+    )
+  )
+}
+
+fn random_step(edit rng: Rng, layout: Layout) -> Step {
+  kind = rng.below(layout.kinds.size)
+  routes = layout.kinds[kind].shape.routes()
+  Step { kind, route: routes[rng.below(routes.size)] }
+}
+
+// A line with sidings, from which up to three pieces have been put back. The track beyond that gap
+// is a little out of line, and stray pieces lie near it.
+fn random_gap(edit rng: Rng) -> (Plan, End, End) {
+  curves = [Arc { radius: 360.0, sweep: 30.0 }, Arc { radius: 100.0, sweep: 90.0 }]
+  box = [6.0, 30.0, 200.0, 204.5].map(it => Shape.straight(it))
+    + curves.map(it => Shape.curve(it))
+    + [shallow_switch, sharper_switch]
+  var layout = Layout(box.map(shape => Kind { name: "Piece", shape, owned: 99 }))
+
+  var tips: List<End> = [exit_of(put(edit layout, 0, pose(1500.0, 1000.0, 0.0)))]
+  for i in 0..3 + rng.below(3) {
+    step = random_step(edit rng, layout)
+    tips.push(build_on(edit layout, tips[i], [step]))
+  }
+
+  for end in layout.loose_ends() {
+    step = random_step(edit rng, layout)
+    if rng.chance(0.5) { _ = build_on(edit layout, end, [step]) }
+  }
+
+  run = tips[2..tips.size - 1]
+  (from, to) = (tips[1], layout.partners[run[run.size - 1]])
+  take_up(edit layout, run.map(end => end.piece))
+
+  (beyond, was) = (section_of(layout, to.piece).pieces(), layout.end_pose(to))
+  carry(edit layout, beyond, was, pose_near(edit rng, was, 8.0, 4.0))
+  for end in [from, to] {
+    (kind, near) = (rng.below(box.size), layout.end_pose(end))
+    if rng.chance(0.5) {
+      _ = put(edit layout, kind, pose_near(edit rng, near, 80.0, 180.0))
+    }
+  }
+
+  for kind in 0..box.size {
+    expect layout.set_owned(kind, layout.laid(kind) + 1 + rng.below(2))
+  }
+
+  plan = Plan {
+    ..plan_of(layout),
+    scale: if rng.chance(0.5) { :ho } else { :n },
+    tolerance: Tolerance { gap: 12, angle: 5 },
+  }
+
+  if rng.chance(0.5) { (plan, from, to) } else { (plan, to, from) }
+}
+
+test "a run is said to hit other track just when Checks finds that once it's laid" (seed: u32) {
+  var rng = random.new(seed)
+  (plan, from, to) = random_gap(edit rng)
+  for closure in suggest(plan, from, to).closures {
+    if not closure.fits or closure.obstacle == :table_edge { continue }
+    var laid = copy plan.layout
+    expect closure.lay(edit laid, plan.tolerance) is not none
+
+    // Checks reports these, gathered into places.
+    overlaps = find_encounters(laid, laid.pieces.keys(), plan.scale.bed)
+    hits = overlaps.any(it => [it.a, it.b].any(spot => not plan.layout.pieces.has(spot.piece)))
+    expect (closure.obstacle == :other_track) == hits
+  }
 }

@@ -221,6 +221,26 @@ test "a run hits track that lies across the gap" {
   expect verdicts(plan, from, to) == ["1: 0.00 0.00 other_track"]
 }
 
+test "a run hits a siding that ends against its side" {
+  var (plan, a, b) = two_straights(200.0, 0.0)
+  _ = put(edit plan.layout, long, pose(400.0, 510.0, 90.0))
+  expect plan.layout.set_owned(short, 0) and plan.layout.set_owned(fork, 0)
+  (from, to) = each((a, b), (b, a))
+  expect collision_count(with_best_laid(plan, from, to)) == 1
+  expect verdicts(plan, from, to) == ["1: 0.00 0.00 other_track"]
+}
+
+test "a run hits the track that laying it would pull it into" {
+  // The older section stays where it is, so the run moves 1.5 mm toward the stray piece.
+  var layout = Layout([straights(3, 200.0), straights(1, 100.0)])
+  older = put(edit layout, 0, pose(500.0, 501.5, 0.0))
+  newer = put(edit layout, 0, pose(100.0, 500.0, 0.0))
+  _ = put(edit layout, 1, pose(350.0, 530.0, 0.0))
+  (plan, from, to) = (plan_of(layout), exit_of(newer), entry_of(older))
+  expect collision_count(with_best_laid(plan, from, to)) == 1
+  expect verdicts(plan, from, to) == ["1: 1.50 0.00 other_track"]
+}
+
 test "the straight that would finish a figure of eight hits the other one" {
   var layout = Layout([quarters(6), straights(2, 800.0)])
   (first, middle) = line(edit layout, pose(1500.0, 600.0, 270.0), [0, 0, 0, 1])

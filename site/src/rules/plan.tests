@@ -1,7 +1,7 @@
 import ./building { pull_apart, snap, take_up }
 import ./closures { suggest }
 import ./fit { perfect }
-import ./helpers { empty_table, line, long, plan_of, quarter, short, fork }
+import ./helpers { empty_table, forward, line, long, plan_of, put, quarter, short, fork }
 import ./loops { find_loops }
 import ./sections { section_of, turn }
 
@@ -88,4 +88,11 @@ test "whatever is done to an oval, track stays rigid and every loop is found" (
   }
 
   expect json.try_decode<Plan>(json.encode(plan)) == plan
+}
+
+test "a new line isn't started with other track ending against its side" {
+  var plan = plan_of(empty_table())
+  _ = put(edit plan.layout, long, pose(1300.0, 40.0, 90.0))
+  expect plan.start_line(forward(long)) is not none
+  expect tabletop.collisions(plan.layout, plan.layout.pieces.keys(), plan.scale) == []
 }

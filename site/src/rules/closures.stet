@@ -6,7 +6,7 @@ import ./fit { Misfit, Tolerance, misfit_between }
 import ./geometry { Pose, turn_between }
 import ./layout { End, KindId, Layout, Piece, PieceId }
 import ./plan { Plan }
-import ./sections { tighten }
+import ./sections { Joint, tighten }
 import ./tabletop { collisions, overhanging }
 
 pub type Obstacle = table_edge | other_track
@@ -168,7 +168,7 @@ fn try_out(plan: Plan, from: End, to: End, steps: [Step]) -> Closure? {
     pieces: added.map(piece => trial.pieces[piece]),
     misfit,
     fits: plan.tolerance.allows(misfit),
-    obstacle: obstacle_to(plan, trial, added),
+    obstacle: obstacle_to(plan, trial, added, Joint { near: tip, far: to }),
   }
 }
 
@@ -182,10 +182,24 @@ fn new_pieces(before: Layout, after: Layout) -> List<PieceId> {
   after.pieces.keys().filter(piece => not before.pieces.has(piece))
 }
 
-fn obstacle_to(plan: Plan, trial: Layout, added: [PieceId]) -> Obstacle? {
+// `trial` has the pieces `added`, with their `last` joint still to be made.
+fn obstacle_to(plan: Plan, trial: Layout, added: [PieceId], last: Joint) -> Obstacle? {
   if not overhanging(trial, added, plan.table, plan.scale).is_empty() { return :table_edge }
-  if not collisions(trial, added, plan.scale).is_empty() { return :other_track }
+  if hits_other_track(plan, trial, added, last) { return :other_track }
   none
+}
+
+fn hits_other_track(plan: Plan, trial: Layout, added: [PieceId], last: Joint) -> Bool {
+  // A near miss is only ranked by this, and is judged as it lies.
+  if not plan.tolerance.allows(last.misfit(trial)) {
+    return not collisions(trial, added, plan.scale).is_empty()
+  }
+
+  // Joints decide which tracks may touch, and making one can move a section. So this looks at the
+  // table that Checks would see.
+  var laid = copy trial
+  join_up(edit laid, added, last, plan.tolerance)
+  not collisions(laid, added, plan.scale).is_empty()
 }
 
 // Lays the pieces, and returns the end of the last one. That's joined up only if it's within the
@@ -193,11 +207,15 @@ fn obstacle_to(plan: Plan, trial: Layout, added: [PieceId]) -> Obstacle? {
 pub fn Closure.lay(self, edit layout: Layout, tolerance: Tolerance) -> End? {
   before = copy layout
   tip = try attach_all(edit layout, @from, @steps)
-  if tolerance.allows(misfit_between(layout.end_pose(tip), layout.end_pose(@to))) {
-    _ = layout.join(tip, @to)
+  join_up(edit layout, new_pieces(before, layout), Joint { near: tip, far: @to }, tolerance)
+  tip
+}
+
+fn join_up(edit layout: Layout, added: [PieceId], last: Joint, tolerance: Tolerance) {
+  if tolerance.allows(last.misfit(layout)) {
+    _ = layout.join(last.near, last.far)
     tighten(edit layout)
   }
 
-  join_meeting_ends(edit layout, new_pieces(before, layout), tolerance)
-  tip
+  join_meeting_ends(edit layout, added, tolerance)
 }

@@ -7,7 +7,7 @@ import ./geometry { Pose, turn_between }
 import ./layout { End, KindId, Layout, Piece, PieceId }
 import ./plan { Plan }
 import ./sections { Joint, tighten }
-import ./tabletop { collisions, overhanging }
+import ./tabletop { any_collides, collisions, overhanging }
 
 pub type Obstacle = table_edge | other_track
 
@@ -199,7 +199,7 @@ fn hits_other_track(plan: Plan, trial: Layout, added: [PieceId], last: Joint) ->
   // table that Checks would see.
   var laid = copy trial
   join_up(edit laid, added, last, plan.tolerance)
-  not collisions(laid, added, plan.scale).is_empty()
+  any_collides(laid, added, plan.scale)
 }
 
 // Lays the pieces, and returns the end of the last one. That's joined up only if it's within the

@@ -6,7 +6,7 @@ import ./fit { Tolerance }
 import ./geometry { origin, pose }
 import ./layout { End, Layout }
 import ./sections { all_sections, center_of, slide }
-import ./tabletop { Scale, Side, Tabletop, collisions }
+import ./tabletop { Scale, Side, Tabletop, any_collides }
 
 pub data Plan { table: Tabletop, scale: Scale, tolerance: Tolerance, car: Car, layout: Layout }
 pub Plan is Json
@@ -25,7 +25,7 @@ pub fn Plan.start_line(edit self, step: Step) -> End? {
   for row in 2..15 {
     start = pose(F64(@table.width) * 0.4, F64(@table.depth) * F64(row) / 16.0, 0.0)
     @layout.set_pose(piece, @layout.kind_of(piece).shape.pose_against(step.route.from, start))
-    if collisions(@layout, [piece], @scale).is_empty() { break }
+    if not any_collides(@layout, [piece], @scale) { break }
   }
 
   End { piece, port: step.route.to }

@@ -1,6 +1,6 @@
 // The table, and whether the track has room on it.
 import json { Json }
-import ./encounters { find_encounters, station_spacing, stretches }
+import ./encounters { find_encounters, has_encounter, station_spacing, stretches }
 import ./geometry { Lane, Point, point, pose }
 import ./layout { Layout, PieceId }
 
@@ -43,9 +43,15 @@ pub fn overhanging(
   pieces.filter(piece => not layout.lanes_of(piece).all(lane => table.carries(lane, scale)))
 }
 
-// One point for each place where one of `pieces` runs into other track.
+// One point for each place where one of `pieces` runs into other track. That leaves out other track
+// that ends against their sides, so ask `any_collides` whether they're clear.
 pub fn collisions(layout: Layout, pieces: [PieceId], scale: Scale) -> List<Point> {
   stretches(layout, find_encounters(layout, pieces, scale.bed)).filter_map(stretch => {
     stretch.min_by(encounter => encounter.spacing).map(closest => closest.a.pose().at)
   })
+}
+
+// Whether one of `pieces` has a part in any of the whole table's collisions.
+pub fn any_collides(layout: Layout, pieces: [PieceId], scale: Scale) -> Bool {
+  has_encounter(layout, pieces, scale.bed)
 }

@@ -81,14 +81,24 @@ fn worth_showing(closures: [Closure]) -> List<Closure> {
 pub fn Closure.is_sound(self) -> Bool { @fits and @obstacle is none }
 
 // The kinds that it takes from the box, whatever their order.
-fn Closure.parts(self) -> List<KindId> { @steps.map(step => step.kind).sorted() }
+fn Closure.parts(self) -> List<KindId> { parts_of(@steps) }
+
+fn parts_of(steps: [Step]) -> List<KindId> { steps.map(step => step.kind).sorted() }
 
 fn best_of_size(plan: Plan, from: End, to: End, chains: Chains, size: Int) -> List<Closure> {
   claim every closure in result { is_honest(closure, plan) }
 
   target = plan.layout.end_pose(from).step_to(plan.layout.end_pose(to))
-  var tried =
-    shortlist(plan, chains, target, size).filter_map(steps => try_out(plan, from, to, steps))
+  var tried = List<Closure>()
+  for steps in shortlist(plan, chains, target, size) {
+    invariant every closure in tried { is_honest(closure, plan) }
+
+    // A trial goes over the whole table, so none is spent on a run that couldn't be kept.
+    if tried.count(it => it.is_sound()) == kept_of_each_size { break }
+    if tried.any(it => it.is_sound() and it.parts() == parts_of(steps)) { continue }
+    if try_out(plan, from, to, steps) is some(closure) { tried.push(closure) }
+  }
+
   tried.sort_by(closure => (not closure.fits, closure.obstacle is not none))
 
   var kept = List<Closure>()

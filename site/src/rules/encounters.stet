@@ -62,18 +62,28 @@ fn Track.compare(self, other: Track) -> List<Encounter> {
 
 // The places where the center line of one of `pieces` is closer than `limit` to some other track's.
 pub fn find_encounters(layout: Layout, pieces: [PieceId], limit: F64) -> List<Encounter> {
-  encounters_between(layout, tracks_of(layout, pieces), tracks_of(layout, layout.pieces.keys()), limit)
+  encounters_between(
+    layout,
+    tracks_of(layout, pieces),
+    tracks_of(layout, layout.pieces.keys()),
+    limit,
+  )
 }
 
-// Whether one of `pieces` is on either side of an encounter. Where one track ends against the side of
-// another, only the first has anything straight across from it, so this looks both ways.
+// Whether one of `pieces` is on either side of an encounter. Where one track ends against the side
+// of another, only the first has anything straight across from it, so this looks both ways.
 pub fn has_encounter(layout: Layout, pieces: [PieceId], limit: F64) -> Bool {
   (own, all) = (tracks_of(layout, pieces), tracks_of(layout, layout.pieces.keys()))
   not encounters_between(layout, own, all, limit).is_empty()
     or not encounters_between(layout, all, own, limit).is_empty()
 }
 
-fn encounters_between(layout: Layout, tracks: [Track], others: [Track], limit: F64) -> List<Encounter> {
+fn encounters_between(
+  layout: Layout,
+  tracks: [Track],
+  others: [Track],
+  limit: F64,
+) -> List<Encounter> {
   var found = List<Encounter>()
   for track in tracks {
     neighbors = layout.neighbors(track.piece)

@@ -17,3 +17,22 @@ test "the gap and the angle both have to be within the tolerance" {
 }
 
 expect misfit_between(origin, pose(F64.nan(), 0.0, 180.0)).gap > 1000
+expect misfit_between(origin, pose(each(1e7, 1e300), 0.0, 180.0)).gap > 1000
+
+test "a known gap and kink are read back, whichever way the ends lie" (
+  gap: u16,
+  kink: i16,
+  heading: i16,
+  toward: u8,
+) {
+  (apart, bent) = (F64(gap) / 100.0, Int(kink) % 18_000)
+  a = pose(700.0, -40.0, F64(heading))
+  b = pose(
+    700.0 + apart * F64(toward).cos(),
+    -40.0 + apart * F64(toward).sin(),
+    F64(heading) - 180.0 + F64(bent) / 100.0,
+  )
+
+  expected = Misfit { gap: Hundredths.units(gap), angle: Hundredths.units(bent.abs()) }
+  expect misfit_between(a, b) == expected and misfit_between(b, a) == expected
+}

@@ -1,18 +1,57 @@
 // What a person does with track: adding to a line, pushing sections together and taking pieces up.
 import ./fit { Tolerance, misfit_between }
 import ./geometry { Pose, distance }
-import ./layout { End, KindId, Layout, PieceId }
+import ./layout { End, Kind, KindId, Layout, PieceId }
 import ./sections { Joint, carry, tighten }
-import ./shapes { Route }
+import ./shapes { Route, Shape }
 
 // A piece from the box, and which way round it goes.
 pub data Step { kind: KindId, route: Route }
 
 pub fn uses_of(kind: KindId, steps: [Step]) -> Int { steps.count(step => step.kind == kind) }
 
+// Where a run ends, if its first piece is pushed fully home at `start`, and each of the others
+// against the one before.
+pub spec fn end_of_run(kinds: Map<KindId, Kind>, start: Pose, steps: [Step]) -> Pose? {
+  step = steps.last() else return start
+  before = try end_of_run(kinds, start, steps[..steps.size - 1])
+  end_of_piece((try kinds.get(step.kind)).shape, before, step.route)
+}
+
+pub spec fn end_of_piece(shape: Shape, start: Pose, route: Route) -> Pose {
+  shape.pose_against(route.from, start).then(shape.port_pose(route.to))
+}
+
+// Track has only been added. Nothing that was there has moved or come apart.
+pub spec fn is_built_on(before: Layout, after: Layout) -> Bool {
+  identical(after.kinds, before.kinds)
+    and (every id, piece in before.pieces { identical(after.pieces.get(id), some(piece)) })
+    and every end, other in before.partners { after.partners.get(end) == other }
+}
+
 // Joins a new piece to a loose end, and returns its far end. If the end isn't loose or the box has
 // run out, nothing changes.
 pub fn attach(edit layout: Layout, end: End, step: Step) -> End? {
+  claim (result is none) == (not old layout.is_loose(end) or old layout.spare(step.kind) == 0)
+  claim if result is none { identical(layout, old layout) }
+  claim is_built_on(old layout, layout)
+  claim if result is some(tip) {
+    layout.pieces.has(tip.piece)
+      and not (old layout).pieces.has(tip.piece)
+      and layout.partners.get(end) == End { ..tip, port: step.route.from }
+  }
+
+  claim if result is some(tip) {
+    shape = layout.kinds[step.kind].shape
+    identical(layout.end_pose(tip), end_of_piece(shape, old layout.end_pose(end), step.route))
+  }
+
+  claim if result is not none {
+    every kind: KindId {
+      layout.spare(kind) == old layout.spare(kind) - uses_of(kind, [step])
+    }
+  }
+
   if not layout.is_loose(end) { return none }
 
   shape = (try layout.kinds.get(step.kind)).shape
@@ -33,8 +72,24 @@ pub fn attach_all(edit layout: Layout, end: End, steps: [Step]) -> End? {
     }
   }
 
+  claim is_built_on(old layout, layout)
+  claim if result is some(tip) and (old layout).pieces.has(end.piece) {
+    identical(some(layout.end_pose(tip)), end_of_run(layout.kinds, old layout.end_pose(end), steps))
+  }
+
   var trial = layout, tip = end
-  for step in steps { tip = try attach(edit trial, tip, step) }
+  for at, step in steps {
+    invariant is_built_on(layout, trial)
+    invariant if layout.pieces.has(end.piece) {
+      identical(
+        some(trial.end_pose(tip)),
+        end_of_run(layout.kinds, layout.end_pose(end), steps[..at]),
+      )
+    }
+
+    tip = try attach(edit trial, tip, step)
+  }
+
   layout = trial
   tip
 }

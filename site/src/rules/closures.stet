@@ -1,6 +1,6 @@
 // Suggests ways to join two loose ends. The search proposes chains, and each is then laid on a copy
 // of the table and measured there, so a suggestion shows what would really happen.
-import ./building { Step, attach_all, join_meeting_ends, uses_of }
+import ./building { Step, attach_all, end_of_run, join_meeting_ends, uses_of }
 import ./chains { Chains, Window }
 import ./fit { Misfit, Tolerance, misfit_between }
 import ./geometry { Pose, turn_between }
@@ -43,6 +43,11 @@ pub fn suggest(plan: Plan, from: End, to: End) -> Suggestions {
     it.fits == (it.misfit.gap <= plan.tolerance.gap and it.misfit.angle <= plan.tolerance.angle)
   }
 
+  // Its gap and angle are measured from where its pieces would really end, to the chosen end.
+  claim every closure in result.closures {
+    closure.from == from and closure.to == to and is_measured_on(plan.layout, closure)
+  }
+
   chains = Chains(plan.layout)
   var all = List<Closure>()
   for size in 0..=chains.longest() { all += best_of_size(plan, from, to, chains, size) }
@@ -50,9 +55,19 @@ pub fn suggest(plan: Plan, from: End, to: End) -> Suggestions {
   Suggestions { closures: worth_showing(all), longest: chains.longest() }
 }
 
-// The two claims above, as each stage of the search passes them on.
-spec fn is_honest(closure: Closure, plan: Plan) -> Bool {
-  closure.fits == plan.tolerance.allows(closure.misfit)
+pub spec fn is_measured_on(layout: Layout, closure: Closure) -> Bool {
+  layout.pieces.has(closure.from.piece)
+    and layout.pieces.has(closure.to.piece)
+    and end_of_run(layout.kinds, layout.end_pose(closure.from), closure.steps) is some(end)
+    and closure.misfit == misfit_between(end, layout.end_pose(closure.to))
+}
+
+// The claims of `suggest`, as each stage of the search passes them on.
+spec fn is_honest(closure: Closure, plan: Plan, from: End, to: End) -> Bool {
+  closure.from == from
+    and closure.to == to
+    and is_measured_on(plan.layout, closure)
+    and closure.fits == plan.tolerance.allows(closure.misfit)
     and every kind: KindId { uses_of(kind, closure.steps) <= plan.layout.spare(kind) }
 }
 
@@ -86,12 +101,12 @@ fn Closure.parts(self) -> List<KindId> { parts_of(@steps) }
 fn parts_of(steps: [Step]) -> List<KindId> { steps.map(step => step.kind).sorted() }
 
 fn best_of_size(plan: Plan, from: End, to: End, chains: Chains, size: Int) -> List<Closure> {
-  claim every closure in result { is_honest(closure, plan) }
+  claim every closure in result { is_honest(closure, plan, from, to) }
 
   target = plan.layout.end_pose(from).step_to(plan.layout.end_pose(to))
   var tried = List<Closure>()
   for steps in shortlist(plan, chains, target, size) {
-    invariant every closure in tried { is_honest(closure, plan) }
+    invariant every closure in tried { is_honest(closure, plan, from, to) }
 
     // A trial goes over the whole table, so none is spent on a run that couldn't be kept.
     if tried.count(it => it.is_sound()) == kept_of_each_size { break }
@@ -163,7 +178,8 @@ fn best_in_window(
 }
 
 fn try_out(plan: Plan, from: End, to: End, steps: [Step]) -> Closure? {
-  claim if result is some(closure) { is_honest(closure, plan) }
+  proved require plan.layout.pieces.has(from.piece), plan.layout.pieces.has(to.piece)
+  claim if result is some(closure) { is_honest(closure, plan, from, to) }
 
   var trial = copy plan.layout
   tip = try attach_all(edit trial, from, steps)

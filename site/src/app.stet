@@ -1,12 +1,24 @@
 // A planner for a tabletop railway, which finds the spare pieces that will close a loop.
 import widgets/toasts
 import widgets/tooltips
+import ./rules/building
+import ./rules/closures
+import ./rules/layout { Layout }
 import ./state/commands
 import ./views/box_tray { BoxTray }
 import ./views/piece_tools { PieceTools }
 import ./views/side_panel { SidePanel }
 import ./views/table { TableView }
 import ./views/top_bar { TopBar }
+
+// The page has no other way to join two ends. The first two of these put the ends together, and the
+// others claim that they already meet within the tolerance.
+claim never uses Layout.join except [
+  building.attach,
+  building.snap,
+  building.join_meeting_ends,
+  closures.join_up,
+]
 
 view Page() {
   <div class="planner" on.keydown={commands.press(event)}>

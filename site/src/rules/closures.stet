@@ -1,12 +1,12 @@
 // Suggests ways to join two loose ends. The search proposes chains, and each is then laid on a copy
 // of the table and measured there, so a suggestion shows what would really happen.
-import ./building { Step, attach_all, end_of_run, join_meeting_ends, uses_of }
+import ./building { Step, attach_all, end_of_run, is_in_box, join_meeting_ends }
 import ./chains { Chains, Window }
 import ./fit { Misfit, Tolerance, misfit_between }
 import ./geometry { Pose, turn_between }
-import ./layout { End, KindId, Layout, Piece, PieceId }
+import ./layout { End, KindId, Layout, Piece, PieceId, has_same_pieces, keeps_joints }
 import ./plan { Plan }
-import ./sections { Joint, tighten }
+import ./sections { Joint, ends_meet, tighten }
 import ./tabletop { any_collides, collisions, overhanging }
 
 pub type Obstacle = table_edge | other_track
@@ -48,6 +48,10 @@ pub fn suggest(plan: Plan, from: End, to: End) -> Suggestions {
     closure.from == from and closure.to == to and is_measured_on(plan.layout, closure)
   }
 
+  claim if plan.layout.is_loose(from) and plan.layout.is_loose(to) and from != to {
+    every closure in result.closures { can_be_laid(plan.layout, closure) }
+  }
+
   chains = Chains(plan.layout)
   var all = List<Closure>()
   for size in 0..=chains.longest() { all += best_of_size(plan, from, to, chains, size) }
@@ -62,13 +66,24 @@ pub spec fn is_measured_on(layout: Layout, closure: Closure) -> Bool {
     and closure.misfit == misfit_between(end, layout.end_pose(closure.to))
 }
 
+// What `suggest` promises, and `lay` relies on.
+pub spec fn can_be_laid(layout: Layout, closure: Closure) -> Bool {
+  layout.is_loose(closure.from)
+    and layout.is_loose(closure.to)
+    and closure.from != closure.to
+    and (closure.from.piece != closure.to.piece or not closure.steps.is_empty())
+    and is_in_box(layout, closure.steps)
+    and is_measured_on(layout, closure)
+}
+
 // The claims of `suggest`, as each stage of the search passes them on.
 spec fn is_honest(closure: Closure, plan: Plan, from: End, to: End) -> Bool {
   closure.from == from
     and closure.to == to
     and is_measured_on(plan.layout, closure)
     and closure.fits == plan.tolerance.allows(closure.misfit)
-    and every kind: KindId { uses_of(kind, closure.steps) <= plan.layout.spare(kind) }
+    and is_in_box(plan.layout, closure.steps)
+    and (from.piece != to.piece or not closure.steps.is_empty())
 }
 
 // Of those that fit, the shortest come first. Of those that miss, the nearest do.
@@ -231,6 +246,27 @@ fn hits_other_track(plan: Plan, trial: Layout, added: [PieceId], last: Joint) ->
 // Lays the pieces, and returns the end of the last one. That's joined up only if it's within the
 // tolerance, so a near miss leaves it loose.
 pub fn Closure.lay(self, edit layout: Layout, tolerance: Tolerance) -> End? {
+  claim if result is none { identical(layout, old layout) }
+  claim keeps_joints(old layout, layout)
+
+  // It takes its steps from the box, and nothing else.
+  claim identical(layout.kinds, old layout.kinds)
+  claim if result is not none {
+    every kind: KindId {
+      layout.spare(kind) == old layout.spare(kind) - @steps.count(step => step.kind == kind)
+    }
+  }
+
+  // Its pieces are pushed fully home, and any other joint is left to `join_up`.
+  claim never uses Layout.join except [attach_all, join_up]
+  claim before join_up(_, _, _, limit) { limit == tolerance }
+
+  // A suggestion can always be laid, and one that's within the tolerance is joined to its end.
+  claim if can_be_laid(old layout, self) { result is not none }
+  claim if can_be_laid(old layout, self) and tolerance.allows(@misfit) {
+    layout.partners.get(@to) == result
+  }
+
   before = copy layout
   tip = try attach_all(edit layout, @from, @steps)
   join_up(edit layout, new_pieces(before, layout), Joint { near: tip, far: @to }, tolerance)
@@ -238,6 +274,15 @@ pub fn Closure.lay(self, edit layout: Layout, tolerance: Tolerance) -> End? {
 }
 
 fn join_up(edit layout: Layout, added: [PieceId], last: Joint, tolerance: Tolerance) {
+  claim before Layout.join(table, a, b) { ends_meet(table, a, b, tolerance) }
+  claim has_same_pieces(old layout, layout) and keeps_joints(old layout, layout)
+  claim if old layout.is_loose(last.near)
+      and old layout.is_loose(last.far)
+      and last.near.piece != last.far.piece
+      and ends_meet(old layout, last.near, last.far, tolerance) {
+    layout.partners.get(last.near) == last.far
+  }
+
   if tolerance.allows(last.misfit(layout)) {
     _ = layout.join(last.near, last.far)
     tighten(edit layout)

@@ -52,6 +52,17 @@ pub proof fn no_end_is_shared(layout: Layout, a: End, b: End, shared: End) {
   claim if layout.partners.get(a) == shared and layout.partners.get(b) == shared { a == b }
 }
 
+// The same pieces are on the table and in the box, though some may have moved.
+pub spec fn has_same_pieces(before: Layout, after: Layout) -> Bool {
+  identical(after.kinds, before.kinds)
+    and (every id: PieceId { after.pieces.get(id)?.kind == before.pieces.get(id)?.kind })
+    and every kind: KindId { after.spare(kind) == before.spare(kind) }
+}
+
+pub spec fn keeps_joints(before: Layout, after: Layout) -> Bool {
+  every end, other in before.partners { after.partners.get(end) == other }
+}
+
 // An empty table, and a box whose kinds are numbered from 0.
 pub fn Layout.new(kinds: [Kind]) -> Layout {
   var layout = Layout { kinds: Map(), pieces: Map(), partners: Map(), next_id: 0 }
@@ -110,7 +121,11 @@ pub fn Layout.place(edit self, kind: KindId, pose: Pose) -> PieceId? {
   id
 }
 
-pub fn Layout.set_pose(edit self, piece: PieceId, pose: Pose) { @pieces[piece].pose = pose }
+pub fn Layout.set_pose(edit self, piece: PieceId, pose: Pose) {
+  claim has_same_pieces(old self, self) and identical(@partners, old @partners)
+
+  @pieces[piece].pose = pose
+}
 
 pub fn Layout.put_back(edit self, piece: PieceId) {
   claim not @pieces.has(piece)

@@ -1,10 +1,10 @@
 // Everything that the owner has entered. This is what's saved, and what Undo brings back.
 import json { Json }
-import ./building { Step, attach, join_meeting_ends }
+import ./building { Step, attach, join_meeting_ends, uses_of }
 import ./clearance { Car }
 import ./fit { Tolerance }
 import ./geometry { origin, pose }
-import ./layout { End, Layout }
+import ./layout { End, KindId, Layout }
 import ./sections { all_sections, center_of, slide }
 import ./tabletop { Scale, Side, Tabletop, any_collides }
 
@@ -13,6 +13,15 @@ pub Plan is Json
 
 // Joins a piece from the box to a loose end, and to whatever else it meets. Returns its far end.
 pub fn Plan.extend(edit self, end: End, step: Step) -> End? {
+  claim before join_meeting_ends(_, _, limit) { limit == old @tolerance }
+  claim if result is none {
+    identical(self, old self)
+  } else {
+    every kind: KindId {
+      @layout.spare(kind) == old @layout.spare(kind) - uses_of(kind, [step])
+    }
+  }
+
   tip = try attach(edit @layout, end, step)
   join_meeting_ends(edit @layout, [tip.piece], @tolerance)
   tip

@@ -1,12 +1,18 @@
 // A section is all the track that's joined together. It's rigid, so it moves as one.
-import ./fit { Misfit, misfit_between }
+import ./fit { Misfit, Tolerance, misfit_between }
 import ./geometry { Point, Pose, average }
-import ./layout { End, Layout, PieceId }
+import ./layout { End, Layout, PieceId, has_same_pieces }
 
 pub data Joint { near: End, far: End }
 
 pub fn Joint.misfit(self, layout: Layout) -> Misfit {
   misfit_between(layout.end_pose(@near), layout.end_pose(@far))
+}
+
+// As they lie now, two ends are within the tolerance in both gap and angle.
+pub spec fn ends_meet(layout: Layout, a: End, b: End, tolerance: Tolerance) -> Bool {
+  misfit = misfit_between(layout.end_pose(a), layout.end_pose(b))
+  misfit.gap <= tolerance.gap and misfit.angle <= tolerance.angle
 }
 
 // The `links` spread out from the root, and each one reaches a new piece at its far end. The joints
@@ -54,6 +60,8 @@ pub fn all_sections(layout: Layout) -> List<Section> {
 // Pushes every link fully home. All of a loop's error is then at its seam, and a loop that has been
 // opened springs back into shape.
 pub fn tighten(edit layout: Layout) {
+  claim has_same_pieces(old layout, layout) and identical(layout.partners, old layout.partners)
+
   for link in all_sections(layout).flat_map(section => section.links) {
     shape = layout.kind_of(link.far.piece).shape
     layout.set_pose(link.far.piece, shape.pose_against(link.far.port, layout.end_pose(link.near)))
@@ -62,6 +70,8 @@ pub fn tighten(edit layout: Layout) {
 
 // Moves some pieces as one, so that whatever was at `from` is at `to`.
 pub fn carry(edit layout: Layout, pieces: [PieceId], from: Pose, to: Pose) {
+  claim has_same_pieces(old layout, layout) and identical(layout.partners, old layout.partners)
+
   for piece in pieces {
     layout.set_pose(piece, to.then(from.step_to(layout.pieces[piece].pose)))
   }

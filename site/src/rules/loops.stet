@@ -2,7 +2,7 @@
 import ./fit { Misfit, Tolerance }
 import ./geometry { Lane }
 import ./layout { Layout, PieceId }
-import ./sections { Joint, Section, all_sections }
+import ./sections { Joint, Section, all_sections, is_joined, is_section_of, reaches }
 import ./shapes { Route }
 
 // A ring of joined track. Its `joints` are in order, starting with its seam. Other files can't make
@@ -12,9 +12,33 @@ pub type Loop {
   pub readonly misfit: Misfit,
   pub readonly is_closed: Bool,
 }
+  claim @joints.size >= 2
+
+// Real joints that lead from piece to piece and back to the start, through no piece twice, and not
+// just out and back through one joint.
+pub spec fn is_ring(layout: Layout, joints: [Joint]) -> Bool {
+  joints.size >= 2
+    and is_path(layout, joints, joints[0].near.piece, joints[0].near.piece)
+    and joints[1].near != joints[0].far
+}
+
+// Each joint starts from the piece that the last one reached, and no piece is reached twice.
+pub spec fn is_path(layout: Layout, joints: [Joint], from: PieceId, to: PieceId) -> Bool {
+  if joints.is_empty() { return from == to }
+
+  joints[0].near.piece == from
+    and joints[joints.size - 1].far.piece == to
+    and (every joint in joints { is_joined(layout, joint) })
+    and (every i in 1..joints.size { joints[i - 1].far.piece == joints[i].near.piece })
+    and every later in 0..joints.size {
+      every earlier in 0..later { joints[earlier].far.piece != joints[later].far.piece }
+    }
+}
 
 // There's one for each seam. Any other way round is made of parts of these.
 pub fn find_loops(layout: Layout, tolerance: Tolerance) -> List<Loop> {
+  claim every ring in result { is_ring(layout, ring.joints) }
+
   claim every ring in result {
     ring.misfit.gap.units == ring.joints.sum(joint => joint.misfit(layout).gap.units)
       and ring.misfit.angle.units == ring.joints.sum(joint => joint.misfit(layout).angle.units)
@@ -33,13 +57,37 @@ pub fn find_loops(layout: Layout, tolerance: Tolerance) -> List<Loop> {
     }
   }
 
-  rings =
-    all_sections(layout).flat_map(section => section.seams.map(seam => ring_through(section, seam)))
-  rings.map(joints => judge(layout, joints, tolerance))
+  var found = List<Loop>()
+  for section in all_sections(layout) {
+    invariant every ring in found { is_judged_fairly(layout, ring, tolerance) }
+
+    for seam in section.seams {
+      invariant every ring in found { is_judged_fairly(layout, ring, tolerance) }
+
+      found.push(judge(layout, ring_through(layout, section, seam), tolerance))
+    }
+  }
+
+  found
+}
+
+// The claims above, for one loop.
+spec fn is_judged_fairly(layout: Layout, ring: Loop, tolerance: Tolerance) -> Bool {
+  is_ring(layout, ring.joints)
+    and ring.misfit.gap.units == ring.joints.sum(joint => joint.misfit(layout).gap.units)
+    and ring.misfit.angle.units == ring.joints.sum(joint => joint.misfit(layout).angle.units)
+    and ring.is_closed == tolerance.allows(ring.misfit)
+    and every joint in ring.joints {
+      joint.misfit(layout).gap <= ring.misfit.gap
+        and joint.misfit(layout).angle <= ring.misfit.angle
+    }
 }
 
 // The errors of all the joints are added up, so none can be hidden by spreading it round the loop.
 fn judge(layout: Layout, joints: [Joint], tolerance: Tolerance) -> Loop {
+  proved require is_ring(layout, joints)
+  claim result.joints == joints and is_judged_fairly(layout, result, tolerance)
+
   misfit = Misfit {
     gap: fit.Hundredths.units(joints.sum(joint => joint.misfit(layout).gap.units)),
     angle: fit.Hundredths.units(joints.sum(joint => joint.misfit(layout).angle.units)),
@@ -48,24 +96,37 @@ fn judge(layout: Layout, joints: [Joint], tolerance: Tolerance) -> Loop {
   Loop { joints, misfit, is_closed: tolerance.allows(misfit) }
 }
 
-fn ring_through(section: Section, seam: Joint) -> List<Joint> {
-  (from_far, from_near) =
-    (links_to_root(section, seam.far.piece), links_to_root(section, seam.near.piece))
-  inward = from_far.filter(link => not from_near.has(link))
-  outward = from_near.filter(link => not from_far.has(link))
-  [seam] + inward.map(link => Joint { near: link.far, far: link.near }) + outward.reversed()
-}
+// Goes toward the root from both sides of the seam, until the two ways meet.
+fn ring_through(layout: Layout, section: Section, seam: Joint) -> List<Joint> {
+  proved require is_section_of(layout, section), section.seams.has(seam)
+  claim is_ring(layout, result)
 
-fn links_to_root(section: Section, start: PieceId) -> List<Joint> {
-  var links = List<Joint>(), piece = start
-  for link in reverse section.links {
-    if link.far.piece == piece {
-      links.push(link)
-      piece = link.near.piece
+  var inward: List<Joint> = [seam], outward = List<Joint>()
+  var ahead = seam.far.piece, behind = seam.near.piece
+  for at, link in reverse section.links {
+    invariant is_path(layout, inward, seam.near.piece, ahead) and inward.first() == seam
+    invariant is_path(layout, outward, behind, seam.near.piece)
+    invariant reaches(section, at, ahead) and reaches(section, at, behind)
+    invariant every i in 0..inward.size - 1 { not reaches(section, at, inward[i].far.piece) }
+    invariant every it in outward { not reaches(section, at, it.far.piece) }
+    invariant every a in inward {
+      every b in outward { a.far.piece != b.far.piece }
+    }
+
+    invariant every i in 1..inward.size { inward[i].near != seam.far }
+    invariant every it in outward { it.near != seam.far }
+
+    if ahead == behind { break }
+    if link.far.piece == ahead {
+      inward.push(Joint { near: link.far, far: link.near })
+      ahead = link.near.piece
+    } else if link.far.piece == behind {
+      outward.insert(0, link)
+      behind = link.near.piece
     }
   }
 
-  links
+  inward + outward
 }
 
 pub fn Loop.pieces(self) -> List<PieceId> { @joints.map(joint => joint.far.piece) }

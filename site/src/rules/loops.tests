@@ -1,6 +1,6 @@
 import ./building { Step, attach_all }
 import ./geometry { distance, origin, pose }
-import ./helpers { empty_table, fork, forward, line, long, quarter, short, usual }
+import ./helpers { empty_table, fork, forward, line, long, put, quarter, short, usual }
 import ./layout { End, Kind }
 import ./shapes { Arc }
 
@@ -75,4 +75,41 @@ test "two switches that are joined leg to leg make a passing loop" {
   expect layout.join(a, b) and layout.join(End { ..a, port: :branch }, End { ..b, port: :branch })
   expect find_loops(layout, usual).map(ring => (ring.form(layout), ring.is_closed))
     == [(:passing, false)]
+}
+
+// Up to twelve switches, all in a heap, and joined in any way at all.
+fn tangle(pairs: [(u8, u8)]) -> Layout {
+  var layout = empty_table()
+  expect layout.set_owned(fork, 12)
+  for i in 0..min(12, pairs.size) { _ = put(edit layout, fork, pose(F64(i % 3), 0.0, 0.0)) }
+  for (a, b) in pairs {
+    ends = layout.loose_ends()
+    if not ends.is_empty() {
+      _ = layout.join(ends[Int(a) % ends.size], ends[Int(b) % ends.size])
+    }
+  }
+
+  layout
+}
+
+// The slow way to tell whether a joint is on a loop: spread out from one side without crossing it.
+fn has_way_round(layout: Layout, near: End, far: End) -> Bool {
+  var reached = Set.of([near.piece])
+  for _ in 0..layout.pieces.size {
+    for end, other in layout.partners {
+      if end != near and reached.has(end.piece) { reached.add(other.piece) }
+    }
+  }
+
+  reached.has(far.piece)
+}
+
+test "a joint is in a listed loop just when there's a way round through it" (
+  pairs: List<(u8, u8)>,
+) {
+  layout = tangle(pairs)
+  listed = find_loops(layout, usual).flat_map(ring => ring.joints)
+  for near, far in layout.partners {
+    expect listed.any(it => it.near == near or it.far == near) == has_way_round(layout, near, far)
+  }
 }

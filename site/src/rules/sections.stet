@@ -21,14 +21,62 @@ pub data Section { root: PieceId, links: List<Joint> = [], seams: List<Joint> = 
 
 pub fn Section.pieces(self) -> List<PieceId> { [@root] + @links.map(link => link.far.piece) }
 
+pub spec fn is_joined(layout: Layout, joint: Joint) -> Bool {
+  layout.partners.get(joint.near) == joint.far
+}
+
+// Whether the first `count` links get as far as a piece.
+pub spec fn reaches(section: Section, count: Int, piece: PieceId) -> Bool {
+  piece == section.root or any i, link in section.links { i < count and link.far.piece == piece }
+}
+
+// The links are a tree of real joints, and each seam is another real joint between two of its
+// pieces.
+pub spec fn is_section_of(layout: Layout, section: Section) -> Bool {
+  (every i, link in section.links {
+    is_joined(layout, link)
+      and reaches(section, i, link.near.piece)
+      and not reaches(section, i, link.far.piece)
+  })
+    and every seam in section.seams {
+      branches_off(layout, section, seam) and reaches(section, section.links.size, seam.far.piece)
+    }
+}
+
+// A real joint that starts from a piece of the section, and isn't one of its links.
+pub spec fn branches_off(layout: Layout, section: Section, joint: Joint) -> Bool {
+  is_joined(layout, joint)
+    and reaches(section, section.links.size, joint.near.piece)
+    and every link in section.links { link.near != joint.near and link.far != joint.near }
+}
+
+spec fn has_no_repeats(joints: [Joint]) -> Bool {
+  every later in 0..joints.size {
+    every earlier in 0..later { joints[earlier].near != joints[later].near }
+  }
+}
+
 fn joints_of(layout: Layout, piece: PieceId) -> List<Joint> {
+  claim every joint in result { is_joined(layout, joint) and joint.near.piece == piece }
+  claim has_no_repeats(result)
+
   layout.ends_of(piece).filter_map(near => some(Joint { near, far: try layout.partners.get(near) }))
 }
 
 // The best joints are followed first, so a loop's seam is its worst one.
 pub fn section_of(layout: Layout, root: PieceId) -> Section {
+  claim is_section_of(layout, result)
+
   var section = Section { root }, reached = Set.of([root]), frontier = joints_of(layout, root)
   while not frontier.is_empty() {
+    invariant every piece: PieceId {
+      reached.has(piece) == reaches(section, section.links.size, piece)
+    }
+
+    invariant is_section_of(layout, section)
+    invariant every waiting in frontier { branches_off(layout, section, waiting) }
+    invariant has_no_repeats(frontier)
+
     frontier.sort_by(joint => joint.misfit(layout).strain())
     joint = frontier.remove(0)
     if reached.has(joint.far.piece) {
@@ -46,6 +94,8 @@ pub fn section_of(layout: Layout, root: PieceId) -> Section {
 
 // Each section's root is its oldest piece.
 pub fn all_sections(layout: Layout) -> List<Section> {
+  claim every section in result { is_section_of(layout, section) }
+
   var sections = List<Section>(), reached = Set<PieceId>()
   for root in layout.pieces.keys().sorted() {
     if reached.has(root) { continue }

@@ -16,7 +16,7 @@ pub live scrapes = find_scrapes(@plan.layout, @plan.car)
 pub live overhanging = tabletop.overhanging(@plan.layout, @pieces, @plan.table, @plan.scale)
 pub live collisions = tabletop.collisions(@plan.layout, @pieces, @plan.scale)
 
-pub live closed_count = @all_loops.count(ring => ring.is_closed)
+live closed_count = @all_loops.count(ring => ring.is_closed)
 
 pub live problem_count =
   @all_loops.size - @closed_count + @scrapes.size + @collisions.size + min(1, @overhanging.size)

@@ -3,8 +3,10 @@
 import widgets/toasts
 import ../rules/building { Step }
 import ../rules/closures { Closure, Suggestions, suggest }
+import ../rules/fit { Misfit }
 import ../rules/layout { End }
-import ./checks
+import ../rules/outcome { outcome_of }
+import ../rules/sections { Joint }
 import ./workbench
 
 var previewed_steps: List<Step>? = none
@@ -26,19 +28,22 @@ pub live previewed: Closure? = if @suggestions is some(found) {
 pub fn preview(closure: Closure) { @previewed_steps = closure.steps }
 
 pub fn lay(closure: Closure) {
-  closed_before = checks.closed_count
   var tip: End? = none
   workbench.change(plan => tip = closure.lay(edit plan.layout, plan.tolerance))
   last = tip else return
   @previewed_steps = none
 
-  leftover = "{closure.misfit.gap} mm and {closure.misfit.angle}°"
-  if workbench.layout.is_loose(last) {
-    workbench.choose([last, closure.to])
-    toasts.show("Laid, but not joined. The ends still miss by {leftover}.", kind: :warning)
-  } else if checks.closed_count > closed_before {
-    toasts.show("The loop is closed, with {leftover} left over.", kind: :success)
-  } else {
-    toasts.show("The two ends are joined.")
+  joint = Joint { near: last, far: closure.to }
+  match outcome_of(workbench.layout, joint, workbench.plan.tolerance) {
+    :closed(ring) =>
+      toasts.show("The loop is closed, with {figures(ring.misfit)} left over.", kind: :success)
+    :joined => toasts.show("The two ends are joined.")
+    :joined_elsewhere => toasts.show("Laid, but it joined up at a different end.", kind: :warning)
+    :missed(misfit) => {
+      workbench.choose([last, closure.to])
+      toasts.show("Laid, but not joined. The ends still miss by {figures(misfit)}.", kind: :warning)
+    }
   }
 }
+
+fn figures(misfit: Misfit) -> Text { "{misfit.gap} mm and {misfit.angle}°" }

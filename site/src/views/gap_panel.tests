@@ -1,8 +1,8 @@
 import test_tabs { BrowserTab, css, open_tab }
-import ../page_helpers { drawn_at, enter, open_checks, open_oval, open_with, spares }
+import ../page_helpers { closed_oval, drawn_at, enter, open_checks, open_oval, open_with, spares }
 import ../rules/building { attach_all, take_up }
 import ../rules/geometry { pose }
-import ../rules/helpers { empty_table, fork, forward, line, long, put, short }
+import ../rules/helpers { empty_table, fork, forward, line, long, put, quarter, short }
 import ../rules/layout { End, Kind, Layout }
 import ../rules/shapes { Arc, Shape }
 
@@ -135,4 +135,54 @@ test "a straight that's a little long reads Fits, comes first and closes the loo
   expect tab.is_visible("The loop is closed, with 4.50 mm and 0.00° left over.")
   open_checks(tab)
   expect tab.is_visible("Nothing hangs over the edge or runs into other track.")
+}
+
+// ## What's said once a suggestion is laid
+
+test "a near miss that lands on some other end isn't said to close the gap" {
+  set_time_limit(120s)
+
+  // B is 10 mm to one side of the end that a Long would meet, which may be the oval's own.
+  var layout = open_oval()
+  if each(false, true) { take_up(edit layout, [layout.pieces.keys()[2]]) }
+  _ = put(edit layout, short, pose(1000.0, 110.0, 0.0))
+  count = layout.loose_ends().size
+  tab = open_with(layout)
+  tab.click("Loose end {count - 2}, on Quarter")
+  tab.press_in("Loose end {count - 1}, on Short", "enter")
+  expect tab.texts(css(".closure"))[0] == "1 piece Near miss Lay it Long Gap 10.00 mm Angle 0.00°"
+  tab.click("Lay suggestion 1")
+  expect tab.is_visible("Laid, but it joined up at a different end.")
+}
+
+test "joining two lines isn't called closing a loop, even beside one that's closed" {
+  var layout = closed_oval()
+  for x in [500.0, 900.0] { _ = put(edit layout, long, pose(x, 1200.0, 0.0)) }
+  tab = open_with(layout)
+  tab.click("Loose end 2, on Long")
+  tab.click("Loose end 3, on Long")
+  tab.click("Lay suggestion 1")
+  expect tab.is_visible("The two ends are joined.")
+}
+
+test "a loop that a switch's other leg closes is reported with its own error" {
+  // A Fork from its branch fits exactly, and its straight leg is a millimeter too long for the
+  // oval.
+  var layout = empty_table()
+  _ = line(edit layout, pose(1000.0, 900.0, 0.0), [
+    quarter,
+    quarter,
+    short,
+    short,
+    quarter,
+    quarter,
+  ])
+  _ = put(edit layout, long, pose(600.0, 300.0, 90.0))
+  expect layout.set_owned(quarter, 4)
+  tab = open_with(layout)
+  tab.click("Loose end 4, on Long")
+  tab.click("Loose end 1, on Quarter")
+  expect tab.texts(css(".closure"))[0] == "1 piece Fits Lay it Fork Gap 0.00 mm Angle 0.00°"
+  tab.click("Lay suggestion 1")
+  expect tab.is_visible("The loop is closed, with 1.00 mm and 0.00° left over.")
 }

@@ -1,6 +1,8 @@
-import random { Rng }
+import random
 import ./building { take_up }
-import ./encounters { find_encounters }
+import ./drawn_gaps {
+  Gap, build_on, checks_would_flag, random_gap, random_gap_in_loop, shallow_switch, sharper_switch,
+}
 import ./fit { perfect }
 import ./geometry { pose }
 import ./helpers {
@@ -8,7 +10,7 @@ import ./helpers {
 }
 import ./layout { Kind, Quantity }
 import ./loops { find_loops }
-import ./sections { carry, section_of }
+import ./outcome { outcome_of }
 import ./shapes { Arc, Length, Shape }
 
 // An oval that lacks one 200 mm straight.
@@ -120,19 +122,12 @@ test "a longer closure is listed after four short ones only if it fits better" {
 
 // ## Whether a run hits other track
 
-const shallow_switch = Shape.switch(:right, 246.0, Arc { radius: 867.0, sweep: 10.0 })
-const sharper_switch = Shape.switch(:right, 228.6, Arc { radius: 457.2, sweep: 20.0 })
-
 fn straights(owned: Quantity, length: Length) -> Kind {
   Kind { name: "Straight", shape: :straight(length), owned }
 }
 
 fn quarters(owned: Quantity) -> Kind {
   Kind { name: "Quarter", shape: :curve(Arc { radius: 400.0, sweep: 90.0 }), owned }
-}
-
-fn build_on(edit layout: Layout, end: End, steps: [Step]) -> End {
-  attach_all(edit layout, end, steps) else panic("the box has run out")
 }
 
 // Each suggestion's number of pieces, what it leaves over, and how it's judged.
@@ -258,82 +253,25 @@ test "a run hits the very piece that it starts from or ends on, if it crosses it
   expect collision_count(with_best_laid(plan_of(layout), from, to)) == 1
 }
 
-fn give_or_take(edit rng: Rng, most: F64) -> F64 { most * (2.0 * rng.float() - 1.0) }
-
-// Anywhere within `reach` of `center` each way, and turned by up to `angle`.
-fn pose_near(edit rng: Rng, center: Pose, reach: F64, angle: F64) -> Pose {
-  center.then(
-    pose(
-      give_or_take(edit rng, reach),
-      give_or_take(edit rng, reach),
-      give_or_take(edit rng, angle),
-    )
-  )
-}
-
-fn random_step(edit rng: Rng, layout: Layout) -> Step {
-  kind = rng.below(layout.kinds.size)
-  routes = layout.kinds[kind].shape.routes()
-  Step { kind, route: routes[rng.below(routes.size)] }
-}
-
-// A line with sidings, from which up to three pieces have been put back. The track beyond that gap
-// is a little out of line, and stray pieces lie near it.
-fn random_gap(edit rng: Rng) -> (Plan, End, End) {
-  curves = [Arc { radius: 360.0, sweep: 30.0 }, Arc { radius: 100.0, sweep: 90.0 }]
-  box = [6.0, 30.0, 200.0, 204.5].map(it => Shape.straight(it))
-    + curves.map(it => Shape.curve(it))
-    + [shallow_switch, sharper_switch]
-  var layout = Layout(box.map(shape => Kind { name: "Piece", shape, owned: 99 }))
-
-  var tips: List<End> = [exit_of(put(edit layout, 0, pose(1500.0, 1000.0, 0.0)))]
-  for i in 0..3 + rng.below(3) {
-    step = random_step(edit rng, layout)
-    tips.push(build_on(edit layout, tips[i], [step]))
-  }
-
-  for end in layout.loose_ends() {
-    step = random_step(edit rng, layout)
-    if rng.chance(0.5) { _ = build_on(edit layout, end, [step]) }
-  }
-
-  run = tips[2..tips.size - 1]
-  (from, to) = (tips[1], layout.partners[run[run.size - 1]])
-  take_up(edit layout, run.map(end => end.piece))
-
-  (beyond, was) = (section_of(layout, to.piece).pieces(), layout.end_pose(to))
-  carry(edit layout, beyond, was, pose_near(edit rng, was, 8.0, 4.0))
-  for end in [from, to] {
-    (kind, near) = (rng.below(box.size), layout.end_pose(end))
-    if rng.chance(0.5) {
-      _ = put(edit layout, kind, pose_near(edit rng, near, 80.0, 180.0))
-    }
-  }
-
-  for kind in 0..box.size {
-    expect layout.set_owned(kind, layout.laid(kind) + 1 + rng.below(2))
-  }
-
-  plan = Plan {
-    ..plan_of(layout),
-    scale: if rng.chance(0.5) { :ho } else { :n },
-    tolerance: Tolerance { gap: 12, angle: 5 },
-  }
-
-  if rng.chance(0.5) { (plan, from, to) } else { (plan, to, from) }
-}
-
 test "a run is said to hit other track just when Checks finds that once it's laid" (seed: u32) {
   var rng = random.new(seed)
-  (plan, from, to) = random_gap(edit rng)
+  Gap { plan, from, to, .. } = random_gap(edit rng)
   for closure in suggest(plan, from, to).closures {
     if not closure.fits or closure.obstacle == :table_edge { continue }
-    var laid = copy plan.layout
-    expect closure.lay(edit laid, plan.tolerance) is not none
+    expect (closure.obstacle == :other_track) == checks_would_flag(plan, closure)
+  }
+}
 
-    // Checks reports these, gathered into places.
-    overlaps = find_encounters(laid, laid.pieces.keys(), plan.scale.bed)
-    hits = overlaps.any(it => [it.a, it.b].any(spot => not plan.layout.pieces.has(spot.piece)))
-    expect (closure.obstacle == :other_track) == hits
+test "so is a run that closes a loop, which is left with the error that was shown" (seed: u32) {
+  var rng = random.new(seed)
+  Gap { plan, from, to, .. } = random_gap_in_loop(edit rng)
+  for closure in suggest(plan, from, to).closures {
+    if not closure.fits { continue }
+    expect (closure.obstacle == :other_track) == checks_would_flag(plan, closure)
+
+    var laid = copy plan.layout
+    tip = closure.lay(edit laid, plan.tolerance) else panic("it can't be laid")
+    expect outcome_of(laid, Joint { near: tip, far: to }, plan.tolerance) is :closed(ring)
+      and ring.misfit == closure.misfit
   }
 }

@@ -1,0 +1,162 @@
+// Random gaps for the tests of the search.
+import random { Rng }
+import ./building { Step, attach_all, take_up }
+import ./closures { Closure }
+import ./encounters { find_encounters }
+import ./fit { Tolerance }
+import ./geometry { Pose, pose }
+import ./helpers { entry_of, exit_of, forward, plan_of, put }
+import ./layout { End, Kind, KindId, Layout }
+import ./plan { Plan }
+import ./sections { carry, section_of }
+import ./shapes { Arc, Shape }
+import ./tabletop { Tabletop }
+
+// `missing` has the kinds of the pieces that were put back to make it.
+pub data Gap { plan: Plan, from: End, to: End, missing: List<KindId> }
+
+pub const shallow_switch = Shape.switch(:right, 246.0, Arc { radius: 867.0, sweep: 10.0 })
+pub const sharper_switch = Shape.switch(:right, 228.6, Arc { radius: 457.2, sweep: 20.0 })
+
+fn usual_shapes() -> List<Shape> {
+  curves = [Arc { radius: 360.0, sweep: 30.0 }, Arc { radius: 100.0, sweep: 90.0 }]
+  [6.0, 30.0, 200.0, 204.5].map(it => Shape.straight(it))
+    + curves.map(it => Shape.curve(it))
+    + [shallow_switch, sharper_switch]
+}
+
+fn box_of(shapes: [Shape]) -> Layout {
+  Layout(shapes.map(shape => Kind { name: "Piece", shape, owned: 99 }))
+}
+
+pub fn build_on(edit layout: Layout, end: End, steps: [Step]) -> End {
+  attach_all(edit layout, end, steps) else panic("the box has run out")
+}
+
+fn give_or_take(edit rng: Rng, most: F64) -> F64 { most * (2.0 * rng.float() - 1.0) }
+
+// Anywhere within `reach` of `center` each way, and turned by up to `angle`.
+fn pose_near(edit rng: Rng, center: Pose, reach: F64, angle: F64) -> Pose {
+  center.then(
+    pose(
+      give_or_take(edit rng, reach),
+      give_or_take(edit rng, reach),
+      give_or_take(edit rng, angle),
+    )
+  )
+}
+
+fn random_step(edit rng: Rng, layout: Layout) -> Step {
+  kind = rng.below(layout.kinds.size)
+  routes = layout.kinds[kind].shape.routes()
+  Step { kind, route: routes[rng.below(routes.size)] }
+}
+
+fn add_sidings(edit rng: Rng, edit layout: Layout) {
+  for end in layout.loose_ends() {
+    step = random_step(edit rng, layout)
+    if rng.chance(0.5) { _ = build_on(edit layout, end, [step]) }
+  }
+}
+
+// Puts back the pieces whose far ends are `run`, which carries on from `from`.
+fn open_up(take layout: Layout, from: End, run: [End]) -> Gap {
+  to = layout.partners[run[run.size - 1]]
+  missing = run.map(end => layout.pieces[end.piece].kind)
+  take_up(edit layout, run.map(end => end.piece))
+  Gap { plan: plan_of(layout), from, to, missing }
+}
+
+// Drops stray pieces near the gap, and leaves one or two of each kind in the box.
+fn with_clutter(edit rng: Rng, take gap: Gap) -> Gap {
+  kinds = gap.plan.layout.kinds.size
+  for end in [gap.from, gap.to] {
+    (kind, near) = (rng.below(kinds), gap.plan.layout.end_pose(end))
+    if rng.chance(0.5) {
+      _ = put(edit gap.plan.layout, kind, pose_near(edit rng, near, 80.0, 180.0))
+    }
+  }
+
+  for kind in 0..kinds {
+    expect gap.plan.layout.set_owned(kind, gap.plan.layout.laid(kind) + 1 + rng.below(2))
+  }
+
+  gap.plan.scale = if rng.chance(0.5) { :ho } else { :n }
+  gap.plan.tolerance = Tolerance { gap: 12, angle: 5 }
+  if rng.chance(0.5) { gap } else { Gap { ..gap, from: gap.to, to: gap.from } }
+}
+
+// A line with sidings, from which up to three pieces have been put back. The track beyond that gap
+// is a little out of line, and stray pieces lie near it.
+pub fn random_gap(edit rng: Rng) -> Gap {
+  var layout = box_of(usual_shapes())
+  var tips: List<End> = [exit_of(put(edit layout, 0, pose(1500.0, 1000.0, 0.0)))]
+  for i in 0..3 + rng.below(3) {
+    step = random_step(edit rng, layout)
+    tips.push(build_on(edit layout, tips[i], [step]))
+  }
+
+  add_sidings(edit rng, edit layout)
+  var gap = open_up(layout, tips[1], tips[2..tips.size - 1])
+  (beyond, was) =
+    (section_of(gap.plan.layout, gap.to.piece).pieces(), gap.plan.layout.end_pose(gap.to))
+  carry(edit gap.plan.layout, beyond, was, pose_near(edit rng, was, 8.0, 4.0))
+  with_clutter(edit rng, gap)
+}
+
+// A few random steps, among enough curves to make half a turn. Any such line comes back to its
+// start if it's laid twice.
+fn random_half_loop(edit rng: Rng, layout: Layout) -> List<Step> {
+  var steps = List<Step>()
+  for _ in 0..2 + rng.below(4) { steps.push(random_step(edit rng, layout)) }
+
+  turned = steps.sum(step => layout.kinds[step.kind].shape.advance(step.route).heading)
+  var owed = (180.0 - turned).round().floor_mod(360.0)
+  for sweep in [90.0, 30.0, 10.0] {
+    curve = layout.kinds.keys()
+        .first_where(id => layout.kinds[id].shape is :curve(arc) and arc.sweep == sweep)
+      else panic("the box has no such curve")
+    while owed >= sweep {
+      steps.push(forward(curve))
+      owed -= sweep
+    }
+  }
+
+  rng.shuffle(edit steps)
+  steps
+}
+
+// A loop with sidings, from which up to three pieces have been put back, so both ends are on one
+// section. It may cross itself, and one small extra piece keeps it from closing exactly.
+pub fn random_gap_in_loop(edit rng: Rng) -> Gap {
+  var layout = box_of(usual_shapes() + [Shape.curve(Arc { radius: 500.0, sweep: 10.0 })])
+  half = random_half_loop(edit rng, layout)
+
+  flaw = if rng.chance(0.5) {
+    Shape.straight(3.7)
+  } else {
+    Shape.curve(Arc { radius: 100.0, sweep: 0.7 })
+  }
+
+  layout.add_kind(Kind { name: "Flaw", shape: flaw, owned: 99 })
+  first = put(edit layout, layout.kinds.size - 1, pose(5000.0, 5000.0, 360.0 * rng.float()))
+  var tips: List<End> = [exit_of(first)]
+  for i, step in half + half { tips.push(build_on(edit layout, tips[i], [step])) }
+  expect layout.join(tips[tips.size - 1], entry_of(first))
+  add_sidings(edit rng, edit layout)
+
+  start = rng.below(tips.size - 3)
+  var gap = open_up(layout, tips[start], tips[start + 1..start + 2 + rng.below(3)])
+  gap.plan.table = Tabletop { width: 10_000, depth: 10_000 }
+  with_clutter(edit rng, gap)
+}
+
+// Whether Checks finds one of a closure's pieces running into other track, once it's laid.
+pub fn checks_would_flag(plan: Plan, closure: Closure) -> Bool {
+  var laid = copy plan.layout
+  expect closure.lay(edit laid, plan.tolerance) is not none
+
+  // Checks reports these, gathered into places.
+  overlaps = find_encounters(laid, laid.pieces.keys(), plan.scale.bed)
+  overlaps.any(it => [it.a, it.b].any(spot => not plan.layout.pieces.has(spot.piece)))
+}

@@ -89,9 +89,31 @@ fn with_clutter(edit rng: Rng, take gap: Gap) -> Gap {
 // A line with sidings, from which up to three pieces have been put back. The track beyond that gap
 // is a little out of line, and stray pieces lie near it.
 pub fn random_gap(edit rng: Rng) -> Gap {
-  var layout = box_of(usual_shapes())
+  size = 1 + rng.below(3)
+  gap_in_line(edit rng, usual_shapes(), size, 8.0, 4.0)
+}
+
+// The same, with pieces that are so alike that hundreds of runs come near.
+pub fn crowded_gap(edit rng: Rng) -> Gap {
+  slight = Arc { radius: 2300.0, sweep: 1.0 }
+  shapes = [
+    Shape.straight(39.3),
+    :straight(40.1),
+    :straight(80.7),
+    :curve(slight),
+    :curve(Arc { radius: 4500.0, sweep: 0.5 }),
+    :switch(:left, 40.4, slight),
+  ]
+
+  size = 3 + rng.below(4)
+  gap_in_line(edit rng, shapes, size, 1.5, 1.0)
+}
+
+// The track beyond the gap is moved by up to `reach` each way, and turned by up to `angle`.
+fn gap_in_line(edit rng: Rng, shapes: [Shape], size: Int, reach: F64, angle: F64) -> Gap {
+  var layout = box_of(shapes)
   var tips: List<End> = [exit_of(put(edit layout, 0, pose(1500.0, 1000.0, 0.0)))]
-  for i in 0..3 + rng.below(3) {
+  for i in 0..size + 2 {
     step = random_step(edit rng, layout)
     tips.push(build_on(edit layout, tips[i], [step]))
   }
@@ -100,7 +122,7 @@ pub fn random_gap(edit rng: Rng) -> Gap {
   var gap = open_up(layout, tips[1], tips[2..tips.size - 1])
   (beyond, was) =
     (section_of(gap.plan.layout, gap.to.piece).pieces(), gap.plan.layout.end_pose(gap.to))
-  carry(edit gap.plan.layout, beyond, was, pose_near(edit rng, was, 8.0, 4.0))
+  carry(edit gap.plan.layout, beyond, was, pose_near(edit rng, was, reach, angle))
   with_clutter(edit rng, gap)
 }
 

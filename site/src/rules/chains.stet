@@ -14,8 +14,8 @@ const most_halves = 150_000
 
 data Move { step: Step, advance: Pose, spare: Int, is_straight: Bool }
 
-// `moves` are positions in the list of all moves.
-data Half { moves: List<Int>, end: Pose }
+// `moves` are positions in the list of all moves. Unlike a heading, `turn` doesn't wrap round.
+data Half { moves: List<Int>, end: Pose, turn: F64 = 0.0 }
 
 // `halves[n]` has every chain of n pieces.
 pub type Chains { moves: List<Move>, halves: List<List<Half>> }
@@ -54,7 +54,8 @@ fn Chains.extensions(self, half: Half) -> List<Half> {
   var longer = List<Half>()
   for i, move in @moves {
     if @can_follow(half.moves, move) {
-      longer.push(Half { moves: half.moves + [i], end: half.end.then(move.advance) })
+      turn = half.turn + turn_between(0.0, move.advance.heading)
+      longer.push(Half { moves: half.moves + [i], end: half.end.then(move.advance), turn })
     }
   }
 
@@ -71,14 +72,14 @@ fn Chains.can_follow(self, earlier: [Int], move: Move) -> Bool {
 // How near the target a chain has to end, in millimeters and degrees.
 pub data Window { gap: F64, angle: F64 }
 
-// Calls `visit` with the steps and the end of each chain of `size` pieces that ends in the window.
-// Chains start at the origin.
+// Calls `visit` with the steps, the end and the whole turn of each chain of `size` pieces that ends
+// in the window. Chains start at the origin.
 pub fn Chains.each_reaching(
   self,
   target: Pose,
   size: Int,
   window: Window,
-  visit: fn([Step], Pose),
+  visit: fn([Step], Pose, F64),
 ) {
   seconds = @halves[size / 2]
   grid = Grid(seconds.map(half => half.end.at), window.gap)
@@ -88,7 +89,9 @@ pub fn Chains.each_reaching(
       second = seconds[i]
       if distance(second.end.at, wanted.at) > window.gap { continue }
       if turn_between(second.end.heading, wanted.heading).abs() > window.angle { continue }
-      if @joined(first, second) is some(steps) { visit(steps, first.end.then(second.end)) }
+      if @joined(first, second) is some(steps) {
+        visit(steps, first.end.then(second.end), first.turn + second.turn)
+      }
     }
   }
 }

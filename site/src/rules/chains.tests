@@ -53,7 +53,7 @@ test "it finds just the chains that laying every one would" {
       target,
       size,
       Window { gap: 25.0, angle: 10.0 },
-      (steps, _) => found.push(steps),
+      (steps, _, _) => found.push(steps),
     )
     expect found.size == expected.size and found.size > 0
     expect expected.all(((steps, _)) => found.has(steps))

@@ -3,7 +3,7 @@
 import ./building { Step, attach_all, end_of_run, is_in_box, join_meeting_ends }
 import ./chains { Chains, Window }
 import ./fit { Misfit, Tolerance, misfit_between }
-import ./geometry { Pose, turn_between }
+import ./geometry { Pose }
 import ./layout { End, KindId, Layout, Piece, PieceId, has_same_pieces, keeps_joints }
 import ./plan { Plan }
 import ./sections { Joint, ends_meet, tighten }
@@ -178,7 +178,10 @@ fn best_in_window(
   window: Window,
 ) -> List<Proposal> {
   var best = List<Proposal>()
-  chains.each_reaching(target.reversed(), size, window, (steps, end) => {
+  chains.each_reaching(target.reversed(), size, window, (steps, end, turn) => {
+    // Any closure would still meet with a whole circle added, but that would run over itself.
+    if turn.abs() > 359.0 { return }
+
     misfit = misfit_between(end, target)
     switches = steps.count(step => plan.layout.kinds[step.kind].shape is :switch(..))
     rank = Rank { misses: not plan.tolerance.allows(misfit), switches, strain: misfit.strain() }
@@ -198,7 +201,7 @@ fn try_out(plan: Plan, from: End, to: End, steps: [Step]) -> Closure? {
 
   var trial = copy plan.layout
   tip = try attach_all(edit trial, from, steps)
-  if tip.piece == to.piece or turns_full_circle(plan.layout, steps) { return none }
+  if tip.piece == to.piece { return none }
 
   added = new_pieces(plan.layout, trial)
   misfit = misfit_between(trial.end_pose(tip), trial.end_pose(to))
@@ -211,12 +214,6 @@ fn try_out(plan: Plan, from: End, to: End, steps: [Step]) -> Closure? {
     fits: plan.tolerance.allows(misfit),
     obstacle: obstacle_to(plan, trial, added, Joint { near: tip, far: to }),
   }
-}
-
-// Any closure would still meet with a whole circle added, but that would run over itself.
-fn turns_full_circle(layout: Layout, steps: [Step]) -> Bool {
-  turns = steps.map(step => layout.kinds[step.kind].shape.advance(step.route).heading)
-  turns.sum(heading => turn_between(0.0, heading)).abs() > 359.0
 }
 
 fn new_pieces(before: Layout, after: Layout) -> List<PieceId> {

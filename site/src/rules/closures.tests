@@ -120,6 +120,20 @@ test "a longer closure is listed after four short ones only if it fits better" {
   expect gaps == ["1: 0.20", "1: 0.40", "1: 0.60", "2: 1.00", "4: 0.00"]
 }
 
+test "runs that turn a full circle don't crowd out the only one that doesn't" {
+  // In 64 ways, four curves and the two long straights make an oval that ends 200 mm further on.
+  curves = [100.0, 100.1].map(radius => Kind {
+    name: "Tight",
+    shape: :curve(Arc { radius, sweep: 90.0 }),
+    owned: 4,
+  })
+
+  var layout = Layout([straights(3, 500.0), straights(1, 700.0), straights(6, 33.1)] + curves)
+  from = exit_of(put(edit layout, 0, pose(500.0, 500.0, 0.0)))
+  to = entry_of(put(edit layout, 0, pose(1200.0, 500.0, 0.0)))
+  expect verdicts(plan_of(layout), from, to) == ["6: 1.40 0.00 fits"]
+}
+
 // ## Whether a run hits other track
 
 fn straights(owned: Quantity, length: Length) -> Kind {

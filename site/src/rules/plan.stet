@@ -5,7 +5,7 @@ import ./clearance { Car }
 import ./fit { Tolerance }
 import ./geometry { origin, pose }
 import ./layout { End, KindId, Layout }
-import ./sections { all_sections, center_of, slide }
+import ./sections { all_sections, center_of, slide, tighten }
 import ./tabletop { Scale, Side, Tabletop, any_collides }
 
 pub data Plan { table: Tabletop, scale: Scale, tolerance: Tolerance, car: Car, layout: Layout }
@@ -53,13 +53,14 @@ pub fn Plan.resize(edit self, width: Side, depth: Side) {
 }
 
 // Reads a file that may have been edited by hand. It's none if the file breaks a rule, or has track
-// at numbers too large to do geometry with.
+// at numbers too large to do geometry with. Any joints that it leaves open are pushed home.
 pub fn read_plan(text: Str) -> Plan? {
   var plan = try json.try_decode<Plan>(text)
   for _, piece in plan.layout.pieces {
     if piece.pose.at.max_abs_component() > 1e7 or piece.pose.heading.abs() > 360.0 { return none }
   }
 
+  tighten(edit plan.layout)
   plan.resize(plan.table.width, plan.table.depth)
   plan
 }

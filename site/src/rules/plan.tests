@@ -96,3 +96,24 @@ test "a new line isn't started with other track ending against its side" {
   expect plan.start_line(forward(long)) is not none
   expect tabletop.collisions(plan.layout, plan.layout.pieces.keys(), plan.scale) == []
 }
+
+test "a joint that a file has pulled open is pushed home, so it can't hide a loop's error" {
+  var plan = plan_of(empty_table())
+  (first, last) = line(edit plan.layout, pose(1000.0, 100.0, 0.0), [
+    quarter,
+    quarter,
+    short,
+    short,
+    quarter,
+    quarter,
+  ])
+
+  // The gap is really 199 mm, but this makes it look as if a Long would fit exactly.
+  slide(edit plan.layout, [last.piece], geometry.point(-1.0, 0.0))
+
+  var opened = read_plan(json.encode(plan)) else panic("it was refused")
+  best = suggest(opened, last, first).closures[0]
+  expect best.misfit.gap == 1.00
+  expect best.lay(edit opened.layout, opened.tolerance) is not none
+  expect find_loops(opened.layout, opened.tolerance).map(ring => ring.misfit) == [best.misfit]
+}

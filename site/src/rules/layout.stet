@@ -89,6 +89,10 @@ pub fn Layout.add_kind(edit self, kind: Kind) {
 
 // Returns false if more than that are on the table.
 pub fn Layout.set_owned(edit self, id: KindId, owned: Quantity) -> Bool {
+  claim result == ((old @kinds).has(id) and owned >= old @laid(id))
+  claim if result { @spare(id) == owned - old @laid(id) } else { identical(self, old self) }
+  claim every other: KindId { other == id or @spare(other) == old @spare(other) }
+
   if not @kinds.has(id) or owned < @laid(id) { return false }
   @kinds[id].owned = owned
   true
@@ -129,6 +133,9 @@ pub fn Layout.set_pose(edit self, piece: PieceId, pose: Pose) {
 
 pub fn Layout.put_back(edit self, piece: PieceId) {
   claim not @pieces.has(piece)
+  claim every kind: KindId {
+    @spare(kind) == old @spare(kind) + if (old @pieces).get(piece)?.kind == kind { 1 } else { 0 }
+  }
 
   @uncouple(piece)
   _ = @pieces.swap_remove(piece)

@@ -68,3 +68,14 @@ test "opening a loop closes up its seam" {
   expect Joint { near: first, far: last }.misfit(layout) == perfect
   expect all_sections(layout).all(section => section.seams.is_empty())
 }
+
+test "each leg of a switch is joined, to the end that it meets best" {
+  var layout = empty_table()
+  (_, straight_leg) = line(edit layout, origin, [fork])
+  (worse, _) = line(edit layout, pose(201.5, 0.0, 0.0), [long])
+  (better, _) = line(edit layout, pose(200.5, 0.0, 0.0), [long])
+  (siding, _) = line(edit layout, pose(400.0, 401.0, 90.0), [long])
+  join_meeting_ends(edit layout, [straight_leg.piece], usual)
+  expect layout.partners.get(straight_leg) == better and layout.is_loose(worse)
+  expect layout.partners.get(End { ..straight_leg, port: :branch }) == siding
+}

@@ -134,6 +134,19 @@ test "runs that turn a full circle don't crowd out the only one that doesn't" {
   expect verdicts(plan_of(layout), from, to) == ["6: 1.40 0.00 fits"]
 }
 
+test "a run that turns nearly a full circle is offered, to the left or the right" {
+  curves = [6.0, 59.0].map(sweep => Kind {
+    name: "Curve",
+    shape: :curve(Arc { radius: 400.0, sweep }),
+    owned: 6,
+  })
+
+  var layout = Layout(curves)
+  sliver = put(edit layout, 0, pose(1000.0, 100.0, 0.0))
+  (from, to) = each((exit_of(sliver), entry_of(sliver)), (entry_of(sliver), exit_of(sliver)))
+  expect verdicts(plan_of(layout), from, to) == ["6: 0.00 0.00 fits"]
+}
+
 // ## Whether a run hits other track
 
 fn straights(owned: Quantity, length: Length) -> Kind {

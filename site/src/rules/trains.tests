@@ -1,6 +1,6 @@
 import math { pi }
 import ./geometry { origin }
-import ./helpers { empty_table, is_at, line, quarter, usual }
+import ./helpers { empty_table, is_at, line, long, quarter, usual }
 import ./loops { find_loops }
 
 test "a car's trucks stay on the track, lap after lap" {
@@ -14,4 +14,12 @@ test "a car's trucks stay on the track, lap after lap" {
   cars = course.cars(car, F64(each(0, 1, 7)) * 800.0 * pi)
   lane = course.lanes[0]
   expect cars.size == 2 and is_at(lane.start.step_to(cars[0]), 0.0, 53.59 * lane.bend.sign(), 0.0)
+}
+
+test "no train runs on a loop that isn't closed" {
+  var layout = empty_table()
+  (first, last) = line(edit layout, origin, [long, quarter, quarter, quarter, quarter])
+  expect layout.join(first, last)
+  found = find_loops(layout, usual)
+  expect found.size == 1 and courses(layout, found).is_empty()
 }

@@ -140,10 +140,6 @@ fn best_joint(layout: Layout, pieces: [PieceId], is_wanted: fn(End, Pose, Pose) 
 
     prove identical(near_pose, layout.end_pose(near))
     for (far, far_pose) in loose {
-      invariant every it in wanted {
-        is_wanted(it.far, layout.end_pose(it.near), layout.end_pose(it.far))
-      }
-
       prove identical(far_pose, layout.end_pose(far))
       if far.piece != near.piece and is_wanted(far, near_pose, far_pose) {
         wanted.push(Joint { near, far })

@@ -62,8 +62,6 @@ pub fn find_loops(layout: Layout, tolerance: Tolerance) -> List<Loop> {
     invariant every ring in found { is_judged_fairly(layout, ring, tolerance) }
 
     for seam in section.seams {
-      invariant every ring in found { is_judged_fairly(layout, ring, tolerance) }
-
       found.push(judge(layout, ring_through(layout, section, seam), tolerance))
     }
   }
@@ -96,7 +94,8 @@ fn judge(layout: Layout, joints: [Joint], tolerance: Tolerance) -> Loop {
   Loop { joints, misfit, is_closed: tolerance.allows(misfit) }
 }
 
-// Goes toward the root from both sides of the seam, until the two ways meet.
+// Goes toward the root from both sides of the seam, until the two ways meet. Only the proof needs
+// the layout.
 fn ring_through(layout: Layout, section: Section, seam: Joint) -> List<Joint> {
   proved require is_section_of(layout, section), section.seams.has(seam)
   claim is_ring(layout, result)
@@ -107,12 +106,15 @@ fn ring_through(layout: Layout, section: Section, seam: Joint) -> List<Joint> {
     invariant is_path(layout, inward, seam.near.piece, ahead) and inward.first() == seam
     invariant is_path(layout, outward, behind, seam.near.piece)
     invariant reaches(section, at, ahead) and reaches(section, at, behind)
+
+    // The pieces that have been passed are beyond the links that are left, so none comes up again.
     invariant every i in 0..inward.size - 1 { not reaches(section, at, inward[i].far.piece) }
     invariant every it in outward { not reaches(section, at, it.far.piece) }
     invariant every a in inward {
       every b in outward { a.far.piece != b.far.piece }
     }
 
+    // Neither way goes back through the seam.
     invariant every i in 1..inward.size { inward[i].near != seam.far }
     invariant every it in outward { it.near != seam.far }
 

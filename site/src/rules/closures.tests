@@ -302,3 +302,14 @@ test "so is a run that closes a loop, which is left with the error that was show
       and ring.misfit == closure.misfit
   }
 }
+
+// ## Whether a run leaves the table
+
+test "a run is on or off the table by where laying it would pull it" {
+  // Sleepers reach 14.5 mm to each side, and the run moves into line with the older piece.
+  (older_y, newer_y, verdict) = each((14.0, 15.0, "table_edge"), (15.0, 14.0, "fits"))
+  var layout = Layout([straights(3, 200.0)])
+  older = put(edit layout, 0, pose(500.0, older_y, 0.0))
+  newer = put(edit layout, 0, pose(100.0, newer_y, 0.0))
+  expect verdicts(plan_of(layout), exit_of(newer), entry_of(older)) == ["1: 1.00 0.00 {verdict}"]
+}

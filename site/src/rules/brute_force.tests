@@ -3,7 +3,7 @@
 import random { Rng }
 import ./building { Step, attach_all }
 import ./closures { Closure, Obstacle, suggest }
-import ./drawn_gaps { Gap, checks_would_flag, crowded_gap, random_gap, random_gap_in_loop }
+import ./drawn_gaps { Gap, crowded_gap, found_by_checks, random_gap, random_gap_in_loop }
 import ./fit { Hundredths, Misfit, Tolerance }
 import ./geometry { Pose, pose }
 import ./layout { KindId }
@@ -84,28 +84,17 @@ fn find_runs(gap: Gap, steps: [Step], end: Pose, edit found: List<Run>) {
 
 fn obstacle_to(gap: Gap, run: Run) -> Obstacle? {
   Gap { plan, from, to, .. } = gap
+  if run.fits {
+    (steps, misfit) = (run.steps, run.misfit())
+    closure = Closure { from, to, steps, pieces: [], misfit, fits: true, obstacle: none }
+    return found_by_checks(plan, closure)
+  }
+
   var trial = copy plan.layout
   expect attach_all(edit trial, from, run.steps) is not none
   added = trial.pieces.keys().filter(piece => not plan.layout.pieces.has(piece))
   if overhanging(trial, added, plan.table, plan.scale) != [] { return :table_edge }
-
-  closure = Closure {
-    from,
-    to,
-    steps: run.steps,
-    pieces: [],
-    misfit: run.misfit(),
-    fits: true,
-    obstacle: none,
-  }
-
-  hits = if run.fits {
-    checks_would_flag(plan, closure)
-  } else {
-    collisions(trial, added, plan.scale) != []
-  }
-
-  if hits { :other_track } else { none }
+  if collisions(trial, added, plan.scale) != [] { :other_track } else { none }
 }
 
 // Of the runs of one size, the search lays the best 40, from among those that fit within a

@@ -1,7 +1,8 @@
 import random
 import ./building { take_up }
 import ./drawn_gaps {
-  Gap, build_on, checks_would_flag, random_gap, random_gap_in_loop, shallow_switch, sharper_switch,
+  Gap, build_on, found_by_checks, gap_by_edge, random_gap, random_gap_in_loop, shallow_switch,
+  sharper_switch,
 }
 import ./fit { perfect }
 import ./geometry { pose }
@@ -284,8 +285,7 @@ test "a run is said to hit other track just when Checks finds that once it's lai
   var rng = random.new(seed)
   Gap { plan, from, to, .. } = random_gap(edit rng)
   for closure in suggest(plan, from, to).closures {
-    if not closure.fits or closure.obstacle == :table_edge { continue }
-    expect (closure.obstacle == :other_track) == checks_would_flag(plan, closure)
+    if closure.fits { expect closure.obstacle == found_by_checks(plan, closure) }
   }
 }
 
@@ -294,7 +294,7 @@ test "so is a run that closes a loop, which is left with the error that was show
   Gap { plan, from, to, .. } = random_gap_in_loop(edit rng)
   for closure in suggest(plan, from, to).closures {
     if not closure.fits { continue }
-    expect (closure.obstacle == :other_track) == checks_would_flag(plan, closure)
+    expect closure.obstacle == found_by_checks(plan, closure)
 
     var laid = copy plan.layout
     tip = closure.lay(edit laid, plan.tolerance) else panic("it can't be laid")
@@ -312,4 +312,12 @@ test "a run is on or off the table by where laying it would pull it" {
   older = put(edit layout, 0, pose(500.0, older_y, 0.0))
   newer = put(edit layout, 0, pose(100.0, newer_y, 0.0))
   expect verdicts(plan_of(layout), exit_of(newer), entry_of(older)) == ["1: 1.00 0.00 {verdict}"]
+}
+
+test "a run is said to leave the table just when Checks finds that once it's laid" (seed: u32) {
+  var rng = random.new(seed)
+  Gap { plan, from, to, .. } = gap_by_edge(edit rng)
+  for closure in suggest(plan, from, to).closures {
+    if closure.fits { expect closure.obstacle == found_by_checks(plan, closure) }
+  }
 }

@@ -1,7 +1,7 @@
 // Random gaps for the tests of the search.
 import random { Rng }
 import ./building { Step, attach_all, take_up }
-import ./closures { Closure }
+import ./closures { Closure, Obstacle }
 import ./encounters { find_encounters }
 import ./fit { Tolerance }
 import ./geometry { Pose, pose }
@@ -10,7 +10,7 @@ import ./layout { End, Kind, KindId, Layout }
 import ./plan { Plan }
 import ./sections { carry, section_of }
 import ./shapes { Arc, Shape }
-import ./tabletop { Tabletop }
+import ./tabletop { Tabletop, overhanging }
 
 // `missing` has the kinds of the pieces that were put back to make it.
 pub data Gap { plan: Plan, from: End, to: End, missing: List<KindId> }
@@ -93,7 +93,19 @@ pub fn random_gap(edit rng: Rng) -> Gap {
   gap_in_line(edit rng, usual_shapes(), size, 8.0, 4.0)
 }
 
-// The same, with pieces that are so alike that hundreds of runs come near.
+// The same, on a table that stops just past the two ends.
+pub fn gap_by_edge(edit rng: Rng) -> Gap {
+  var gap = random_gap(edit rng)
+  (a, b) = (gap.plan.layout.end_pose(gap.from).at, gap.plan.layout.end_pose(gap.to).at)
+  gap.plan.table = Tabletop {
+    width: (max(a.x, b.x) + 30.0 * rng.float()).to_int_clamped(300, 10_000),
+    depth: (max(a.y, b.y) + 30.0 * rng.float()).to_int_clamped(300, 10_000),
+  }
+
+  gap
+}
+
+// A gap in a line, with pieces that are so alike that hundreds of runs come near.
 pub fn crowded_gap(edit rng: Rng) -> Gap {
   slight = Arc { radius: 2300.0, sweep: 1.0 }
   shapes = [
@@ -173,12 +185,16 @@ pub fn random_gap_in_loop(edit rng: Rng) -> Gap {
   with_clutter(edit rng, gap)
 }
 
-// Whether Checks finds one of a closure's pieces running into other track, once it's laid.
-pub fn checks_would_flag(plan: Plan, closure: Closure) -> Bool {
+// What Checks finds wrong with a closure's pieces, once it's laid.
+pub fn found_by_checks(plan: Plan, closure: Closure) -> Obstacle? {
   var laid = copy plan.layout
   expect closure.lay(edit laid, plan.tolerance) is not none
 
+  added = laid.pieces.keys().filter(piece => not plan.layout.pieces.has(piece))
+  if overhanging(laid, added, plan.table, plan.scale) != [] { return :table_edge }
+
   // Checks reports these, gathered into places.
   overlaps = find_encounters(laid, laid.pieces.keys(), plan.scale.bed)
-  overlaps.any(it => [it.a, it.b].any(spot => not plan.layout.pieces.has(spot.piece)))
+  if overlaps.any(it => added.has(it.a.piece) or added.has(it.b.piece)) { return :other_track }
+  none
 }

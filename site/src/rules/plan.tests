@@ -1,6 +1,6 @@
 import ./building { pull_apart, snap, take_up }
 import ./closures { suggest }
-import ./drawn_gaps { checks_would_flag }
+import ./drawn_gaps { found_by_checks }
 import ./fit { perfect }
 import ./helpers { empty_table, forward, line, long, plan_of, put, quarter, short, fork }
 import ./loops { find_loops }
@@ -50,9 +50,7 @@ fn apply(edit plan: Plan, change: Edit) {
 fn close(edit plan: Plan, from: End, to: End, number: u8) {
   if from == to { return }
   closure = pick(suggest(plan, from, to).closures, number) else return
-  if closure.fits and closure.obstacle != :table_edge {
-    expect (closure.obstacle == :other_track) == checks_would_flag(plan, closure)
-  }
+  if closure.fits { expect closure.obstacle == found_by_checks(plan, closure) }
 
   tip = closure.lay(edit plan.layout, plan.tolerance)
   expect tip is not none and (plan.layout.partners.get(to) == tip) == closure.fits

@@ -222,22 +222,18 @@ fn new_pieces(before: Layout, after: Layout) -> List<PieceId> {
 
 // `trial` has the pieces `added`, with their `last` joint still to be made.
 fn obstacle_to(plan: Plan, trial: Layout, added: [PieceId], last: Joint) -> Obstacle? {
-  if not overhanging(trial, added, plan.table, plan.scale).is_empty() { return :table_edge }
-  if hits_other_track(plan, trial, added, last) { return :other_track }
-  none
-}
-
-fn hits_other_track(plan: Plan, trial: Layout, added: [PieceId], last: Joint) -> Bool {
   // A near miss is only ranked by this, and is judged as it lies.
   if not plan.tolerance.allows(last.misfit(trial)) {
-    return not collisions(trial, added, plan.scale).is_empty()
+    if overhanging(trial, added, plan.table, plan.scale) != [] { return :table_edge }
+    return if collisions(trial, added, plan.scale) != [] { :other_track } else { none }
   }
 
   // Joints decide which tracks may touch, and making one can move a section. So this looks at the
   // table that Checks would see.
   var laid = copy trial
   join_up(edit laid, added, last, plan.tolerance)
-  any_collides(laid, added, plan.scale)
+  if overhanging(laid, added, plan.table, plan.scale) != [] { return :table_edge }
+  if any_collides(laid, added, plan.scale) { :other_track } else { none }
 }
 
 // Lays the pieces, and returns the end of the last one. That's joined up only if it's within the

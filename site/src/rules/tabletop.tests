@@ -1,6 +1,6 @@
 import ./building { attach_all }
 import ./geometry { distance, origin }
-import ./helpers { empty_table, fork, forward, line, long, put, quarter }
+import ./helpers { backward, empty_table, fork, forward, line, long, put, quarter }
 import ./layout { End, Kind }
 import ./shapes { Arc }
 
@@ -55,4 +55,20 @@ test "legs that are still touching well past their switch do collide" {
   (first, _) = line(edit layout, origin, [0, 1])
   expect attach_all(edit layout, End { ..first, port: :branch }, [forward(1)]) is not none
   expect all_collisions(layout) is [spot] and spot.x.is_near(350.0, 9.0)
+}
+
+test "legs that cross just past their switch collide" {
+  var layout = Layout([
+    Kind {
+      name: "Right",
+      shape: :switch(:right, 240.0, Arc { radius: 900.0, sweep: 15.0 }),
+      owned: 1,
+    },
+    Kind { name: "Curve", shape: :curve(Arc { radius: 360.0, sweep: 30.0 }), owned: 2 },
+  ])
+
+  // The straight leg bends from y = 0 to 48, and the branch bends back to end at y = 31.
+  (first, _) = line(edit layout, origin, [0, 1])
+  expect attach_all(edit layout, End { ..first, port: :branch }, [backward(1)]) is not none
+  expect all_collisions(layout) is [spot] and distance(spot, point(397.0, 36.0)) < 5.0
 }

@@ -1,8 +1,11 @@
+import random { Rng }
 import ./building { attach_all }
+import ./drawn_gaps { build_on }
 import ./geometry { distance, origin }
 import ./helpers { backward, empty_table, fork, forward, line, long, put, quarter }
 import ./layout { End, Kind }
 import ./shapes { Arc }
+import ./starter_boxes { StarterBox }
 
 fn all_collisions(layout: Layout) -> List<Point> { collisions(layout, layout.pieces.keys(), :ho) }
 
@@ -71,4 +74,32 @@ test "legs that cross just past their switch collide" {
   (first, _) = line(edit layout, origin, [0, 1])
   expect attach_all(edit layout, End { ..first, port: :branch }, [backward(1)]) is not none
   expect all_collisions(layout) is [spot] and distance(spot, point(397.0, 36.0)) < 5.0
+}
+
+// Lays up to four straights and curves, and returns points along them, 2 mm apart at most.
+fn random_leg(edit rng: Rng, edit layout: Layout, start: End) -> List<Point> {
+  var tip = start, points = List<Point>()
+  for _ in 0..=rng.below(4) {
+    kinds = layout.kinds.keys()
+      .filter(id => layout.spare(id) > 0 and layout.kinds[id].shape is not :switch(..))
+    kind = kinds[rng.below(kinds.size)]
+    tip = build_on(edit layout, tip, [if rng.chance(0.5) { forward(kind) } else { backward(kind) }])
+    lane = layout.lanes_of(tip.piece)[0]
+    points += lane.stations(2.0).map(along => lane.pose_at(along).at)
+  }
+
+  points
+}
+
+test "a switch's legs collide if they meet, and don't if their sleepers stay apart" (seed: u32) {
+  var rng = random.new(seed)
+  var plan = StarterBox.all[rng.below(StarterBox.all.size)].plan()
+  piece = put(edit plan.layout, plan.layout.kinds.size - 1 - rng.below(2), origin)
+  main = random_leg(edit rng, edit plan.layout, End { piece, port: :exit })
+  siding = random_leg(edit rng, edit plan.layout, End { piece, port: :branch })
+
+  nearest = main.flat_map(a => siding.map(b => distance(a, b))).min() else panic("a leg is empty")
+  found = collisions(plan.layout, plan.layout.pieces.keys(), plan.scale)
+  if nearest < 2.0 { expect found != [] }
+  if nearest > plan.scale.bed + 2.0 { expect found == [] }
 }

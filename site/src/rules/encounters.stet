@@ -13,15 +13,20 @@ pub fn Spot.pose(self) -> Pose { @lane.pose_at(@along) }
 pub data Encounter { a: Spot, b: Spot, spacing: F64 }
 
 // Just past a switch, tracks are bound to be close, and only one train can be there at a time. This
-// is the track that spreads from a switch, for twice the switch's length.
-data Throat { toe: Point, radius: F64, pieces: Set<PieceId> }
+// is the track that spreads from a switch, for twice the switch's length. It isn't bound to come
+// together again, so tracks are let off only if they're at least `least_spacing` apart.
+data Throat { toe: Point, radius: F64, least_spacing: F64, pieces: Set<PieceId> }
 
 fn throat_of(layout: Layout, switch: PieceId) -> Throat? {
-  :switch(_, length, _) = layout.kind_of(switch).shape else return none
+  :switch(_, length, arc) = layout.kind_of(switch).shape else return none
 
+  // How far each leg's end is from the other leg's line. Half of that leaves room for a bad joint.
+  branch_offset = arc.radius * (1.0 - arc.sweep.to_radians().cos())
+  exit_offset = length.hypot(arc.radius) - arc.radius
   var throat = Throat {
     toe: layout.pieces[switch].pose.at,
     radius: 2.0 * length,
+    least_spacing: min(branch_offset, exit_offset) / 2.0,
     pieces: Set.of([switch]),
   }
 
@@ -39,6 +44,10 @@ fn throat_of(layout: Layout, switch: PieceId) -> Throat? {
 fn Throat.reaches(self, place: Pose) -> Bool { distance(@toe, place.at) <= @radius }
 
 fn Throat.covers(self, spot: Spot) -> Bool { @pieces.has(spot.piece) and @reaches(spot.pose()) }
+
+fn Throat.lets_off(self, encounter: Encounter) -> Bool {
+  encounter.spacing >= @least_spacing and @covers(encounter.a) and @covers(encounter.b)
+}
 
 data Track { piece: PieceId, lane: Lane, middle: Point }
 
@@ -96,7 +105,7 @@ fn encounters_between(
   }
 
   throats = layout.pieces.keys().filter_map(piece => throat_of(layout, piece))
-  found.filter(it => not throats.any(throat => throat.covers(it.a) and throat.covers(it.b)))
+  found.filter(it => not throats.any(throat => throat.lets_off(it)))
 }
 
 // Gathers the encounters that run on from one pair of pieces to the next, so that each stretch can

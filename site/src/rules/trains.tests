@@ -1,6 +1,6 @@
 import math { pi }
 import ./geometry { origin }
-import ./helpers { empty_table, is_at, line, long, quarter, usual }
+import ./helpers { empty_table, fork, forward, is_at, line, long, plan_of, quarter, usual }
 import ./loops { find_loops }
 
 test "a car's trucks stay on the track, lap after lap" {
@@ -22,4 +22,19 @@ test "no train runs on a loop that isn't closed" {
   expect layout.join(first, last)
   found = find_loops(layout, usual)
   expect found.size == 1 and courses(layout, found).is_empty()
+}
+
+test "an oval with a line across it has a train, whichever piece was laid first" {
+  // The two branches meet in the middle.
+  half = [fork, long, long, long, long, quarter, quarter, long]
+  first = each(0..8)
+  var plan = plan_of(empty_table())
+  var tip = plan.start_line(forward(half[first])) else panic("the box is empty")
+  for i in 1..16 {
+    tip = plan.extend(tip, forward(half[(first + i) % 8])) else panic("the box has run out")
+  }
+
+  found = find_loops(plan.layout, usual)
+  expect found.map(ring => ring.form(plan.layout).name).sorted() == ["circuit", "reversing"]
+  expect courses(plan.layout, found).size == 1
 }

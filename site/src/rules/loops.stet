@@ -2,8 +2,11 @@
 import ./fit { Misfit, Tolerance }
 import ./geometry { Lane }
 import ./layout { Layout, PieceId }
-import ./sections { Joint, Section, all_sections, is_joined, is_section_of, reaches }
+import ./sections { Joint, Section, all_sections, is_joined, is_section_of, joints_of, reaches }
 import ./shapes { Route }
+
+// Each switch can double the ways round, so a search for a circuit gives up after this many pieces.
+const most_pieces_driven = 20_000
 
 // A ring of joined track. Its `joints` are in order, starting with its seam. Other files can't make
 // one, so they can't call a loop closed.
@@ -66,10 +69,89 @@ pub fn find_loops(layout: Layout, tolerance: Tolerance) -> List<Loop> {
     }
   }
 
+  with_circuits(layout, found, tolerance)
+}
+
+// A circuit may go through several seams, as an oval with a line across it can, and then it's no
+// seam's own loop. So if it has its track to itself, it takes the place of one of theirs.
+fn with_circuits(layout: Layout, loops: [Loop], tolerance: Tolerance) -> List<Loop> {
+  proved require every ring in loops { is_judged_fairly(layout, ring, tolerance) }
+  claim every ring in result { is_judged_fairly(layout, ring, tolerance) }
+
+  // A loop that isn't closed never loses its place.
+  claim result.size == loops.size
+  claim every i, ring in loops { ring.is_closed or identical(result[i], ring) }
+
+  var found = List<Loop>()
+  var in_use = Set.of(separate_circuits(layout, loops).flat_map(ring => ring.pieces()))
+  for ring in loops {
+    if ring.is_closed
+        and circuit_through(layout, ring.joints[0], in_use, tolerance) is some(circuit) {
+      for piece in circuit.pieces() { in_use.add(piece) }
+      found.push(circuit)
+    } else {
+      found.push(ring)
+    }
+  }
+
   found
 }
 
-// The claims above, for one loop.
+// The closed circuits, but for any that shares track with one that was taken before it.
+pub fn separate_circuits(layout: Layout, loops: [Loop]) -> List<Loop> {
+  var found = List<Loop>(), in_use = List<PieceId>()
+  for ring in loops {
+    if ring.is_closed_circuit(layout) and ring.pieces().all(piece => not in_use.has(piece)) {
+      found.push(ring)
+      in_use += ring.pieces()
+    }
+  }
+
+  found
+}
+
+// Drives on from a seam by every route, until one comes back as a closed circuit.
+fn circuit_through(
+  layout: Layout,
+  seam: Joint,
+  avoided: Set<PieceId>,
+  tolerance: Tolerance,
+) -> Loop? {
+  proved require is_joined(layout, seam)
+  claim if result is some(ring) { is_judged_fairly(layout, ring, tolerance) }
+
+  var waiting: List<List<Joint>> = [[seam]]
+  for _ in 0..most_pieces_driven {
+    invariant every path in waiting { sets_out_through(layout, path, seam) }
+
+    path = try waiting.pop()
+    way_in = path[path.size - 1].far
+    if avoided.has(way_in.piece) { continue }
+    if way_in.piece == seam.near.piece {
+      ring = judge(layout, path, tolerance)
+      if ring.is_closed_circuit(layout) { return ring }
+      continue
+    }
+
+    for next in joints_of(layout, way_in.piece) {
+      is_onward = (next.near.port == :entry) != (way_in.port == :entry)
+      if is_onward and path.all(it => it.far.piece != next.far.piece) {
+        waiting.push(path + [next])
+      }
+    }
+  }
+
+  none
+}
+
+// A path that starts with the seam, and doesn't go straight back through it.
+spec fn sets_out_through(layout: Layout, path: [Joint], seam: Joint) -> Bool {
+  path.first() == seam
+    and is_path(layout, path, seam.near.piece, path[path.size - 1].far.piece)
+    and path.get(1)?.near != seam.far
+}
+
+// The claims of `find_loops`, for one loop.
 spec fn is_judged_fairly(layout: Layout, ring: Loop, tolerance: Tolerance) -> Bool {
   is_ring(layout, ring.joints)
     and ring.misfit.gap.units == ring.joints.sum(joint => joint.misfit(layout).gap.units)
@@ -153,3 +235,5 @@ pub fn Loop.form(self, layout: Layout) -> Form {
   reversals = @passes(layout).count(lane => lane is none)
   if reversals == 0 { :circuit } else if reversals % 2 == 0 { :passing } else { :reversing }
 }
+
+fn Loop.is_closed_circuit(self, layout: Layout) -> Bool { @is_closed and @form(layout) == :circuit }

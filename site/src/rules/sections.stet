@@ -56,7 +56,7 @@ spec fn has_no_repeats(joints: [Joint]) -> Bool {
   }
 }
 
-fn joints_of(layout: Layout, piece: PieceId) -> List<Joint> {
+pub fn joints_of(layout: Layout, piece: PieceId) -> List<Joint> {
   claim every joint in result { is_joined(layout, joint) and joint.near.piece == piece }
   claim has_no_repeats(result)
 

@@ -1,8 +1,8 @@
 // Where a train's cars are, as it runs round a circuit.
 import ./clearance { Car, car_pose }
 import ./geometry { Lane, Point, Pose }
-import ./layout { Layout, PieceId }
-import ./loops { Loop }
+import ./layout { Layout }
+import ./loops { Loop, separate_circuits }
 
 const most_cars = 3
 
@@ -11,16 +11,7 @@ pub type Course { lanes: List<Lane> }
 
 // A train runs on each closed circuit, unless an earlier train uses some of the same track.
 pub fn courses(layout: Layout, loops: [Loop]) -> List<Course> {
-  var found = List<Course>(), in_use = List<PieceId>()
-  for ring in loops {
-    is_free = ring.pieces().all(piece => not in_use.has(piece))
-    if ring.is_closed and ring.form(layout) == :circuit and is_free {
-      found.push(Course { lanes: ring.lanes(layout) })
-      in_use += ring.pieces()
-    }
-  }
-
-  found
+  separate_circuits(layout, loops).map(ring => Course { lanes: ring.lanes(layout) })
 }
 
 fn Course.length(self) -> F64 { @lanes.sum(lane => lane.length) }

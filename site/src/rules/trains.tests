@@ -3,7 +3,7 @@ import random { Rng }
 import ./building { Step }
 import ./geometry { origin, pose }
 import ./helpers { empty_table, fork, forward, is_at, line, long, plan_of, quarter, usual }
-import ./layout { End, Kind }
+import ./layout { End, Kind, PieceId }
 import ./loops { find_loops }
 import ./sections { Joint }
 import ./shapes { Arc, Shape }

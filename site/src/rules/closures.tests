@@ -13,6 +13,7 @@ import ./layout { Kind, Quantity }
 import ./loops { find_loops }
 import ./outcome { outcome_of }
 import ./shapes { Arc, Length, Shape }
+import ./starter_boxes { StarterBox }
 
 // An oval that lacks one 200 mm straight.
 fn open_oval() -> (Plan, End, End) {
@@ -320,4 +321,16 @@ test "a run is said to leave the table just when Checks finds that once it's lai
   for closure in suggest(plan, from, to).closures {
     if closure.fits { expect closure.obstacle == found_by_checks(plan, closure) }
   }
+}
+
+// ## Finding a run that's clear
+
+test "five straights are found along an edge, where all the closer runs are blocked" {
+  var plan = StarterBox.ho.plan()
+  from = exit_of(put(edit plan.layout, 0, pose(100.0, 40.0, 0.0)))
+  to = entry_of(put(edit plan.layout, 0, pose(339.07 + 1189.0, 40.0, 0.0)))
+  _ = line(edit plan.layout, pose(100.0, 101.88, 0.0), [1; 7])
+
+  // Four of 239.07 mm and one of 230.93 mm come to 1,187.21 mm.
+  expect verdicts(plan, from, to)[0] == "5: 1.79 0.00 fits"
 }

@@ -1,8 +1,8 @@
 import random
 import ./building { take_up }
 import ./drawn_gaps {
-  Gap, build_on, found_by_checks, gap_by_edge, random_gap, random_gap_in_loop, shallow_switch,
-  sharper_switch,
+  Gap, build_on, found_by_checks, gap_by_edge, hemmed_in_gap, random_gap, random_gap_in_loop,
+  shallow_switch, sharper_switch,
 }
 import ./fit { perfect }
 import ./geometry { pose }
@@ -333,4 +333,12 @@ test "five straights are found along an edge, where all the closer runs are bloc
 
   // Four of 239.07 mm and one of 230.93 mm come to 1,187.21 mm.
   expect verdicts(plan, from, to)[0] == "5: 1.79 0.00 fits"
+}
+
+test "if a clear run was taken up, the first suggestion is clear and no longer" (seed: u32) {
+  set_time_limit(120s)
+  var rng = random.new(seed)
+  Gap { plan, from, to, missing } = hemmed_in_gap(edit rng)
+  first = suggest(plan, from, to).closures[0]
+  expect first.is_sound() and first.steps.size <= missing.size
 }

@@ -10,7 +10,8 @@ import ./layout { End, Kind, KindId, Layout }
 import ./plan { Plan }
 import ./sections { carry, section_of }
 import ./shapes { Arc, Shape }
-import ./tabletop { Tabletop, overhanging }
+import ./starter_boxes { StarterBox }
+import ./tabletop { Tabletop, any_collides, overhanging }
 
 // `missing` has the kinds of the pieces that were put back to make it.
 pub data Gap { plan: Plan, from: End, to: End, missing: List<KindId> }
@@ -136,6 +137,43 @@ fn gap_in_line(edit rng: Rng, shapes: [Shape], size: Int, reach: F64, angle: F64
     (section_of(gap.plan.layout, gap.to.piece).pieces(), gap.plan.layout.end_pose(gap.to))
   carry(edit gap.plan.layout, beyond, was, pose_near(edit rng, was, reach, angle))
   with_clutter(edit rng, gap)
+}
+
+// A gap that up to six pieces of a full starter box have left, with other track close on both sides
+// of where they were. The track beyond it has been pulled away, but stays within the tolerance.
+pub fn hemmed_in_gap(edit rng: Rng) -> Gap {
+  var plan = StarterBox.all[rng.below(StarterBox.all.size)].plan()
+  plan.table = Tabletop { width: 10_000, depth: 10_000 }
+  edit layout = plan.layout
+
+  size = 4 + rng.below(3)
+  var tips: List<End> = [exit_of(put(edit layout, 0, pose(5000.0, 5000.0, 0.0)))]
+  while tips.size < size + 2 {
+    // The first two kinds are long straights, and their gaps have the most other ways across.
+    step = if rng.chance(0.7) { forward(rng.below(2)) } else { random_step(edit rng, layout) }
+    if attach_all(edit layout, tips[tips.size - 1], [step]) is some(tip) { tips.push(tip) }
+  }
+
+  layout.add_kind(Kind { name: "Stray", shape: :straight(150.0), owned: 99 })
+  stray = layout.kinds.keys().max() else panic("the box is empty")
+  for tip in tips {
+    for side in [-1.5, 1.5] {
+      piece = put(edit layout, stray, layout.end_pose(tip).then(pose(-75.0, side * plan.scale.bed, 0.0)))
+      if any_collides(layout, [piece], plan.scale) { layout.put_back(piece) }
+    }
+  }
+
+  expect layout.set_owned(stray, layout.laid(stray))
+  was = layout.end_pose(tips[size])
+  pulled = F64(plan.tolerance.gap.units) / 100.0 * rng.float()
+  carry(edit layout, [tips[size + 1].piece], was, was.then(pose(pulled, 0.0, 0.0)))
+
+  // A switch's spare leg may cross the run, which is then no proof that there's a clear way.
+  run = tips[1..=size]
+  if any_collides(layout, run.map(end => end.piece), plan.scale) { return hemmed_in_gap(edit rng) }
+
+  gap = open_up(layout, tips[0], run)
+  Gap { ..gap, plan: Plan { ..plan, layout: gap.plan.layout } }
 }
 
 // A few random steps, among enough curves to make half a turn. Any such line comes back to its

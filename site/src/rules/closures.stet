@@ -7,6 +7,7 @@ import ./geometry { Pose }
 import ./layout { End, KindId, Layout, Piece, PieceId, has_same_pieces, keeps_joints }
 import ./plan { Plan }
 import ./sections { Joint, ends_meet, tighten }
+import ./sieve { Sieve }
 import ./tabletop { any_collides, collisions, overhanging }
 
 pub type Obstacle = table_edge | other_track
@@ -119,14 +120,24 @@ fn best_of_size(plan: Plan, from: End, to: End, chains: Chains, size: Int) -> Li
   claim every closure in result { is_honest(closure, plan, from, to) }
 
   target = plan.layout.end_pose(from).step_to(plan.layout.end_pose(to))
-  var tried = List<Closure>()
-  for steps in shortlist(plan, chains, target, size) {
-    invariant every closure in tried { is_honest(closure, plan, from, to) }
 
-    // A trial goes over the whole table, so none is spent on a run that couldn't be kept.
-    if tried.count(it => it.is_sound()) == kept_of_each_size { break }
-    if tried.any(it => it.is_sound() and it.parts() == parts_of(steps)) { continue }
-    if try_out(plan, from, to, steps) is some(closure) { tried.push(closure) }
+  // Near misses are left out where there would be too many.
+  var windows = windows_within(plan.tolerance)
+  if not chains.is_crowded(size) { windows.push(near_misses) }
+  var tried = try_each(plan, from, to, shortlist(plan, chains, target, size, windows, _ => true))
+
+  // If the whole shortlist fits but is blocked, a run that ranks lower may be clear.
+  if tried.count(it => it.fits and not it.is_sound()) == shortlist_size {
+    var sieve = Sieve(plan, from, to)
+    sifted = shortlist(
+      plan,
+      chains,
+      target,
+      size,
+      windows_within(plan.tolerance),
+      it => not it.rank.misses and sieve.passes(it.steps),
+    )
+    tried += try_each(plan, from, to, sifted).filter(it => it.is_sound())
   }
 
   tried.sort_by(closure => (not closure.fits, closure.obstacle is not none))
@@ -140,25 +151,48 @@ fn best_of_size(plan: Plan, from: End, to: End, chains: Chains, size: Int) -> Li
   kept
 }
 
+fn try_each(plan: Plan, from: End, to: End, runs: [List<Step>]) -> List<Closure> {
+  proved require plan.layout.pieces.has(from.piece), plan.layout.pieces.has(to.piece)
+  claim every closure in result { is_honest(closure, plan, from, to) }
+
+  var tried = List<Closure>()
+  for steps in runs {
+    invariant every closure in tried { is_honest(closure, plan, from, to) }
+
+    // A trial goes over the whole table, so none is spent on a run that couldn't be kept.
+    if tried.count(it => it.is_sound()) == kept_of_each_size { break }
+    if tried.any(it => it.is_sound() and it.parts() == parts_of(steps)) { continue }
+    if try_out(plan, from, to, steps) is some(closure) { tried.push(closure) }
+  }
+
+  tried
+}
+
 // Proposals sort best first. A switch is too dear to use as plain track if something else will do.
 data Rank { misses: Bool, switches: Int, strain: Int }
 Rank is Ordered
 
 data Proposal { rank: Rank, steps: List<Step> }
 
-fn shortlist(plan: Plan, chains: Chains, target: Pose, size: Int) -> List<List<Step>> {
+fn shortlist(
+  plan: Plan,
+  chains: Chains,
+  target: Pose,
+  size: Int,
+  windows: [Window],
+  is_wanted: fn(Proposal) -> Bool,
+) -> List<List<Step>> {
   var best = List<Proposal>()
-  for window in windows(plan.tolerance, chains.is_crowded(size)) {
-    best = best_in_window(plan, chains, target, size, window)
+  for window in windows {
+    best = best_in_window(plan, chains, target, size, window, is_wanted)
     if best.count(proposal => not proposal.rank.misses) == shortlist_size { break }
   }
 
   best.map(proposal => proposal.steps)
 }
 
-// The search looks closely first, since a wide window holds a great many chains. Where it would
-// hold too many, near misses are left out.
-fn windows(tolerance: Tolerance, is_crowded: Bool) -> List<Window> {
+// The search looks closely first, since a wide window holds a great many chains.
+fn windows_within(tolerance: Tolerance) -> List<Window> {
   allowed = Window {
     gap: F64(tolerance.gap.units + 1) / 100.0,
     angle: F64(tolerance.angle.units + 1) / 100.0,
@@ -166,7 +200,6 @@ fn windows(tolerance: Tolerance, is_crowded: Bool) -> List<Window> {
 
   var found: List<Window> = [Window { ..allowed, gap: 1.0 }]
   if allowed.gap > 1.0 { found.push(allowed) }
-  if not is_crowded { found.push(near_misses) }
   found
 }
 
@@ -176,6 +209,7 @@ fn best_in_window(
   target: Pose,
   size: Int,
   window: Window,
+  is_wanted: fn(Proposal) -> Bool,
 ) -> List<Proposal> {
   var best = List<Proposal>()
   chains.each_reaching(target.reversed(), size, window, (steps, end, turn) => {
@@ -186,8 +220,11 @@ fn best_in_window(
     switches = steps.count(step => plan.layout.kinds[step.kind].shape is :switch(..))
     rank = Rank { misses: not plan.tolerance.allows(misfit), switches, strain: misfit.strain() }
     place = best.partition_point(other => other.rank <= rank)
-    if place < shortlist_size {
-      best.insert(place, Proposal { rank, steps })
+    if place == shortlist_size { return }
+
+    proposal = Proposal { rank, steps }
+    if is_wanted(proposal) {
+      best.insert(place, proposal)
       best.truncate(shortlist_size)
     }
   })

@@ -158,7 +158,8 @@ pub fn hemmed_in_gap(edit rng: Rng) -> Gap {
   stray = layout.kinds.keys().max() else panic("the box is empty")
   for tip in tips {
     for side in [-1.5, 1.5] {
-      piece = put(edit layout, stray, layout.end_pose(tip).then(pose(-75.0, side * plan.scale.bed, 0.0)))
+      piece =
+        put(edit layout, stray, layout.end_pose(tip).then(pose(-75.0, side * plan.scale.bed, 0.0)))
       if any_collides(layout, [piece], plan.scale) { layout.put_back(piece) }
     }
   }

@@ -49,9 +49,9 @@ fn Throat.lets_off(self, encounter: Encounter) -> Bool {
   encounter.spacing >= @least_spacing and @covers(encounter.a) and @covers(encounter.b)
 }
 
-data Track { piece: PieceId, lane: Lane, middle: Point }
+pub data Track { piece: PieceId, lane: Lane, middle: Point }
 
-fn tracks_of(layout: Layout, pieces: [PieceId]) -> List<Track> {
+pub fn tracks_of(layout: Layout, pieces: [PieceId]) -> List<Track> {
   pieces.flat_map(piece => {
     layout.lanes_of(piece).map(lane => Track { piece, lane, middle: lane.middle().at })
   })
@@ -85,6 +85,23 @@ pub fn has_encounter(layout: Layout, pieces: [PieceId], limit: F64) -> Bool {
   (own, all) = (tracks_of(layout, pieces), tracks_of(layout, layout.pieces.keys()))
   not encounters_between(layout, own, all, limit).is_empty()
     or not encounters_between(layout, all, own, limit).is_empty()
+}
+
+// Whether a lane that isn't on the table would have an encounter with one of `others`, whatever it
+// was joined to.
+pub fn comes_near(lane: Lane, others: [Track], limit: F64) -> Bool {
+  middle = lane.middle().at
+  others.any(other => {
+    distance(middle, other.middle) <= (lane.length + other.lane.length) / 2.0 + limit
+      and (passes_within(lane, other.lane, limit) or passes_within(other.lane, lane, limit))
+  })
+}
+
+fn passes_within(lane: Lane, other: Lane, limit: F64) -> Bool {
+  lane.stations(station_spacing).any(along => {
+    here = lane.pose_at(along).at
+    other.abreast_of(here) is some(across) and distance(here, other.pose_at(across).at) < limit
+  })
 }
 
 fn encounters_between(

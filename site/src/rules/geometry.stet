@@ -86,6 +86,11 @@ pub fn Lane.abreast_of(self, spot: Point) -> F64? {
   if 0.0 <= along <= @length { along } else { none }
 }
 
+pub fn Lane.distance_to(self, spot: Point) -> F64 {
+  if @abreast_of(spot) is some(along) { return distance(spot, @pose_at(along).at) }
+  min(distance(spot, @start.at), distance(spot, @finish().at))
+}
+
 // Cuts the lane into equal parts of at most `spacing`, and says how far along each one's middle is.
 pub fn Lane.stations(self, spacing: F64) -> List<F64> {
   count = (@length / spacing).ceil().to_int_clamped(1, 10_000)

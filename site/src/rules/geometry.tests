@@ -30,4 +30,10 @@ test "a spot is abreast of a lane only between its ends" {
   expect lane.abreast_of(lane.pose_at(158.0).then(aside).at) is none
 }
 
+test "a spot's distance is from the lane's side, or else from its nearer end" {
+  expect right_quarter.distance_to(point(100.0, 0.0)).is_near(50.0, 1e-9)
+  expect right_quarter.distance_to(point(7.0, 16.0)).is_near(5.0, 1e-9)
+  expect right_quarter.distance_to(point(115.0, 132.0)).is_near(13.0, 1e-9)
+}
+
 expect Lane { start: origin, length: 30.0, bend: 0.0 }.stations(12.0) == [5.0, 15.0, 25.0]

@@ -27,7 +27,7 @@ fn Tabletop.holds(self, spot: Point) -> Bool {
   -slack <= spot.x <= F64(@width) + slack and -slack <= spot.y <= F64(@depth) + slack
 }
 
-fn Tabletop.carries(self, lane: Lane, scale: Scale) -> Bool {
+pub fn Tabletop.carries(self, lane: Lane, scale: Scale) -> Bool {
   (lane.stations(station_spacing) + [0.0, lane.length]).all(along => {
     [-0.5, 0.5].all(side => @holds(lane.pose_at(along).then(pose(0.0, side * scale.bed, 0.0)).at))
   })

@@ -149,6 +149,14 @@ test "a run that turns nearly a full circle is offered, to the left or the right
   expect verdicts(plan_of(layout), from, to) == ["6: 0.00 0.00 fits"]
 }
 
+test "the two ends of one straight are joined by the rest of an oval" {
+  var layout = empty_table()
+  back = put(edit layout, long, pose(800.0, 100.0, 0.0))
+  (from, to) = each((exit_of(back), entry_of(back)), (entry_of(back), exit_of(back)))
+  expect summary(plan_of(layout), from, to).first()
+    == "Long Quarter Quarter Quarter Quarter: 0.00 0.00 fits"
+}
+
 // ## Whether a run hits other track
 
 fn straights(owned: Quantity, length: Length) -> Kind {

@@ -3,7 +3,9 @@
 import random { Rng }
 import ./building { Step, attach_all }
 import ./closures { Closure, Obstacle, suggest }
-import ./drawn_gaps { Gap, crowded_gap, found_by_checks, random_gap, random_gap_in_loop }
+import ./drawn_gaps {
+  Gap, crowded_gap, found_by_checks, full_turn_gap, random_gap, random_gap_in_loop,
+}
 import ./fit { Hundredths, Misfit, Tolerance }
 import ./geometry { Pose, pose }
 import ./layout { KindId }
@@ -17,6 +19,7 @@ data Run {
   angle: Int,
   fits: Bool,
   switches: Int,
+  is_circle: Bool,
   obstacle: Obstacle? = none,
 }
 
@@ -58,13 +61,11 @@ fn find_runs(gap: Gap, steps: [Step], end: Pose, edit found: List<Run>) {
   apart = hundredths((end.at.x - target.at.x).hypot(end.at.y - target.at.y))
   angle = hundredths(((end.heading - target.heading).floor_mod(360.0) - 180.0).abs())
   is_circle = (end.heading - start.heading).abs() > 359.0
-  if apart <= 2500
-      and angle <= 1200
-      and not is_circle
-      and (steps.size > 0 or gap.from.piece != gap.to.piece) {
+  if apart <= 2500 and angle <= 1200 and (steps.size > 0 or gap.from.piece != gap.to.piece) {
     fits = apart <= tolerance.gap.units and angle <= tolerance.angle.units
     switches = steps.count(step => layout.kinds[step.kind].shape is :switch(..))
-    found.push(Run { steps, gap: apart, angle, fits, switches })
+    run = Run { steps, gap: apart, angle, fits, switches, is_circle }
+    if not is_circle or is_sound(gap, run) { found.push(run) }
   }
 
   if steps.size == 6 { return }
@@ -96,6 +97,8 @@ fn obstacle_to(gap: Gap, run: Run) -> Obstacle? {
   if overhanging(trial, added, plan.table, plan.scale) != [] { return :table_edge }
   if collisions(trial, added, plan.scale) != [] { :other_track } else { none }
 }
+
+fn is_sound(gap: Gap, run: Run) -> Bool { run.fits and obstacle_to(gap, run) is none }
 
 // Of the runs of one size, the search lays the best 40, from among those that fit within a
 // millimeter if there are enough. It may or may not lay one that ties for the last place.
@@ -151,9 +154,16 @@ fn expect_same_as_brute_force(gap: Gap) {
 
   var tried = copy listed
   for size in 0..=6 {
-    for run in sure_to_be_tried(runs.filter(it => it.steps.size == size)) {
-      tried.push(Run { ..run, obstacle: obstacle_to(gap, run) })
+    var laid = sure_to_be_tried(runs.filter(it => it.steps.size == size and not it.is_circle))
+
+    // A full circle is tried only if no other run of its size will do.
+    if not (laid + listed).any(
+      it => it.steps.size == size and not it.is_circle and is_sound(gap, it)
+    ) {
+      laid += sure_to_be_tried(runs.filter(it => it.steps.size == size and it.is_circle))
     }
+
+    for run in laid { tried.push(Run { ..run, obstacle: obstacle_to(gap, run) }) }
   }
 
   expect listed.map(Run.merit) == listing_of(tried).map(Run.merit)
@@ -189,5 +199,12 @@ test "it lists the best runs where far more come near than it tries" (seed: u32)
   set_time_limit(120s)
   var rng = random.new(seed)
   gap = crowded_gap(edit rng)
+  expect_same_as_brute_force(with_small_box(edit rng, gap))
+}
+
+test "it lists the best runs where they have to turn a full circle" (seed: u32) {
+  set_time_limit(120s)
+  var rng = random.new(seed)
+  gap = full_turn_gap(edit rng)
   expect_same_as_brute_force(with_small_box(edit rng, gap))
 }

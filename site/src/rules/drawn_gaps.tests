@@ -177,6 +177,21 @@ pub fn hemmed_in_gap(edit rng: Rng) -> Gap {
   Gap { ..gap, plan: Plan { ..plan, layout: gap.plan.layout } }
 }
 
+// A gap that four quarter turns and up to two straights have left. That run may be most of an oval,
+// spiral in or out, or cross itself.
+pub fn full_turn_gap(edit rng: Rng) -> Gap {
+  var layout = box_of(
+    [60.0, 130.0, 200.0].map(it => Shape.straight(it))
+      + [100.0, 160.0].map(radius => Shape.curve(Arc { radius, sweep: 90.0 }))
+  )
+
+  var steps = List.filled_by(4 + rng.below(3), i => forward(if i < 4 { 3 + rng.below(2) } else { rng.below(3) }))
+  rng.shuffle(edit steps)
+  var tips: List<End> = [exit_of(put(edit layout, 0, pose(1500.0, 1000.0, 0.0)))]
+  for i, step in steps + [forward(0)] { tips.push(build_on(edit layout, tips[i], [step])) }
+  with_clutter(edit rng, open_up(layout, tips[0], tips[1..=steps.size]))
+}
+
 // A few random steps, among enough curves to make half a turn. Any such line comes back to its
 // start if it's laid twice.
 fn random_half_loop(edit rng: Rng, layout: Layout) -> List<Step> {

@@ -124,19 +124,25 @@ fn best_of_size(plan: Plan, from: End, to: End, chains: Chains, size: Int) -> Li
   // Near misses are left out where there would be too many.
   var windows = windows_within(plan.tolerance)
   if not chains.is_crowded(size) { windows.push(near_misses) }
-  var tried = try_each(plan, from, to, shortlist(plan, chains, target, size, windows, _ => true))
 
-  // If the whole shortlist fits but is blocked, a run that ranks lower may be clear.
-  if tried.count(it => it.fits and not it.is_sound()) == shortlist_size {
+  // Any closure would still meet with a whole circle added, and most such runs cross themselves. So
+  // they're set aside, or they would crowd out the others.
+  var has_set_aside = false
+  best = shortlist(plan, chains, target, size, windows, it => {
+    if it.rank.is_circle and not it.rank.misses { has_set_aside = true }
+    not it.rank.is_circle
+  })
+
+  var tried = try_each(plan, from, to, best)
+
+  // If none of those will do, a run that fits and wasn't tried may be clear.
+  has_more = has_set_aside or tried.count(it => it.fits) == shortlist_size
+  if has_more and not tried.any(it => it.is_sound()) {
     var sieve = Sieve(plan, from, to)
-    sifted = shortlist(
-      plan,
-      chains,
-      target,
-      size,
-      windows_within(plan.tolerance),
-      it => not it.rank.misses and sieve.passes(it.steps),
-    )
+    sifted = shortlist(plan, chains, target, size, windows_within(plan.tolerance), it => {
+      not it.rank.misses and sieve.passes(it.steps)
+    })
+
     tried += try_each(plan, from, to, sifted).filter(it => it.is_sound())
   }
 
@@ -169,7 +175,7 @@ fn try_each(plan: Plan, from: End, to: End, runs: [List<Step>]) -> List<Closure>
 }
 
 // Proposals sort best first. A switch is too dear to use as plain track if something else will do.
-data Rank { misses: Bool, switches: Int, strain: Int }
+data Rank { misses: Bool, is_circle: Bool, switches: Int, strain: Int }
 Rank is Ordered
 
 data Proposal { rank: Rank, steps: List<Step> }
@@ -213,12 +219,15 @@ fn best_in_window(
 ) -> List<Proposal> {
   var best = List<Proposal>()
   chains.each_reaching(target.reversed(), size, window, (steps, end, turn) => {
-    // Any closure would still meet with a whole circle added, but that would run over itself.
-    if turn.abs() > 359.0 { return }
-
     misfit = misfit_between(end, target)
     switches = steps.count(step => plan.layout.kinds[step.kind].shape is :switch(..))
-    rank = Rank { misses: not plan.tolerance.allows(misfit), switches, strain: misfit.strain() }
+    rank = Rank {
+      misses: not plan.tolerance.allows(misfit),
+      is_circle: turn.abs() > 359.0,
+      switches,
+      strain: misfit.strain(),
+    }
+
     place = best.partition_point(other => other.rank <= rank)
     if place == shortlist_size { return }
 

@@ -350,3 +350,11 @@ test "if a clear run was taken up, the first suggestion is clear and no longer" 
   first = suggest(plan, from, to).closures[0]
   expect first.is_sound() and first.steps.size <= missing.size
 }
+
+test "a full circle is found if laying it would pull it onto the table" {
+  // From A, its sleepers would reach 0.5 mm past the back edge. B is older, and 1 mm further in.
+  var layout = Layout([straights(2, 100.0), straights(1, 300.0), quarters(4)])
+  to = entry_of(put(edit layout, 0, pose(700.0, 15.0, 0.0)))
+  from = exit_of(put(edit layout, 0, pose(900.0, 14.0, 0.0)))
+  expect verdicts(plan_of(layout), from, to) == ["5: 1.00 0.00 fits"]
+}

@@ -185,7 +185,10 @@ pub fn full_turn_gap(edit rng: Rng) -> Gap {
       + [100.0, 160.0].map(radius => Shape.curve(Arc { radius, sweep: 90.0 }))
   )
 
-  var steps = List.filled_by(4 + rng.below(3), i => forward(if i < 4 { 3 + rng.below(2) } else { rng.below(3) }))
+  var steps = List.filled_by(
+    4 + rng.below(3),
+    i => forward(if i < 4 { 3 + rng.below(2) } else { rng.below(3) }),
+  )
   rng.shuffle(edit steps)
   var tips: List<End> = [exit_of(put(edit layout, 0, pose(1500.0, 1000.0, 0.0)))]
   for i, step in steps + [forward(0)] { tips.push(build_on(edit layout, tips[i], [step])) }

@@ -1,35 +1,53 @@
-// Sifts out the runs that are blocked where they lie. That's far quicker than a trial, which goes
+// Sifts out the runs that are blocked where they'd lie. That's far quicker than a trial, which goes
 // over the whole table. But it knows nothing of joints, so what gets through still needs one.
 import ./building { Step }
-import ./encounters { Track, tracks_of }
+import ./encounters { Track, comes_near, tracks_of }
 import ./geometry { Lane, Pose }
-import ./layout { End }
+import ./layout { End, PieceId }
 import ./plan { Plan }
+import ./sections { section_of }
+import ./shapes { Route }
 
 // After this many, it lets no more runs through, so that the page doesn't hang.
 const most_pieces_sifted = 5000
 
-// `is_clear` remembers the last piece of each start of a run, since many runs start alike.
 pub type Sieve {
   plan: read Plan,
-  start: Pose,
+  // The end that stays where it is once a run is laid, and whether that's the run's last.
+  anchor: Pose,
+  is_backward: Bool,
   others: List<Track>,
+  // Many runs start alike, so this remembers whether the last piece of each start is clear.
   is_clear: Map<List<Step>, Bool> = Map(),
 }
 
 pub fn Sieve.new(plan: Plan, from: End, to: End) -> Sieve {
-  (start, finish) = (plan.layout.end_pose(from), plan.layout.end_pose(to))
+  layout = plan.layout
+  (start, finish) = (layout.end_pose(from), layout.end_pose(to))
 
-  // Every run comes near the track that's beside the two ends, and only a trial can say if it may.
-  others = tracks_of(plan.layout, plan.layout.pieces.keys()).filter(track => {
+  // Joining two sections moves the newer one.
+  (near, far) = (section_of(layout, from.piece).pieces(), section_of(layout, to.piece).pieces())
+  is_backward = far.sorted()[0] < near.sorted()[0]
+  moving: [PieceId] = if is_backward { near } else if near.has(to.piece) { [] } else { far }
+
+  // Only a trial can judge the track that moves, or that's beside an end, where every run goes.
+  fixed = tracks_of(layout, layout.pieces.keys().filter(piece => not moving.has(piece)))
+  others = fixed.filter(track => {
     [start, finish].all(end => track.lane.distance_to(end.at) >= plan.scale.bed)
   })
 
-  Sieve { plan, start, others }
+  Sieve { plan, anchor: if is_backward { finish } else { start }, is_backward, others }
 }
 
 pub fn Sieve.passes(edit self, steps: [Step]) -> Bool {
-  var tip = @start
+  if not @is_backward { return @is_clear_from_anchor(steps) }
+
+  @is_clear_from_anchor(steps.reversed()
+    .map(step => Step { ..step, route: Route { from: step.route.to, to: step.route.from } }))
+}
+
+fn Sieve.is_clear_from_anchor(edit self, steps: [Step]) -> Bool {
+  var tip = @anchor
   for i, step in steps {
     shape = @plan.layout.kinds[step.kind].shape
     place = shape.pose_against(step.route.from, tip)
@@ -47,6 +65,5 @@ pub fn Sieve.passes(edit self, steps: [Step]) -> Bool {
 }
 
 fn Sieve.has_room_for(self, lane: Lane) -> Bool {
-  @plan.table.carries(lane, @plan.scale)
-    and not encounters.comes_near(lane, @others, @plan.scale.bed)
+  @plan.table.carries(lane, @plan.scale) and not comes_near(lane, @others, @plan.scale.bed)
 }

@@ -122,10 +122,7 @@ test "a straight onto a switch's branch reads Fits from either end, and Checks a
 }
 
 test "a straight that's a little long reads Fits, comes first and closes the loop" {
-  var layout = open_oval()
-  expect layout.set_owned(long, 1) and layout.set_owned(fork, 0)
-  layout.add_kind(Kind { name: "Longer", shape: :straight(204.5), owned: 1 })
-  tab = search(layout)
+  tab = search_with_longer()
   enter(tab, "Gap allowed", "5")
   expect tab.texts(css(".closure")) == [
     "1 piece Fits Lay it Longer Gap 4.50 mm Angle 0.00°",
@@ -135,6 +132,31 @@ test "a straight that's a little long reads Fits, comes first and closes the loo
   expect tab.is_visible("The loop is closed, with 4.50 mm and 0.00° left over.")
   open_checks(tab)
   expect tab.is_visible("Nothing hangs over the edge or runs into other track.")
+}
+
+// ## A list that changes during a click
+
+// With 2 mm allowed, two Shorts are first and a Longer is a near miss.
+fn search_with_longer() -> BrowserTab {
+  var layout = open_oval()
+  expect layout.set_owned(long, 1) and layout.set_owned(fork, 0)
+  layout.add_kind(Kind { name: "Longer", shape: :straight(204.5), owned: 1 })
+  search(layout)
+}
+
+// The press takes the focus from a field, so what was typed there counts before the release.
+fn press_and_release(tab: BrowserTab, button: Str) {
+  tab.point_at(button, 10.0, 10.0)
+  tab.pointer_down()
+  tab.pointer_up()
+}
+
+test "widening the tolerance and then clicking on a near miss doesn't lay another suggestion" {
+  tab = search_with_longer()
+  tab.type("Gap allowed", "5")
+  expect tab.has_text(css(".closure:nth-child(2)"), "Longer")
+  press_and_release(tab, "Lay suggestion 2")
+  expect tab.texts(css(".spare"))[short] == "×4"
 }
 
 // ## What's said once a suggestion is laid

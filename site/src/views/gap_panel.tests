@@ -159,6 +159,19 @@ test "widening the tolerance and then clicking on a near miss doesn't lay anothe
   expect tab.texts(css(".spare"))[short] == "×4"
 }
 
+test "a click lays what was pressed, or nothing if the list has changed under it" {
+  set_time_limit(120s)
+
+  // These keep the order, swap it, and push the list down with a warning.
+  allowed = each("3", "5", "0.5")
+  (number, if_laid) = each((1, "×0 ×2 ×4 ×0 ×1"), (2, "×0 ×4 ×4 ×0 ×0"))
+  tab = search_with_longer()
+  untouched = spares(tab)
+  tab.type("Gap allowed", allowed)
+  press_and_release(tab, "Lay suggestion {number}")
+  expect spares(tab) == if allowed == "3" { if_laid } else { untouched }
+}
+
 // ## What's said once a suggestion is laid
 
 test "a near miss that lands on some other end isn't said to close the gap" {

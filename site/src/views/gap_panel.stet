@@ -68,8 +68,15 @@ view Results(found: Suggestions) {
     </p>
   }
   <ol class="closures">
-    for i, closure in found.closures key i { <Suggestion number={i + 1} closure={closure}/> }
+    // A press can commit a new tolerance and reorder these, so each button keeps its own run.
+    for i, closure in found.closures key key_of(closure.steps) {
+      <Suggestion number={i + 1} closure={closure}/>
+    }
   </ol>
+}
+
+fn key_of(steps: [Step]) -> Text {
+  steps.map(step => "{step.kind} {step.route.from.name} {step.route.to.name}").join(", ")
 }
 
 view Suggestion(number: Int, closure: Closure) {

@@ -125,3 +125,18 @@ test "the table is in the middle of a wide window" {
   (drawing, space) = (tab.bounding_box(css("#table")), tab.bounding_box(css("main")))
   expect (drawing.x + drawing.width / 2.0).is_near(space.x + space.width / 2.0, 1.0)
 }
+
+// ## The keyboard does what the pointer does
+
+test "the keyboard snaps a section onto a loose end" {
+  var layout = empty_table()
+  _ = line(edit layout, pose(500.0, 500.0, 0.0), [long])
+  _ = line(edit layout, pose(755.0, 505.0, 22.5), [long])
+  tab = open_with(layout)
+
+  // It's out of reach until it has been moved closer.
+  for key in ["j", "p", "j"] { tab.press(key) }
+  expect tab.is_disabled("Undo")
+  for key in ["a", "a", "j"] { tab.press(key) }
+  expect drawn_at(tab, 700, 500, 0) and tab.count(css(".loose-end")) == 2
+}

@@ -63,3 +63,18 @@ test "track that overhangs or overlaps is counted and marked" {
     == ["2 pieces hang over the edge.", "Track runs into other track in 1 place."]
   expect tab.count(css(".overhanging")) == 2 and tab.texts(css(".flag")) == ["Overlap"]
 }
+
+test "Tab lights up the track of each finding, as the pointer does" {
+  tab = open_tab("/")
+  finding = css(each(".loop", ".scrape"))
+  open_checks(tab)
+  for _ in 0..8 {
+    if not tab.is_focused(finding) { tab.press("tab") }
+  }
+
+  lit = tab.count(css(".highlighted"))
+  tab.press("shift+tab")
+  expect lit > 0 and tab.count(css(".highlighted")) == 0
+  tab.hover(finding)
+  expect tab.count(css(".highlighted")) == lit
+}

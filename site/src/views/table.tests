@@ -1,6 +1,6 @@
 import test_tabs { BrowserTab, css }
 import ../page_helpers { drawn_at, open_oval, open_with, place_of, spares }
-import ../rules/geometry { Point, distance, point, pose }
+import ../rules/geometry { Point, direction, distance, point, pose }
 import ../rules/helpers { empty_table, line, long }
 
 with test_tabs
@@ -139,4 +139,37 @@ test "the keyboard snaps a section onto a loose end" {
   expect tab.is_disabled("Undo")
   for key in ["a", "a", "j"] { tab.press(key) }
   expect drawn_at(tab, 700, 500, 0) and tab.count(css(".loose-end")) == 2
+}
+
+fn drawn_pieces(tab: BrowserTab) -> List<Text?> {
+  [1, 2, 3].map(n => tab.attribute(css(":nth-child({n} of .piece)"), "transform"))
+}
+
+fn press_times(tab: BrowserTab, count: F64, less: Str, more: Str) {
+  for _ in 0..count.abs().round().to_int_clamped(0, 99) {
+    tab.press(if count < 0.0 { less } else { more })
+  }
+}
+
+test "the keyboard gets within a millimeter of wherever a drag goes" {
+  set_time_limit(120s)
+  tab = two_sections()
+  drag(tab, point(1300.0, 1000.0), each(point(1327.0, 986.0), point(1286.0, 1033.0)))
+  goal = place_of(tab, ".piece.selected")
+  tab.click("Undo")
+  press_times(tab, goal.x - 1200.0, "shift+a", "shift+d")
+  press_times(tab, goal.y - 1000.0, "shift+w", "shift+s")
+  expect distance(place_of(tab, ".piece.selected"), goal) < 1.0
+}
+
+test "the keyboard turns a section to whatever angle its handle does" {
+  set_time_limit(120s)
+  steps = each(18.0, -9.0)
+  tab = two_sections()
+  select(tab, 1300.0, 1000.0)
+  drag(tab, point(1200.0, 760.0), point(1200.0, 1000.0) + direction(1.25 * steps - 90.0) * 900.0)
+  goal = drawn_pieces(tab)
+  tab.click("Undo")
+  press_times(tab, steps, "shift+q", "shift+e")
+  expect drawn_pieces(tab) == goal
 }

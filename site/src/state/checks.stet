@@ -5,7 +5,7 @@ import ../rules/loops { find_loops }
 import ../rules/tabletop
 import ./workbench
 
-// The pieces of the finding that the pointer is on.
+// The pieces of the finding that the pointer or the focus is on.
 pub var highlighted: List<PieceId> = []
 
 live plan = workbench.plan

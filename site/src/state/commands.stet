@@ -1,7 +1,7 @@
 // What the keyboard can do. The arrows are left to the table's frame, which pans with them.
 import widgets/shortcuts { Command, Listener }
 import ../rules/geometry { point }
-import ./handling
+import ./handling { handle_step }
 import ./running
 import ./workbench
 
@@ -14,6 +14,7 @@ pub type Action =
   | select(step: Int)
   | move(x: F64, y: F64)
   | turn(degrees: F64)
+  | snap
   | uncouple
   | put_back
   | run_trains
@@ -30,6 +31,13 @@ pub const all: List<Command<Action>> = [
   Command { id: :move(nudge, 0.0), label: "Move it right", keys: "d" },
   Command { id: :turn(-15.0), label: "Turn it left", keys: "q" },
   Command { id: :turn(15.0), label: "Turn it right", keys: "e" },
+  Command { id: :move(0.0, -1.0), label: "Move it up 1 mm", keys: "shift+w" },
+  Command { id: :move(-1.0, 0.0), label: "Move it left 1 mm", keys: "shift+a" },
+  Command { id: :move(0.0, 1.0), label: "Move it down 1 mm", keys: "shift+s" },
+  Command { id: :move(1.0, 0.0), label: "Move it right 1 mm", keys: "shift+d" },
+  Command { id: :turn(-handle_step), label: "Turn it left {handle_step}°", keys: "shift+q" },
+  Command { id: :turn(handle_step), label: "Turn it right {handle_step}°", keys: "shift+e" },
+  Command { id: :snap, label: "Snap it onto a nearby loose end", keys: "j" },
   Command { id: :uncouple, label: "Uncouple the piece", keys: "u" },
   Command { id: :put_back, label: "Put the piece back", keys: "delete" },
   Command { id: :put_back, label: "Or, to do the same", keys: "backspace" },
@@ -52,6 +60,7 @@ pub fn press(key: KeyEvent) {
     :select(step) => handling.select_another(step)
     :move(x, y) => handling.nudge_section(point(x, y))
     :turn(degrees) => handling.turn_section(degrees)
+    :snap => handling.snap_section()
     :uncouple => handling.uncouple_piece()
     :put_back => handling.put_back_piece()
     :run_trains => running.toggle()

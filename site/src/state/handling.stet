@@ -6,7 +6,7 @@ import ../rules/sections { center_of, section_of, slide, turn }
 import ./workbench
 
 // The turning handle moves in steps that the usual curves' angles are all multiples of.
-const handle_step = 1.25
+pub const handle_step = 1.25
 
 pub type Grip = slide | turn
 
@@ -28,6 +28,8 @@ pub live section: List<PieceId> = if workbench.selected is some(piece) {
   []
 }
 
+live snap_reach = 1.5 * workbench.plan.scale.bed
+
 pub live is_dragging = @drag?.has_moved else false
 
 // The plan doesn't change until the drop, so a drag that's interrupted leaves no trace.
@@ -47,7 +49,7 @@ fn dragged(drag: Drag) -> Layout {
       slide(edit layout, @section, workbench.plan.table.nearest_to(drag.now) - drag.start)
 
       // Where the track is drawn small, it snaps from further away.
-      reach = max(1.5 * workbench.plan.scale.bed, 3.0 * drag.slack)
+      reach = max(@snap_reach, 3.0 * drag.slack)
       snap(edit layout, @section, reach, workbench.plan.tolerance)
     }
     :turn => {
@@ -104,6 +106,12 @@ pub fn nudge_section(offset: Point) {
   workbench.change(
     plan => slide(edit plan.layout, pieces, plan.table.nearest_to(start + offset) - start)
   )
+}
+
+// A nudge doesn't snap, or a piece that had just been uncoupled could never be moved away.
+pub fn snap_section() {
+  (pieces, reach) = (copy @section, @snap_reach)
+  workbench.change(plan => snap(edit plan.layout, pieces, reach, plan.tolerance))
 }
 
 // The piece is drawn a little to one side, so that it's plain that it has come free.

@@ -30,7 +30,14 @@ pub view ChecksPanel() {
 }
 
 view Finding(pieces: List<PieceId>, children: view(), ...article) {
-  <article on.pointerenter={checks.highlight(pieces)} on.pointerleave={checks.highlight([])} ...>
+  <article
+    tabindex="0"
+    on.pointerenter={checks.highlight(pieces)}
+    on.pointerleave={checks.highlight([])}
+    on.focusin={checks.highlight(pieces)}
+    on.focusout={checks.highlight([])}
+    ...
+  >
     children()
   </article>
 }

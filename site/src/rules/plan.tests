@@ -120,3 +120,9 @@ test "a joint that a file has pulled open is pushed home, so it can't hide a loo
   expect best.lay(edit opened.layout, opened.tolerance) is not none
   expect find_loops(opened.layout, opened.tolerance).map(ring => ring.misfit) == [best.misfit]
 }
+
+test "a file that leaves no numbers for new pieces is refused" {
+  saved = json.encode(plan_of(empty_table()))
+  expect read_plan(saved) is not none
+  expect read_plan(saved.replace(`"next_id":4`, `"next_id":` + "{Int.max_value()}")) is none
+}

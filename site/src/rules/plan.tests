@@ -1,4 +1,5 @@
 import ./building { pull_apart, snap, take_up }
+import ./clearance { find_scrapes }
 import ./closures { suggest }
 import ./drawn_gaps { found_by_checks }
 import ./fit { perfect }
@@ -23,7 +24,7 @@ fn apply(edit plan: Plan, change: Edit) {
   (ends, pieces) = (plan.layout.loose_ends(), plan.layout.pieces.keys())
   match change {
     :add(end, number, route) => {
-      kind = Int(number) % 4
+      kind = pick(plan.layout.kinds.keys(), number) else return
       step = Step { kind, route: pick(plan.layout.kinds[kind].shape.routes(), route) else return }
       _ = if pick(ends, end) is some(from) {
         plan.extend(from, step)
@@ -125,4 +126,43 @@ test "a file that leaves no numbers for new pieces is refused" {
   saved = json.encode(plan_of(empty_table()))
   expect read_plan(saved) is not none
   expect read_plan(saved.replace(`"next_id":4`, `"next_id":` + "{Int.max_value()}")) is none
+}
+
+// As Save wrote it: a Fork with a Quarter on its straight leg.
+const saved_file = [
+  `{"table":{"width":3000,"depth":2000},"scale":"ho","tolerance":{"gap":2.00,"angle":1.00},`,
+  `"car":{"length":300,"width":36,"trucks":224},"layout":{"kinds":[`,
+  `[0,{"name":"Long","shape":{"straight":200},"owned":10}],`,
+  `[1,{"name":"Short","shape":{"straight":99.5},"owned":4}],`,
+  `[2,{"name":"Quarter","shape":{"curve":{"radius":400,"sweep":90}},"owned":8}],`,
+  `[3,{"name":"Fork","shape":{"switch":["right",200,{"radius":400,"sweep":90}]},"owned":2}]],`,
+  `"pieces":[[4,{"kind":3,"pose":{"at":{"x":800,"y":100},"heading":0}}],`,
+  `[5,{"kind":2,"pose":{"at":{"x":1000,"y":100},"heading":0}}]],`,
+  `"partners":[[{"piece":4,"port":"exit"},{"piece":5,"port":"entry"}],`,
+  `[{"piece":5,"port":"entry"},{"piece":4,"port":"exit"}]],"next_id":6}}`,
+].join("")
+
+test "a saved file opens as it was" {
+  var layout = empty_table()
+  _ = line(edit layout, pose(800.0, 100.0, 0.0), [fork, quarter])
+  expect read_plan(saved_file) == plan_of(layout)
+}
+
+test "whichever number in a file is damaged, it's refused or can be worked on" {
+  number =
+    each("0", "-1", "1e-300", "9999999", "1e300", "9223372036854775807", "-9223372036854775808")
+  digits = ascii_set("0123456789.")
+  for at in 1..saved_file.size {
+    if not digits.has(saved_file[at]) or digits.has(saved_file[at - 1]) { continue }
+    damaged = "{saved_file[..at]}{number}{saved_file[saved_file.bytes.skip(at, digits)..]}"
+    var plan = read_plan(damaged) else continue
+
+    expect plan.start_line(forward(quarter)) is not none
+    for change in [Edit.add(0, 0, 0), :close(0, 1, 0), :turn(7), :snap(2), :take_up(0)] {
+      apply(edit plan, change)
+    }
+
+    _ = find_scrapes(plan.layout, plan.car)
+    expect read_plan(json.encode(plan)) is not none
+  }
 }

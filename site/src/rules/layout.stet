@@ -22,7 +22,7 @@ pub type Layout {
   pub readonly pieces: Map<PieceId, Piece>,
   // Each joint is here twice, once under each of its ends.
   pub readonly partners: Map<End, End>,
-  next_id: Int,
+  pub readonly next_id: Int,
 }
   // An end joins at most one other, which is on another piece and joins it back.
   claim every end, other in @partners { @partners.get(other) == end and other.piece != end.piece }

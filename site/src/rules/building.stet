@@ -158,7 +158,7 @@ pub fn join_meeting_ends(edit layout: Layout, pieces: [PieceId], tolerance: Tole
   loop {
     joint =
       best_joint(layout, pieces, (_, a, b) => tolerance.allows(misfit_between(a, b))) else return
-    _ = layout.join(joint.near, joint.far)
+    if not layout.join(joint.near, joint.far) { panic("the best joint is between loose ends") }
     tighten(edit layout)
   }
 }

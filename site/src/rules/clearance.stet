@@ -123,7 +123,7 @@ fn describe(stretch: [Encounter], car: Car) -> Scrape {
   // Concentric curves are equally bad all the way round, so the cars are shown in the middle.
   as_bad = stretch.filter(it => car.overlap(it) >= car.overlap(worst) * 0.99)
   center = average(as_bad.map(midpoint))
-  shown = as_bad.min_by(it => distance(midpoint(it), center)) else worst
+  shown = as_bad.min_by(it => distance(midpoint(it), center)) else panic("the worst is one of them")
   Scrape {
     pieces: Set.of(stretch.flat_map(it => [it.a.piece, it.b.piece])).keys(),
     extent: stretch.map(midpoint),

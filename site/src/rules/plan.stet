@@ -47,7 +47,7 @@ pub fn Plan.resize(edit self, width: Side, depth: Side) {
   for section in all_sections(@layout) {
     middles = section.pieces().map(piece => center_of(@layout, [piece]))
     offset = middles.map(middle => @table.nearest_to(middle) - middle).min_by(it => it.length())
-      else continue
+      else panic("a section is never empty")
     if offset.length() > 0.0 { slide(edit @layout, section.pieces(), offset) }
   }
 }

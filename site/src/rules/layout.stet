@@ -22,7 +22,7 @@ pub type Layout {
   pub readonly pieces: Map<PieceId, Piece>,
   // Each joint is here twice, once under each of its ends.
   pub readonly partners: Map<End, End>,
-  pub readonly next_id: Int,
+  next_id: Int,
 }
   // An end joins at most one other, which is on another piece and joins it back.
   claim every end, other in @partners { @partners.get(other) == end and other.piece != end.piece }
@@ -69,6 +69,9 @@ pub fn Layout.new(kinds: [Kind]) -> Layout {
   for kind in kinds { layout.add_kind(kind) }
   layout
 }
+
+// Only a damaged file can come anywhere near running out.
+pub fn Layout.has_ids_to_spare(self) -> Bool { @next_id <= Int.max_value() / 2 }
 
 // ## The box
 

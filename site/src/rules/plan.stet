@@ -56,7 +56,7 @@ pub fn Plan.resize(edit self, width: Side, depth: Side) {
 // numbers too large to work with. Any joints that it leaves open are pushed home.
 pub fn read_plan(text: Str) -> Plan? {
   var plan = try json.try_decode<Plan>(text)
-  if plan.layout.next_id > Int.max_value() / 2 { return none }
+  if not plan.layout.has_ids_to_spare() { return none }
   for _, piece in plan.layout.pieces {
     if piece.pose.at.max_abs_component() > 1e7 or piece.pose.heading.abs() > 360.0 { return none }
   }

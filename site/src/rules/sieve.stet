@@ -40,10 +40,15 @@ pub fn Sieve.new(plan: Plan, from: End, to: End) -> Sieve {
 }
 
 pub fn Sieve.passes(edit self, steps: [Step]) -> Bool {
-  if not @is_backward { return @is_clear_from_anchor(steps) }
+  if @is_backward {
+    return @is_clear_from_anchor(steps.reversed().map(from_other_end))
+  }
 
-  @is_clear_from_anchor(steps.reversed()
-    .map(step => Step { ..step, route: Route { from: step.route.to, to: step.route.from } }))
+  @is_clear_from_anchor(steps)
+}
+
+fn from_other_end(step: Step) -> Step {
+  Step { ..step, route: Route { from: step.route.to, to: step.route.from } }
 }
 
 fn Sieve.is_clear_from_anchor(edit self, steps: [Step]) -> Bool {

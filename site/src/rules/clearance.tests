@@ -1,7 +1,7 @@
 import ./geometry { origin, pose }
 import ./helpers { line }
 import ./layout { Kind }
-import ./shapes { Arc }
+import ./shapes { Arc, Shape }
 
 const coach = Car { length: 300.0, width: 36.0, trucks: 224.0 }
 
@@ -81,4 +81,56 @@ test "the branch of a left switch is a curve like any other" {
   _ = line(edit layout, pose(0.0, 400.0, 0.0), [0])
   _ = line(edit layout, pose(460.0, 0.0, 90.0), [1])
   expect find_scrapes(layout, coach) is [scrape] and scrape.needed.is_near(60.916, 0.001)
+}
+
+// ## Where cars can really stand
+
+const ho_car = Car { length: 303.0, width: 36.0, trucks: 218.0 }
+
+fn curve(radius: shapes.Radius, sweep: shapes.Sweep) -> Shape { :curve(Arc { radius, sweep }) }
+
+// Adds the pieces to the box, and lays them in a line, with any curves to the right.
+fn lay(edit layout: Layout, start: Pose, pieces: [Shape]) {
+  for shape in pieces { layout.add_kind(Kind { name: "Piece", shape, owned: 1 }) }
+  _ = line(edit layout, start, layout.kinds.keys()[layout.kinds.size - pieces.size..])
+}
+
+// How far too close each scrape is, to a tenth of a millimeter.
+fn depths(layout: Layout) -> List<F64> {
+  find_scrapes(layout, ho_car).map(it => (it.needed - it.spacing).round_to(1))
+}
+
+fn curve_with_siding(x: F64, y: F64) -> Layout {
+  var layout = Layout([])
+  lay(edit layout, pose(1000.0, 1000.0, 0.0), [Shape.straight(600.0)] + [curve(360.0, 30.0); 3])
+  lay(edit layout, pose(x, y, 0.0), [:straight(600.0)])
+  layout
+}
+
+test "a car's tail hits one on a siding that stops just before a curve" {
+  expect depths(curve_with_siding(990.0, 960.0)) == [9.6]
+  expect depths(curve_with_siding(990.0, 954.0)) == [3.6]
+  expect depths(curve_with_siding(990.0, 948.0)) == []
+  expect depths(curve_with_siding(600.0, 960.0)) == []
+}
+
+// Two lines with `count` concentric curves between their straights. The inner radius is 360 mm.
+fn double_bend(outer: shapes.Radius, sweep: shapes.Sweep, count: Int) -> Layout {
+  var layout = Layout([])
+  straight: List<Shape> = [:straight(400.0)]
+  for radius in [outer, 360.0] {
+    bend = List.filled(count, curve(radius, sweep))
+    lay(edit layout, pose(1000.0, 1000.0 + outer - radius, 0.0), straight + bend + straight)
+  }
+
+  layout
+}
+
+test "a short bend needs less room than a long one" {
+  expect depths(double_bend(412.0, 7.5, 1)) == []
+  expect depths(double_bend(402.0, 7.5, 1)) == [3.1]
+  expect depths(double_bend(421.88, 30.0, 1)) == []
+  expect find_scrapes(double_bend(421.88, 30.0, 6), ho_car) is [scrape]
+    and scrape.spacing.is_near(61.88, 0.001)
+    and scrape.needed.is_near(63.92, 0.005)
 }

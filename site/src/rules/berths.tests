@@ -20,7 +20,7 @@ test "a car goes from one end of a line to the other, and no further" {
   _ = line(edit layout, origin, [long, short, long])
   backs = truck_places(layout, 150.0).map(it => it.0.x).sorted()
   expect backs[0].is_near(0.0, 0.001) and backs[backs.size - 1].is_near(349.5, 0.001)
-  for i in 1..backs.size { expect backs[i] - backs[i - 1] <= 8.0 }
+  for i in 1..backs.size { expect backs[i] - backs[i - 1] <= stand_spacing }
 }
 
 test "track that's too short for both trucks holds no car, even if it touches more" {

@@ -1,9 +1,11 @@
 // Finds where cars on neighboring tracks would scrape. On a curve, the middle of a long car cuts
 // inside the rails and its ends swing outside them, so tracks need to be further apart there.
 import json { Json }
-import ./encounters { Encounter, Spot, find_encounters, stretches }
-import ./geometry { Point, Pose, average, bearing, distance, turn_between }
+import ./berths { Berth, berths_of, stand_spacing }
+import ./geometry { Point, Pose, average, bearing, distance }
 import ./layout { Layout, PieceId }
+import ./overlaps { ceiling_of, precision, span_of }
+import ./touches { Touch, Traffic }
 
 pub type CarLength = F64 where 20.0 <= it <= 600.0, "Enter 20 to 600 mm."
 pub type CarWidth = F64 where 10.0 <= it <= 80.0, "Enter 10 to 80 mm."
@@ -18,74 +20,14 @@ pub fn Car.with_length(self, length: CarLength) -> Car {
   Car { ..self, length, trucks: (length * @trucks / @length).round().clamp(20.0, length) }
 }
 
-// Tracks that meet at a wider angle than this are crossing, and not running side by side.
-const widest_parallel = 30.0
-
-// How far the car's middle is from the center of a curve.
-fn Car.middle_radius(self, radius: F64) -> F64 {
-  max(0.0, radius * radius - @trucks * @trucks / 4.0).sqrt()
-}
-
-// How far the car's side comes inside a curve's center line.
-fn Car.inner_reach(self, radius: F64) -> F64 { radius - @middle_radius(radius) + @width / 2.0 }
-
-// How far its corners swing outside that line.
-fn Car.outer_reach(self, radius: F64) -> F64 {
-  (@middle_radius(radius) + @width / 2.0).hypot(@length / 2.0) - radius
-}
-
 // Where a car's middle is, when its trucks are at these two points.
 pub fn car_pose(back: Point, front: Point) -> Pose {
   Pose { at: (back + front) / 2.0, heading: bearing(back, front) }
 }
 
-// Which side of a track something is on.
-type Flank = beside_straight | inside(radius: F64) | outside(radius: F64)
-
-fn flank_of(spot: Spot, other: Spot) -> Flank {
-  bend = spot.lane.bend
-  if bend == 0.0 { return :beside_straight }
-
-  radius = 1.0 / bend.abs()
-  if spot.pose().step_to(other.pose()).at.y * bend > 0.0 {
-    :inside(radius)
-  } else {
-    :outside(radius)
-  }
-}
-
-fn Car.reach(self, flank: Flank) -> F64 {
-  match flank {
-    :beside_straight => @width / 2.0
-    :inside(radius) => @inner_reach(radius)
-    :outside(radius) => @outer_reach(radius)
-  }
-}
-
-// Where a car stands when it reaches furthest toward `other`. That's with its middle at the spot,
-// or on the outside of a curve, with a corner there.
-fn Car.worst_pose(self, spot: Spot, other: Spot) -> Pose {
-  var middle = spot.along, half_span = @trucks / 2.0
-  flank = flank_of(spot, other)
-  if flank is :inside(radius) | :outside(radius) {
-    half_span = radius * half_span.atan2(@middle_radius(radius))
-  }
-
-  if flank is :outside(radius) {
-    middle += radius * (@length / 2.0).atan2(@middle_radius(radius) + @width / 2.0)
-  }
-
-  car_pose(spot.lane.pose_at(middle - half_span).at, spot.lane.pose_at(middle + half_span).at)
-}
-
-fn Car.needed_spacing(self, encounter: Encounter) -> F64 {
-  @reach(flank_of(encounter.a, encounter.b)) + @reach(flank_of(encounter.b, encounter.a))
-}
-
-fn Car.overlap(self, encounter: Encounter) -> F64 { @needed_spacing(encounter) - encounter.spacing }
-
 // A stretch where two cars would touch. `extent` dots the line between its tracks, and the rest
-// describes its worst place.
+// describes its worst place. There, `needed` is the `spacing` and the depth of the overlap
+// together.
 pub data Scrape {
   pieces: List<PieceId>,
   extent: List<Point>,
@@ -96,44 +38,121 @@ pub data Scrape {
 }
 
 pub fn find_scrapes(layout: Layout, car: Car) -> List<Scrape> {
-  near = find_encounters(layout, layout.pieces.keys(), 2.0 * longest_reach(layout, car))
-  touching = near.filter(encounter => is_parallel(encounter) and car.overlap(encounter) > 0.0)
-  stretches(layout, touching).map(stretch => describe(stretch, car))
-}
-
-fn longest_reach(layout: Layout, car: Car) -> F64 {
-  var longest: F64 = car.width / 2.0
-  for lane in layout.pieces.keys().flat_map(piece => layout.lanes_of(piece)) {
-    if lane.bend == 0.0 { continue }
-    radius = 1.0 / lane.bend.abs()
-    longest = max(longest, max(car.inner_reach(radius), car.outer_reach(radius)))
+  (berths, traffic) = (berths_of(layout, car), Traffic(layout, car))
+  spans = berths.map(berth => span_of(berth, car))
+  var patches = List<Patch>()
+  for i, a in berths {
+    span = spans[i] else continue
+    first = patches.size
+    for j in i + 1..berths.size {
+      ceiling = ceiling_of(span, spans[j] else continue, car) else continue
+      if patches[first..].any(it => it.stands_in_for(berths[j], ceiling)) { continue }
+      if patch_between(a, berths[j], traffic) is some(patch) { patches.push(patch) }
+    }
   }
 
-  longest
+  stretches(patches, car).map(stretch => describe(touches_in(stretch.patches, traffic)))
 }
 
-fn is_parallel(encounter: Encounter) -> Bool {
-  angle = turn_between(encounter.a.pose().heading, encounter.b.pose().heading).abs()
-  min(angle, 180.0 - angle) <= widest_parallel
+// Two berths whose cars can touch, and some of the ways that they do. Those are all within `radius`
+// of the `worst` of them.
+type Patch { a: read Berth, b: read Berth, touches: List<Touch>, worst: Touch, radius: F64 }
+
+fn patch_between(a: Berth, b: Berth, traffic: Traffic) -> Patch? {
+  if a.is_in_line_with(b) { return none }
+
+  // A slight touch can fall between the stands.
+  var touches = traffic.touches_along(a, b)
+  if touches.is_empty() { touches.push(try traffic.worst_touch(a, b, none)) }
+
+  worst = try touches.max_by(it => it.depth)
+  radius = try touches.map(it => distance(worst.at, it.at)).max()
+  Patch { a, b, touches, worst, radius }
 }
 
-fn describe(stretch: [Encounter], car: Car) -> Scrape {
-  worst = stretch.max_by(it => car.overlap(it)) else panic("a stretch is never empty")
+// Tiny pieces make a great many berths, and one that's next to `b` adds nothing unless it's worse.
+fn Patch.stands_in_for(self, other: Berth, ceiling: F64) -> Bool {
+  ceiling <= @worst.depth + precision
+    and other.stands.all(it => distance(it.middle, @b.stands[0].middle) < 2.0 * stand_spacing)
+    and @b.is_in_line_with(other)
+}
+
+// Patches that run on from one another. `sides` has the pieces of each of its two tracks.
+type Stretch { patches: List<Patch> = [], sides: [Set<PieceId>; 2] = [Set(), Set()] }
+
+// If the patch is on the same two tracks, with no more than about half a car between them, this is
+// the side that its `a` is on.
+fn Stretch.side_for(self, patch: Patch, car: Car) -> Int? {
+  side = try [0, 1].first_where(
+    it => has_track(@sides[it], patch.a) and has_track(@sides[1 - it], patch.b)
+  )
+  _ = try @patches.find_last_where(it => it.is_within(patch, (car.length + car.width) / 2.0))
+  side
+}
+
+fn has_track(side: Set<PieceId>, berth: Berth) -> Bool {
+  berth.track.any(it => side.has(it.piece()))
+}
+
+fn Patch.is_within(self, other: Patch, limit: F64) -> Bool {
+  distance(@worst.at, other.worst.at) <= limit + @radius + other.radius
+    and @touches.any(ours => other.touches.any(it => distance(ours.at, it.at) <= limit))
+}
+
+// Gathers the patches, so that each stretch is reported once.
+fn stretches(take patches: List<Patch>, car: Car) -> List<Stretch> {
+  var found = List<Stretch>()
+  for patch in take patches {
+    links = List
+      .filled_by(found.size, i => i)
+      .filter_map(i => some((i, try found[i].side_for(patch, car))))
+    (home, side) = links.first() else (found.size, 0)
+    if links.is_empty() { found.push(Stretch {}) }
+
+    // It may also join that stretch to others.
+    for i in reverse 1..links.size {
+      other = found.remove(links[i].0)
+      found[home].patches += other.patches
+      for piece in other.sides[links[i].1] { found[home].sides[side].add(piece) }
+      for piece in other.sides[1 - links[i].1] { found[home].sides[1 - side].add(piece) }
+    }
+
+    for guide in patch.a.track { found[home].sides[side].add(guide.piece()) }
+    for guide in patch.b.track { found[home].sides[1 - side].add(guide.piece()) }
+    found[home].patches.push(patch)
+  }
+
+  found
+}
+
+// The touches that are known, and the worst that there is. The deepest patches are searched first,
+// since that rules out most of the others.
+fn touches_in(stretch: [Patch], traffic: Traffic) -> List<Touch> {
+  var touches = List<Touch>(), deepest = 0.0
+  for patch in stretch.sorted_by(it => -it.worst.depth) {
+    var worst =
+      traffic.worst_touch(patch.a, patch.b, max(deepest, patch.worst.depth)) else patch.worst
+    if worst.depth > deepest - precision { worst = traffic.worst_near(patch.a, patch.b, worst) }
+    deepest = max(deepest, worst.depth)
+    touches += patch.touches + [worst]
+  }
+
+  touches
+}
+
+fn describe(stretch: [Touch]) -> Scrape {
+  worst = stretch.max_by(it => it.depth) else panic("a stretch is never empty")
 
   // Concentric curves are equally bad all the way round, so the cars are shown in the middle.
-  as_bad = stretch.filter(it => car.overlap(it) >= car.overlap(worst) * 0.99)
-  center = average(as_bad.map(midpoint))
-  shown = as_bad.min_by(it => distance(midpoint(it), center)) else panic("the worst is one of them")
+  as_bad = stretch.filter(it => it.depth >= worst.depth - 0.05)
+  center = average(as_bad.map(it => it.at))
+  shown = as_bad.min_by(it => distance(it.at, center)) else panic("the worst is one of them")
   Scrape {
-    pieces: Set.of(stretch.flat_map(it => [it.a.piece, it.b.piece])).keys(),
-    extent: stretch.map(midpoint),
-    at: midpoint(shown),
+    pieces: Set.of(stretch.flat_map(it => [it.pieces.0, it.pieces.1])).keys(),
+    extent: stretch.map(it => it.at),
+    at: shown.at,
     spacing: worst.spacing,
-    needed: car.needed_spacing(worst),
-    cars: (car.worst_pose(shown.a, shown.b), car.worst_pose(shown.b, shown.a)),
+    needed: worst.spacing + worst.depth,
+    cars: (shown.cars.0.pose(), shown.cars.1.pose()),
   }
-}
-
-fn midpoint(encounter: Encounter) -> Point {
-  average([encounter.a.pose().at, encounter.b.pose().at])
 }

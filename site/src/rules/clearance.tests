@@ -1,7 +1,11 @@
+import random
+import ./building { Step, attach }
+import ./drawn_gaps { build_on }
 import ./geometry { origin, pose }
-import ./helpers { line }
-import ./layout { Kind }
+import ./helpers { exit_of, forward, line, put }
+import ./layout { End, Kind }
 import ./shapes { Arc, Shape }
+import ./starter_boxes { StarterBox }
 
 const coach = Car { length: 300.0, width: 36.0, trucks: 224.0 }
 
@@ -26,16 +30,12 @@ fn pokes_into(a: Pose, b: Pose) -> Bool {
   })
 }
 
-// On a radius of 400, the middle is √(400² - 112²) = 384 from the center, and a corner is
-// √(402² + 150²) = 429.073.
-expect coach.inner_reach(400.0) == 34.0
-expect coach.outer_reach(400.0).is_near(29.073, 0.001)
-
 test "a tight pair of curves is one scrape, where the cars that are shown really touch" {
   [scrape] = find_scrapes(double_curve(400.0, 460.0), coach) else panic("expected one scrape")
   expect scrape.pieces.size == 12 and scrape.spacing.is_near(60.0, 0.001)
 
-  // The outer car cuts in by 460 - √(460² - 112²) + 18 = 31.843.
+  // On a radius of 400, the middle is √(400² - 112²) = 384 from the center, and a corner is
+  // √(402² + 150²) = 429.073. The outer car cuts in by 460 - √(460² - 112²) + 18 = 31.843.
   expect scrape.needed.is_near(60.916, 0.001)
   (a, b) = scrape.cars
   expect pokes_into(a, b) or pokes_into(b, a)
@@ -48,9 +48,9 @@ test "one more millimeter clears, and so does a shorter car" {
 
 test "straights need only the width of a car" {
   spacing = each(35.0, 37.0)
-  var layout = Layout([Kind { name: "S", shape: :straight(200.0), owned: 2 }])
+  var layout = Layout([Kind { name: "S", shape: :straight(300.0), owned: 2 }])
   _ = line(edit layout, origin, [0])
-  _ = line(edit layout, pose(200.0, spacing, 180.0), [0])
+  _ = line(edit layout, pose(300.0, spacing, 180.0), [0])
   expect find_scrapes(layout, coach).size == if spacing < 36.0 { 1 } else { 0 }
 }
 
@@ -133,4 +133,134 @@ test "a short bend needs less room than a long one" {
   expect find_scrapes(double_bend(421.88, 30.0, 6), ho_car) is [scrape]
     and scrape.spacing.is_near(61.88, 0.001)
     and scrape.needed.is_near(63.92, 0.005)
+}
+
+test "long concentric curves need a corner's swing and a side's cut" (wider: u8, apart: u8) {
+  inner = 250.0 + 2.0 * F64(wider)
+  outer = inner + 30.0 + F64(apart) / 20.0
+  swing = ((inner * inner - 112.0 * 112.0).sqrt() + 18.0).hypot(150.0) - inner
+  cut = outer - (outer * outer - 112.0 * 112.0).sqrt() + 18.0
+  expect find_scrapes(double_curve(inner, outer), coach) is [scrape]
+    and scrape.spacing.is_near(outer - inner, 1e-6)
+    and scrape.needed.is_near(swing + cut, 1e-4)
+}
+
+test "track that's too short for both trucks has no car to scrape" {
+  length = each(217.0, 218.0)
+  var layout = Layout([])
+  lay(edit layout, origin, [:straight(600.0)])
+  lay(edit layout, pose(200.0, 30.0, 0.0), [:straight(length)])
+  expect depths(layout) == if length < 218.0 { [] } else { [6.0] }
+}
+
+test "cars that overhang two loose ends can scrape, unless those are one line with a gap in it" {
+  // Each car overhangs by 42.5 mm.
+  (gap, aside, expected) = each(
+    (60.0, 30.0, 6.0),
+    (82.0, 30.0, 3.0),
+    (86.0, 30.0, 0.0),
+    (60.0, 10.0, 0.0),
+    (1.0, 0.0, 0.0),
+    (0.0, 0.0, 0.0),
+  )
+
+  var layout = Layout([])
+  lay(edit layout, origin, [:straight(400.0)])
+  lay(edit layout, pose(400.0 + gap, aside, 0.0), [:straight(400.0)])
+  expect depths(layout) == if expected > 0.0 { [expected] } else { [] }
+}
+
+test "two ends that stop side by side aren't taken for a gap" {
+  var layout = Layout([])
+  for y in [0.0, 10.0] { lay(edit layout, pose(0.0, y, 0.0), [:straight(218.0)]) }
+  expect depths(layout) == [26.0]
+}
+
+// ## Each stretch is reported once
+
+test "a stretch is one scrape, however small its pieces are" {
+  var layout = Layout([])
+  for radius in [421.88, 360.0] {
+    lay(edit layout, pose(0.0, -radius, 0.0), [curve(radius, 1.5); 120])
+  }
+
+  expect depths(layout) == [2.0]
+}
+
+test "two bends with a straight between them are two scrapes, even if that's one piece" {
+  var layout = Layout([])
+  for radius in [402.0, 360.0] {
+    bend: List<Shape> = [curve(radius, 90.0)]
+    lay(edit layout, pose(0.0, -radius, 0.0), bend + [Shape.straight(600.0)] + bend)
+  }
+
+  expect depths(layout).size == 2
+}
+
+test "three tracks side by side are two scrapes" {
+  var layout = Layout([])
+  for y in [0.0, 30.0, 62.0] {
+    lay(edit layout, pose(0.0, y, 0.0), [Shape.straight(500.0); 3])
+  }
+
+  expect depths(layout) == [6.0, 4.0]
+}
+
+// ## Tracks that are let off
+
+test "tracks that cross are let off, unless it's at 30° or less" {
+  angle = each(29.0, 31.0, 45.0, 90.0, 149.0, 151.0)
+  var layout = Layout([])
+  for heading in [0.0, angle] {
+    lay(
+      edit layout,
+      pose(0.0, 0.0, heading).then(pose(-500.0, 0.0, 0.0)),
+      [Shape.straight(250.0); 4],
+    )
+  }
+
+  expect depths(layout).size == if 30.0 < angle < 150.0 { 0 } else { 1 }
+}
+
+// A curve brings a switch's branch back to parallel, 30.4 mm from the straight leg and 347.3 mm
+// from the toe. Both legs then go on for `length`.
+fn close_siding(length: shapes.Length) -> Layout {
+  var layout = Layout([
+    Kind {
+      name: "Shallow",
+      shape: :switch(:left, 175.0, Arc { radius: 1000.0, sweep: 10.0 }),
+      owned: 1,
+    },
+    Kind { name: "Back", shape: curve(1000.0, 10.0), owned: 1 },
+    Kind { name: "Beside", shape: :straight(172.3), owned: 1 },
+    Kind { name: "Siding", shape: :straight(length), owned: 2 },
+  ])
+
+  (toe, _) = line(edit layout, origin, [0, 2, 3])
+  _ = build_on(edit layout, End { ..toe, port: :branch }, [forward(1), forward(3)])
+  layout
+}
+
+test "the legs of a switch are let off for twice its length, and no further" {
+  expect depths(close_siding(1.0)) == []
+  expect depths(close_siding(40.0)).size == 1
+
+  // At 350 mm, a car that's leaving the curve cuts 3.4 mm inside its track.
+  expect depths(close_siding(each(200.0, 900.0))) is [depth] and depth.is_near(9.0, 0.3)
+}
+
+test "cars that follow each other don't scrape, whatever their line is made of" (seed: u32) {
+  var rng = random.new(seed)
+  var plan = StarterBox.all[rng.below(StarterBox.all.size)].plan()
+  var tip = exit_of(put(edit plan.layout, 0, origin))
+
+  // Four pieces can't turn far enough to come back beside the line.
+  for _ in 0..4 {
+    kind = rng.below(plan.layout.kinds.size)
+    routes = plan.layout.kinds[kind].shape.routes()
+    step = Step { kind, route: routes[rng.below(routes.size)] }
+    if attach(edit plan.layout, tip, step) is some(next) { tip = next }
+  }
+
+  expect find_scrapes(plan.layout, plan.car) == []
 }

@@ -213,6 +213,12 @@ fn expect_same_as_driving(drawing: Drawing) {
   // Nothing is made up, since the cars that are shown can stand there, and overlap by that much.
   for scrape in scrapes {
     (a, b) = (body_at(scrape.cars.0), body_at(scrape.cars.1))
+    if stands_on(left, a, car) and stands_on(left, b, car) {
+      // These are the legs of its switch, whose overlap nearer the toe is let off.
+      expect left.size == 2 and overlap(a, b, car) >= scrape.needed - scrape.spacing - 0.1
+      continue
+    }
+
     expect (stands_on(left, a, car) and stands_on(right, b, car))
       or (stands_on(left, b, car) and stands_on(right, a, car))
     expect overlap(a, b, car) > 0.0

@@ -15,7 +15,7 @@ pub data Encounter { a: Spot, b: Spot, spacing: F64 }
 // Just past a switch, tracks are bound to be close, and only one train can be there at a time. This
 // is the track that spreads from a switch, for twice the switch's length. It isn't bound to come
 // together again, so tracks are let off only if they're at least `least_spacing` apart.
-data Throat { toe: Point, radius: F64, least_spacing: F64, pieces: Set<PieceId> }
+pub type Throat { toe: Point, radius: F64, least_spacing: F64, pieces: Set<PieceId> }
 
 fn throat_of(layout: Layout, switch: PieceId) -> Throat? {
   :switch(_, length, arc) = layout.kind_of(switch).shape else return none
@@ -33,7 +33,7 @@ fn throat_of(layout: Layout, switch: PieceId) -> Throat? {
   var ends = layout.ends_of(switch).filter(end => end.port != :entry)
   while ends.pop() is some(end) {
     next = layout.partners.get(end) else continue
-    if throat.pieces.has(next.piece) or not throat.reaches(layout.end_pose(end)) { continue }
+    if throat.pieces.has(next.piece) or not throat.reaches(layout.end_pose(end).at) { continue }
     throat.pieces.add(next.piece)
     ends += layout.ends_of(next.piece)
   }
@@ -41,12 +41,19 @@ fn throat_of(layout: Layout, switch: PieceId) -> Throat? {
   throat
 }
 
-fn Throat.reaches(self, place: Pose) -> Bool { distance(@toe, place.at) <= @radius }
+pub fn throats_of(layout: Layout) -> List<Throat> {
+  layout.pieces.keys().filter_map(piece => throat_of(layout, piece))
+}
 
-fn Throat.covers(self, spot: Spot) -> Bool { @pieces.has(spot.piece) and @reaches(spot.pose()) }
+fn Throat.reaches(self, spot: Point) -> Bool { distance(@toe, spot) <= @radius }
 
-fn Throat.lets_off(self, encounter: Encounter) -> Bool {
-  encounter.spacing >= @least_spacing and @covers(encounter.a) and @covers(encounter.b)
+// Each side is a piece, and a point on its center line.
+pub fn Throat.lets_off(self, a: (PieceId, Point), b: (PieceId, Point)) -> Bool {
+  @reaches(a.1)
+    and @reaches(b.1)
+    and distance(a.1, b.1) >= @least_spacing
+    and @pieces.has(a.0)
+    and @pieces.has(b.0)
 }
 
 pub data Track { piece: PieceId, lane: Lane, middle: Point }
@@ -121,8 +128,11 @@ fn encounters_between(
     }
   }
 
-  throats = layout.pieces.keys().filter_map(piece => throat_of(layout, piece))
-  found.filter(it => not throats.any(throat => throat.lets_off(it)))
+  throats = throats_of(layout)
+  found.filter(it => {
+    (a, b) = (it.a.pose().at, it.b.pose().at)
+    not throats.any(throat => throat.lets_off((it.a.piece, a), (it.b.piece, b)))
+  })
 }
 
 // Gathers the encounters that run on from one pair of pieces to the next, so that each stretch can

@@ -74,34 +74,16 @@ pub fn Lane.reversed(self) -> Lane {
 // Where this lane lies if it's measured from `base`.
 pub fn Lane.placed(self, base: Pose) -> Lane { Lane { ..self, start: base.then(@start) } }
 
-// Where `spot` is, measured from the lane's start.
-fn Lane.local(self, spot: Point) -> Point { (spot - @start.at).rotate(direction(-@start.heading)) }
-
-// How far along the lane a `local` point is straight across from. It may be beyond either end.
-fn Lane.along_to(self, local: Point) -> F64 {
-  if @bend == 0.0 { local.x } else { (local.x * @bend).atan2(1.0 - local.y * @bend) / @bend }
-}
-
 // How far along the lane `spot` is straight across from, or none if that's beyond an end.
 pub fn Lane.abreast_of(self, spot: Point) -> F64? {
-  along = @along_to(@local(spot))
-  if 0.0 <= along <= @length { along } else { none }
-}
-
-// How far along the lane it leaves a circle, or none if it doesn't between its ends.
-pub fn Lane.leaves_circle(self, center: Point, radius: F64) -> F64? {
-  local = @local(center)
-  beyond = if @bend == 0.0 {
-    (radius * radius - local.y * local.y).sqrt()
+  local = (spot - @start.at).rotate(direction(-@start.heading))
+  along = if @bend == 0.0 {
+    local.x
   } else {
-    // This is the law of cosines, with the curve's own radius as the unit.
-    apart = (local.x * @bend).hypot(1.0 - local.y * @bend)
-    ((1.0 + apart * apart - (radius * @bend).powi(2)) / (2.0 * apart)).acos() / @bend.abs()
+    (local.x * @bend).atan2(1.0 - local.y * @bend) / @bend
   }
 
-  // It's not a number if they never meet. The arithmetic can leave an end just outside the lane.
-  along = @along_to(local) + beyond
-  if -1e-6 <= along <= @length + 1e-6 { along } else { none }
+  if 0.0 <= along <= @length { along } else { none }
 }
 
 pub fn Lane.distance_to(self, spot: Point) -> F64 {

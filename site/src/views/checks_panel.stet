@@ -103,7 +103,7 @@ view CarFields() {
 view ScrapeCard(number: Int, scrape: Scrape) {
   // These are rounded apart, so that a slight scrape never reads as no overlap at all.
   live spacing = (scrape.spacing * 10.0 + 1e-6).floor() / 10.0
-  live needed = (scrape.needed * 10.0).ceil() / 10.0
+  live needed = (scrape.needed * 10.0 - 1e-6).ceil() / 10.0
 
   <Finding class="scrape" pieces={scrape.pieces}>
     <div class="row">

@@ -2,6 +2,8 @@ import test_tabs { BrowserTab, css, open_tab }
 import ../page_helpers { closed_oval, enter, open_checks, open_oval, open_with, place_of }
 import ../rules/geometry { distance, point, pose }
 import ../rules/helpers { line, long }
+import ../rules/layout { Kind, Layout }
+import ../rules/shapes { Arc }
 
 with test_tabs
 
@@ -43,6 +45,23 @@ test "the example's double curve is too tight for its car, but not for a shorter
   expect tab.is_visible("No scrapes were found between parallel tracks.")
     and tab.count(css(".scraping")) == 0
   expect tab.value("Truck centers") == "144"
+}
+
+test "a scrape's figures add up, beside a siding's end and between two straights" {
+  var layout = Layout([
+    Kind { name: "Straight", shape: :straight(600.0), owned: 4 },
+    Kind { name: "Curve", shape: :curve(Arc { radius: 360.0, sweep: 30.0 }), owned: 3 },
+  ])
+  _ = line(edit layout, pose(1000.0, 1000.0, 0.0), [0, 1, 1, 1])
+  for y in [960.0, 100.0, 133.0] { _ = line(edit layout, pose(990.0, y, 0.0), [0]) }
+  tab = open_with(layout)
+  open_checks(tab)
+  enter(tab, "Length", "303")
+  enter(tab, "Truck centers", "218")
+  expect tab.texts(css(".scrape")) == [
+    "Scrape 1 9.6 mm too close The tracks are 40.0 mm apart, center to center, and two cars need 49.6 mm.",
+    "Scrape 2 3.0 mm too close The tracks are 33.0 mm apart, center to center, and two cars need 36.0 mm.",
+  ]
 }
 
 test "trucks can't be further apart than the car is long" {

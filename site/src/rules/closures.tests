@@ -14,6 +14,7 @@ import ./loops { find_loops }
 import ./outcome { outcome_of }
 import ./shapes { Arc, Length, Shape }
 import ./starter_boxes { StarterBox }
+import ./tabletop { Tabletop }
 
 // An oval that lacks one 200 mm straight.
 fn open_oval() -> (Plan, End, End) {
@@ -357,4 +358,41 @@ test "a full circle is found if laying it would pull it onto the table" {
   to = entry_of(put(edit layout, 0, pose(700.0, 15.0, 0.0)))
   from = exit_of(put(edit layout, 0, pose(900.0, 14.0, 0.0)))
   expect verdicts(plan_of(layout), from, to) == ["5: 1.00 0.00 fits"]
+}
+
+// ## The older track that laying swings into line
+
+// Two 2,000 mm straights, 0.9° out of line, with one 200 mm straight spare. Laying that swings the
+// newer one's far end 31 mm toward the back. `stray` is where a 300 mm straight starts.
+fn swinging_gap(y: F64, stray: Pose?) -> (Plan, End, End) {
+  var plan = plan_of(Layout([straights(2, 2000.0), straights(1, 200.0), straights(1, 300.0)]))
+  plan.table = Tabletop { width: 4400, depth: 1000 }
+  older = put(edit plan.layout, 0, pose(50.0, y + 35.0, -0.9))
+  newer = put(edit plan.layout, 0, pose(2250.0, y, 0.0))
+  if stray is some(start) { _ = put(edit plan.layout, 2, start) }
+  (plan, exit_of(older), entry_of(newer))
+}
+
+test "a run leaves the table if it swings a section over the edge, and can still be laid" {
+  (plan, from, to) = swinging_gap(20.0, none)
+  expect verdicts(plan, from, to) == ["1: 0.53 0.90 table_edge"]
+  laid = with_best_laid(plan, from, to)
+  expect overhanging(laid.layout, laid.layout.pieces.keys(), laid.table, laid.scale) == [to.piece]
+}
+
+test "a run hits other track if it swings a section into some" {
+  (plan, from, to) = swinging_gap(500.0, pose(3900.0, 450.0, 0.0))
+  expect verdicts(plan, from, to) == ["1: 0.53 0.90 other_track"]
+  expect collision_count(plan) == 0 and collision_count(with_best_laid(plan, from, to)) == 1
+}
+
+test "trouble that older track already had doesn't count" {
+  // The stray piece overhangs, or crosses the one that moves.
+  var (plan, from, to) =
+    swinging_gap(500.0, each(pose(500.0, 995.0, 0.0), pose(3900.0, 350.0, 90.0)))
+  expect verdicts(plan, from, to) == ["1: 0.53 0.90 fits"]
+
+  // Now the one that moves overhangs too.
+  plan.table.width = 4200
+  expect verdicts(plan, from, to) == ["1: 0.53 0.90 fits"]
 }

@@ -1,8 +1,8 @@
 import random
 import ./building { take_up }
 import ./drawn_gaps {
-  Gap, build_on, found_by_checks, gap_by_edge, hemmed_in_gap, random_gap, random_gap_in_loop,
-  shallow_switch, sharper_switch,
+  Gap, build_on, found_by_checks, gap_by_edge, gap_with_long_arms, hemmed_in_gap, random_gap,
+  random_gap_in_loop, shallow_switch, sharper_switch,
 }
 import ./fit { perfect }
 import ./geometry { pose }
@@ -395,4 +395,15 @@ test "trouble that older track already had doesn't count" {
   // Now the one that moves overhangs too.
   plan.table.width = 4200
   expect verdicts(plan, from, to) == ["1: 0.53 0.90 fits"]
+}
+
+test "a run reads Fits just when laying it gives Checks nothing new, on the whole table" (
+  seed: u32,
+) {
+  set_time_limit(120s)
+  var rng = random.new(seed)
+  Gap { plan, from, to, .. } = gap_with_long_arms(edit rng)
+  for closure in suggest(plan, from, to).closures {
+    if closure.fits { expect closure.obstacle == found_by_checks(plan, closure) }
+  }
 }

@@ -6,7 +6,7 @@ import ./encounters { find_encounters }
 import ./fit { Tolerance }
 import ./geometry { Pose, pose }
 import ./helpers { entry_of, exit_of, forward, plan_of, put }
-import ./layout { End, Kind, KindId, Layout }
+import ./layout { End, Kind, KindId, Layout, PieceId }
 import ./plan { Plan }
 import ./sections { carry, section_of }
 import ./shapes { Arc, Shape }
@@ -101,6 +101,34 @@ pub fn gap_by_edge(edit rng: Rng) -> Gap {
   gap.plan.table = Tabletop {
     width: (max(a.x, b.x) + 30.0 * rng.float()).to_int_clamped(300, 10_000),
     depth: (max(a.y, b.y) + 30.0 * rng.float()).to_int_clamped(300, 10_000),
+  }
+
+  gap
+}
+
+// A gap between two long lines, either of which may be the newer. Their far ends are by the table's
+// edge or by stray track, and some are already in trouble there.
+pub fn gap_with_long_arms(edit rng: Rng) -> Gap {
+  var gap = random_gap(edit rng)
+  edit layout = gap.plan.layout
+  layout.add_kind(Kind { name: "Arm", shape: :straight(400.0), owned: 99 })
+  arm = layout.kinds.keys().max() else panic("the box is empty")
+
+  var far_ends = List<Pose>()
+  for end in layout.loose_ends() {
+    if end == gap.from or end == gap.to or rng.chance(0.3) { continue }
+    far_ends.push(layout.end_pose(build_on(edit layout, end, [forward(arm)])))
+  }
+
+  for end in far_ends {
+    side = if rng.chance(0.5) { 1.0 } else { -1.0 }
+    aside = side * (gap.plan.scale.bed + 10.0 + give_or_take(edit rng, 15.0))
+    if rng.chance(0.4) { _ = put(edit layout, arm, end.then(pose(-100.0, aside, 0.0))) }
+  }
+
+  expect layout.set_owned(arm, layout.laid(arm))
+  if rng.chance(0.6) and far_ends.map(end => end.at.y).max() is some(lowest) {
+    gap.plan.table.depth = (lowest + 30.0 * rng.float()).to_int_clamped(300, 10_000)
   }
 
   gap
@@ -242,16 +270,22 @@ pub fn random_gap_in_loop(edit rng: Rng) -> Gap {
   with_clutter(edit rng, gap)
 }
 
-// What Checks finds wrong with a closure's pieces, once it's laid.
+// The pieces that Checks finds over the edge, and the pairs that it gathers into overlaps.
+fn troubles(plan: Plan, layout: Layout) -> (List<PieceId>, List<(PieceId, PieceId)>) {
+  all = layout.pieces.keys()
+  overlaps = find_encounters(layout, all, plan.scale.bed)
+  (
+    overhanging(layout, all, plan.table, plan.scale),
+    overlaps.map(it => (min(it.a.piece, it.b.piece), max(it.a.piece, it.b.piece))),
+  )
+}
+
+// What Checks finds anywhere on the table once a closure is laid, that it didn't find before.
 pub fn found_by_checks(plan: Plan, closure: Closure) -> Obstacle? {
   var laid = copy plan.layout
   expect closure.lay(edit laid, plan.tolerance) is not none
 
-  added = laid.pieces.keys().filter(piece => not plan.layout.pieces.has(piece))
-  if overhanging(laid, added, plan.table, plan.scale) != [] { return :table_edge }
-
-  // Checks reports these, gathered into places.
-  overlaps = find_encounters(laid, laid.pieces.keys(), plan.scale.bed)
-  if overlaps.any(it => added.has(it.a.piece) or added.has(it.b.piece)) { return :other_track }
-  none
+  (before, after) = (troubles(plan, plan.layout), troubles(plan, laid))
+  if after.0.any(piece => not before.0.has(piece)) { return :table_edge }
+  if after.1.any(pair => not before.1.has(pair)) { :other_track } else { none }
 }

@@ -1,5 +1,6 @@
 // Finds where one track comes near another.
 import ./geometry { Lane, Point, Pose, distance }
+import ./guides { Guide }
 import ./layout { End, Layout, PieceId }
 
 // Tracks are compared this many millimeters apart, which is well under the width of any of them.
@@ -56,12 +57,32 @@ pub fn Throat.lets_off(self, a: (PieceId, Point), b: (PieceId, Point)) -> Bool {
     and @pieces.has(b.0)
 }
 
-pub data Track { piece: PieceId, lane: Lane, middle: Point }
+pub data Track { piece: PieceId, lane: Lane, middle: Point, guide: Guide }
 
 pub fn tracks_of(layout: Layout, pieces: [PieceId]) -> List<Track> {
   pieces.flat_map(piece => {
-    layout.lanes_of(piece).map(lane => Track { piece, lane, middle: lane.middle().at })
+    layout.lanes_of(piece).map(lane => {
+      guide = Guide(piece, lane)
+      Track { piece, lane, middle: guide.place_at(lane.length / 2.0).at, guide }
+    })
   })
+}
+
+// This is far quicker than comparing them, and rules out most pairs.
+fn Track.may_come_within(self, other: Track, limit: F64) -> Bool {
+  if distance(@middle, other.middle) > (@lane.length + other.lane.length) / 2.0 + limit {
+    return false
+  }
+
+  var along = 0.0
+  while along <= @lane.length {
+    here = @guide.place_at(along).at
+    room = distance(here, other.guide.nearest_to(here).at) - limit
+    if room < 1.0 { return true }
+    along += room
+  }
+
+  false
 }
 
 fn Track.compare(self, other: Track) -> List<Encounter> {
@@ -121,12 +142,13 @@ fn encounters_between(
   for track in tracks {
     neighbors = layout.neighbors(track.piece)
     for other in others {
-      is_far =
-        distance(track.middle, other.middle) > (track.lane.length + other.lane.length) / 2.0 + limit
-      if is_far or other.piece == track.piece or neighbors.has(other.piece) { continue }
+      if other.piece == track.piece or neighbors.has(other.piece) { continue }
+      if not track.may_come_within(other, limit) { continue }
       found += track.compare(other).filter(encounter => encounter.spacing < limit)
     }
   }
+
+  if found.is_empty() { return found }
 
   throats = throats_of(layout)
   found.filter(it => {

@@ -28,6 +28,10 @@ fn Tabletop.holds(self, spot: Point) -> Bool {
 }
 
 pub fn Tabletop.carries(self, lane: Lane, scale: Scale) -> Bool {
+  // Most track is nowhere near an edge.
+  (middle, reach) = (lane.middle().at, (lane.length + scale.bed) / 2.0)
+  if @holds(middle - reach) and @holds(middle + reach) { return true }
+
   (lane.stations(station_spacing) + [0.0, lane.length]).all(along => {
     [-0.5, 0.5].all(side => @holds(lane.pose_at(along).then(pose(0.0, side * scale.bed, 0.0)).at))
   })

@@ -2,13 +2,14 @@
 // trigonometry and takes its numbers from README.md, so a slip in the search can't change it too.
 import random { Rng }
 import ./building { Step, attach_all }
-import ./closures { Closure, Obstacle, suggest }
+import ./closures { Closure, suggest }
 import ./drawn_gaps {
   Gap, crowded_gap, found_by_checks, full_turn_gap, random_gap, random_gap_in_loop,
 }
 import ./fit { Hundredths, Misfit, Tolerance }
 import ./geometry { Pose, pose }
 import ./layout { KindId }
+import ./obstacles { Obstacle }
 import ./shapes { Route, Shape }
 import ./tabletop { collisions, overhanging }
 

@@ -5,12 +5,11 @@ import ./chains { Chains, Window }
 import ./fit { Misfit, Tolerance, misfit_between }
 import ./geometry { Pose }
 import ./layout { End, KindId, Layout, Piece, PieceId, has_same_pieces, keeps_joints }
+import ./obstacles { Obstacle, new_obstacle }
 import ./plan { Plan }
 import ./sections { Joint, ends_meet, tighten }
 import ./sieve { Sieve }
-import ./tabletop { any_collides, collisions, overhanging }
-
-pub type Obstacle = table_edge | other_track
+import ./tabletop { collisions, overhanging }
 
 pub data Closure {
   from: End,
@@ -278,8 +277,7 @@ fn obstacle_to(plan: Plan, trial: Layout, added: [PieceId], last: Joint) -> Obst
   // table that Checks would see.
   var laid = copy trial
   join_up(edit laid, added, last, plan.tolerance)
-  if overhanging(laid, added, plan.table, plan.scale) != [] { return :table_edge }
-  if any_collides(laid, added, plan.scale) { :other_track } else { none }
+  new_obstacle(plan, laid)
 }
 
 // Lays the pieces, and returns the end of the last one. That's joined up only if it's within the

@@ -1,12 +1,13 @@
 // Random gaps for the tests of the search.
 import random { Rng }
 import ./building { Step, attach_all, take_up }
-import ./closures { Closure, Obstacle }
+import ./closures { Closure }
 import ./encounters { find_encounters }
 import ./fit { Tolerance }
 import ./geometry { Pose, pose }
 import ./helpers { entry_of, exit_of, forward, plan_of, put }
 import ./layout { End, Kind, KindId, Layout, PieceId }
+import ./obstacles { Obstacle }
 import ./plan { Plan }
 import ./sections { carry, section_of }
 import ./shapes { Arc, Shape }

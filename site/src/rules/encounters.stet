@@ -115,6 +115,12 @@ pub fn has_encounter(layout: Layout, pieces: [PieceId], limit: F64) -> Bool {
     or not encounters_between(layout, all, own, limit).is_empty()
 }
 
+// The pairs of `pieces` that have an encounter with each other, with the older piece first.
+pub fn pairs_within(layout: Layout, pieces: [PieceId], limit: F64) -> Set<(PieceId, PieceId)> {
+  tracks = tracks_of(layout, pieces)
+  Set.of(encounters_between(layout, tracks, tracks, limit).map(it => pair(it.a.piece, it.b.piece)))
+}
+
 // Whether a lane that isn't on the table would have an encounter with one of `others`, whatever it
 // was joined to.
 pub fn comes_near(lane: Lane, others: [Track], limit: F64) -> Bool {

@@ -102,6 +102,20 @@ test "a suggestion that has no room says why" {
   expect tab.texts(css(".closure .badge")) == ["Fits", "Fits", verdict]
 }
 
+test "a suggestion that would swing a section over the edge says so, and can still be laid" {
+  var layout = Layout([
+    Kind { name: "Long", shape: :straight(1300.0), owned: 2 },
+    Kind { name: "Spare", shape: :straight(200.0), owned: 1 },
+  ])
+  for start in [pose(50.0, 44.0, -0.9), pose(1550.0, 20.5, 0.0)] { _ = put(edit layout, 0, start) }
+  tab = open_with(layout)
+  for end in [2, 3] { tab.click("Loose end {end}, on Long") }
+  expect tab.texts(css(".closure .badge")) == ["Leaves the table"]
+  tab.click("Lay suggestion 1")
+  open_checks(tab)
+  expect tab.texts(css(".alert")) == ["1 piece hangs over the edge."]
+}
+
 test "a straight onto a switch's branch reads Fits from either end, and Checks agrees" {
   shape = Shape.switch(:right, 246.0, Arc { radius: 867.0, sweep: 10.0 })
   var layout = Layout([

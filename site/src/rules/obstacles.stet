@@ -1,0 +1,30 @@
+// The trouble that a change to the table would bring.
+import ./encounters { pairs_within }
+import ./layout { Layout }
+import ./plan { Plan }
+import ./tabletop { any_collides, overhanging }
+
+pub type Obstacle = table_edge | other_track
+
+// What Checks would find in `after`, which has had track added or moved, and doesn't in the plan.
+pub fn new_obstacle(plan: Plan, after: Layout) -> Obstacle? {
+  before = plan.layout
+  all = after.pieces.keys()
+  added = all.filter(piece => not before.pieces.has(piece))
+  moved = before.pieces.keys().filter(piece => after.pieces[piece] != before.pieces[piece])
+
+  if overhanging(after, added, plan.table, plan.scale) != [] { return :table_edge }
+  hanging = overhanging(after, moved, plan.table, plan.scale)
+  if overhanging(before, hanging, plan.table, plan.scale) != hanging { return :table_edge }
+
+  if moved.is_empty() {
+    return if any_collides(after, added, plan.scale) { :other_track } else { none }
+  }
+
+  pairs = pairs_within(after, all, plan.scale.bed).keys()
+  involved = Set.of(pairs.flat_map(((a, b)) => [a, b])).keys()
+  if involved.any(piece => added.has(piece)) { return :other_track }
+
+  older = pairs_within(before, involved, plan.scale.bed)
+  if pairs.all(it => older.has(it)) { none } else { :other_track }
+}

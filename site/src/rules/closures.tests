@@ -407,3 +407,14 @@ test "a run reads Fits just when laying it gives Checks nothing new, on the whol
     if closure.fits { expect closure.obstacle == found_by_checks(plan, closure) }
   }
 }
+
+test "a clear run is found when all the closer ones would push a section over the edge" {
+  // The newer section ends flush with the table, and only the shortest spare doesn't push it out.
+  too_long = List.filled_by(45, i => straights(1, 200.01 + F64(i) / 100.0))
+  var layout = Layout([straights(2, 1000.0), straights(1, 199.2)] + too_long)
+  older = exit_of(put(edit layout, 0, pose(800.0, 500.0, 0.0)))
+  newer = entry_of(put(edit layout, 0, pose(2000.0, 500.0, 0.0)))
+  (from, to) = each((older, newer), (newer, older))
+  expect verdicts(plan_of(layout), from, to)[..2]
+    == ["1: 0.80 0.00 fits", "1: 0.01 0.00 table_edge"]
+}

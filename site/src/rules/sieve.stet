@@ -1,15 +1,19 @@
-// Sifts out the runs that are blocked where they'd lie. That's far quicker than a trial, which goes
-// over the whole table. But it knows nothing of joints, so what gets through still needs one.
+// Sifts out the runs that are blocked where they'd lie, or would swing a section into trouble. That's
+// far quicker than a trial of each. But it knows nothing of joints, so what gets through still needs one.
 import ./building { Step }
 import ./encounters { Track, comes_near, tracks_of }
-import ./geometry { Lane, Pose }
+import ./geometry { Lane, Pose, distance, turn_between }
 import ./layout { End, PieceId }
+import ./obstacles { new_obstacle }
 import ./plan { Plan }
-import ./sections { section_of }
+import ./sections { carry, section_of }
 import ./shapes { Route }
 
 // After this many, it lets no more runs through, so that the page doesn't hang.
 const most_pieces_sifted = 5000
+
+// Each of these goes over the whole table. Any more are left to the trials.
+const most_swings_sifted = 60
 
 pub type Sieve {
   plan: read Plan,
@@ -17,8 +21,13 @@ pub type Sieve {
   anchor: Pose,
   is_backward: Bool,
   others: List<Track>,
+  // The section that laying would move, if there is one, and its end of the gap.
+  moving: List<PieceId>,
+  moving_end: Pose,
   // Many runs start alike, so this remembers whether the last piece of each start is clear.
   is_clear: Map<List<Step>, Bool> = Map(),
+  // Many end alike too, and so move that section to the same place.
+  swings: List<(Pose, Bool)> = [],
 }
 
 pub fn Sieve.new(plan: Plan, from: End, to: End) -> Sieve {
@@ -30,13 +39,14 @@ pub fn Sieve.new(plan: Plan, from: End, to: End) -> Sieve {
   is_backward = far.sorted()[0] < near.sorted()[0]
   moving: [PieceId] = if is_backward { near } else if near.has(to.piece) { [] } else { far }
 
-  // Only a trial can judge the track that moves, or that's beside an end, where every run goes.
+  // Only a trial can judge a run against the track that moves, or that's beside an end.
   fixed = tracks_of(layout, layout.pieces.keys().filter(piece => not moving.has(piece)))
   others = fixed.filter(track => {
     [start, finish].all(end => track.lane.distance_to(end.at) >= plan.scale.bed)
   })
 
-  Sieve { plan, anchor: if is_backward { finish } else { start }, is_backward, others }
+  (anchor, moving_end) = if is_backward { (finish, start) } else { (start, finish) }
+  Sieve { plan, anchor, is_backward, others, moving, moving_end }
 }
 
 pub fn Sieve.passes(edit self, steps: [Step]) -> Bool {
@@ -66,7 +76,21 @@ fn Sieve.is_clear_from_anchor(edit self, steps: [Step]) -> Bool {
     tip = place.then(shape.port_pose(step.route.to))
   }
 
-  true
+  @moving.is_empty() or @can_swing_to(tip)
+}
+
+fn Sieve.can_swing_to(edit self, tip: Pose) -> Bool {
+  for (known, is_clear) in @swings {
+    if distance(known.at, tip.at) + turn_between(known.heading, tip.heading).abs() < 1e-7 { return is_clear }
+  }
+
+  if @swings.size == most_swings_sifted { return true }
+
+  var swung = copy @plan.layout
+  carry(edit swung, @moving, @moving_end, tip.reversed())
+  is_clear = new_obstacle(@plan, swung) is none
+  @swings.push((tip, is_clear))
+  is_clear
 }
 
 fn Sieve.has_room_for(self, lane: Lane) -> Bool {

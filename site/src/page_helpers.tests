@@ -3,6 +3,7 @@ import test_tabs { BrowserTab, css, open_blank_tab }
 import ./rules/geometry { Point, point, pose }
 import ./rules/helpers { empty_table, line, long, plan_of, quarter, short }
 import ./rules/layout { Layout }
+import ./rules/plan { Plan }
 
 pub fn open_with(layout: Layout) -> BrowserTab {
   tab = open_blank_tab()
@@ -48,3 +49,21 @@ pub fn place_of(tab: BrowserTab, selector: Str) -> Point {
 }
 
 pub fn spares(tab: BrowserTab) -> Text { tab.texts(css(".spare")).join(" ") }
+
+// Picks the item under New that shows these words.
+pub fn pick_new(tab: BrowserTab, words: Str) {
+  tab.click("New")
+  tab.click(css("[role=menuitem]", showing: words))
+}
+
+pub fn open_file(tab: BrowserTab, text: Str) {
+  tab.add_file("plan.json", "application/json", text.bytes)
+  tab.type(css("input[type=file]"), "plan.json")
+}
+
+// The whole of the plan that the page is working on, as Save gives it.
+pub fn plan_in(tab: BrowserTab) -> Plan {
+  tab.click("Save")
+  file = tab.downloads().last() else panic("nothing was saved")
+  json.try_decode<Plan>(file.text()) else panic("it isn't a plan")
+}

@@ -1,10 +1,11 @@
-import test_tabs { BrowserTab, css, open_tab }
+import test_tabs { BrowserTab, css, open_blank_tab, open_tab }
 import ../page_helpers { open_file, pick_new, plan_in }
 import ../rules/clearance { Car }
 import ../rules/fit { Tolerance }
-import ../rules/geometry { pose }
+import ../rules/geometry { point, pose }
 import ../rules/helpers { put }
 import ../rules/layout { Kind, Layout }
+import ../rules/sections { slide }
 import ../rules/tabletop { Tabletop }
 
 with test_tabs
@@ -64,4 +65,59 @@ test "bringing back a plan keeps the one that it replaces, and a damaged file ch
   expect plan_in(tab) == own_plan()
   pick_new(tab, bring_back)
   expect plan_in(tab) == started and tab.count(css(".piece")) == 1
+}
+
+// ## Whatever replaces a plan
+
+// A starter box or the example, with just one thing changed.
+fn barely_touched(change: Int) -> Plan {
+  var plan = if change < 6 { StarterBox.oo.plan() } else { workbench.first_visit.plan }
+  match change {
+    0 => plan.table.depth += 1
+    1 => plan.scale = :n
+    2 => plan.tolerance.angle = 1.01
+    3 => plan.car.width = 36.1
+    4 => expect plan.layout.set_owned(0, 9)
+    5 => _ = put(edit plan.layout, 0, pose(500.0, 500.0, 0.0))
+    6 => slide(edit plan.layout, plan.layout.pieces.keys(), point(0.0, 0.01))
+    else => plan.layout.uncouple(plan.layout.pieces.keys()[0])
+  }
+
+  plan
+}
+
+fn open_saved(plan: Plan) -> BrowserTab {
+  tab = open_blank_tab()
+  tab.store(:local, "plan", json.encode(plan))
+  tab.visit("/")
+  tab
+}
+
+fn expect_kept_after_reload(tab: BrowserTab, plan: Plan) {
+  tab.reload()
+  if plan_in(tab) == plan { return }
+  expect offers_previous(tab)
+  pick_new(tab, bring_back)
+  expect plan_in(tab) == plan
+}
+
+test "Open and a reload never lose a plan, however little it has been worked on" {
+  set_time_limit(120s)
+  plan = barely_touched(each(0..8))
+  tab = open_saved(plan)
+  open_file(tab, json.encode(own_plan()))
+  expect_kept_after_reload(tab, plan)
+}
+
+// The items are read from the page, so this covers any that's added later.
+test "nor does any item under New" {
+  set_time_limit(120s)
+  tab = open_saved(barely_touched(0))
+  open_file(tab, json.encode(own_plan()))
+  tab.click("New")
+  items = tab.texts(css("[role=menuitem]"))
+  tab.press("escape")
+
+  pick_new(tab, items[each(0..items.size)])
+  expect_kept_after_reload(tab, own_plan())
 }

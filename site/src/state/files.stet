@@ -1,16 +1,23 @@
-// Starting again, and moving a plan to or from a file. Each of these can be undone, so none asks
-// first.
+// Starting again, and moving a plan to or from a file. Each of these can be undone, and keeps the
+// plan that it replaces, so none asks first.
 import browser
 import json
 import widgets/toasts
 import ../rules/building { take_up }
+import ../rules/layout { End }
 import ../rules/plan { Plan, read_plan }
 import ../rules/starter_boxes { StarterBox }
 import ./workbench
 
-fn switch_to(other: Plan, news: Str) {
-  workbench.change(plan => plan = other)
-  workbench.choose_nothing()
+fn switch_to(other: Plan, news: Str, chosen: [End] = []) {
+  if not workbench.replace_plan(other) {
+    return toasts.show(
+      "The browser has no room to keep your plan, so it wasn't replaced.",
+      kind: :error,
+    )
+  }
+
+  workbench.choose(chosen)
   toasts.show("{news} Undo brings back what you had.")
 }
 
@@ -23,8 +30,12 @@ pub fn clear_table() {
 pub fn start_from(starter: StarterBox) { switch_to(starter.plan(), "Here's a new table and box.") }
 
 pub fn show_example() {
-  switch_to(workbench.first_visit.plan, "Here's the example.")
-  workbench.choose(workbench.first_visit.gap)
+  switch_to(workbench.first_visit.plan, "Here's the example.", chosen: workbench.first_visit.gap)
+}
+
+pub fn bring_back_previous() {
+  previous = copy (workbench.previous_plan else return)
+  switch_to(previous, "Here's the previous plan.")
 }
 
 pub fn download() {

@@ -42,6 +42,7 @@ fn offers_previous(tab: BrowserTab) -> Bool {
 }
 
 test "a plan comes back whole after looking through the boxes and reloading" {
+  set_time_limit(120s)
   expect not offers_previous(open_tab("/", browser: "another"))
 
   tab = open_own_plan()
@@ -120,4 +121,89 @@ test "nor does any item under New" {
 
   pick_new(tab, items[each(0..items.size)])
   expect_kept_after_reload(tab, own_plan())
+}
+
+// ## What isn't kept
+
+test "an untouched box or example never pushes out the previous plan" {
+  set_time_limit(120s)
+  tab = open_own_plan()
+  pick_new(tab, each("HO:", "OO:", "inches:", "N:", "Show the example"))
+  tab.reload()
+
+  // A cleared example is the HO box.
+  pick_new(tab, "Clear the table")
+  pick_new(tab, "N:")
+  pick_new(tab, bring_back)
+  expect plan_in(tab) == own_plan()
+}
+
+test "nor does opening a file of the example, or of the plan that's already there" {
+  set_time_limit(120s)
+  tab = open_own_plan()
+  pick_new(tab, "Show the example")
+  is_worked_on = each(false, true)
+  if is_worked_on {
+    for key in ["n", "e"] { tab.press(key) }
+  }
+
+  open_file(tab, json.encode(plan_in(tab)))
+  if not is_worked_on { pick_new(tab, "N:") }
+  pick_new(tab, bring_back)
+  expect plan_in(tab) == own_plan()
+}
+
+// ## Undo, other tabs and a full browser
+
+test "Undo and Redo take the previous plan with them, so a reload then loses neither" {
+  set_time_limit(120s)
+  tab = open_saved(barely_touched(0))
+  open_file(tab, json.encode(own_plan()))
+  pick_new(tab, bring_back)
+  tab.click("Undo")
+  is_redone = each(false, true)
+  if is_redone { tab.click("Redo") }
+
+  tab.reload()
+  shown = plan_in(tab)
+  pick_new(tab, bring_back)
+  both = [own_plan(), barely_touched(0)]
+  expect [shown, plan_in(tab)] == if is_redone { [both[1], both[0]] } else { both }
+}
+
+test "two tabs share the previous plan, and Undo in one can't erase what the other kept" {
+  first = open_own_plan()
+  second = open_tab("/")
+  pick_new(second, "OO:")
+  expect first.is_disabled("Undo")
+  first.click("Add S335")
+  started = plan_in(first)
+  pick_new(first, bring_back)
+  expect plan_in(second) == own_plan()
+  pick_new(second, bring_back)
+  expect plan_in(first) == started
+}
+
+test "a plan that there's no room to keep isn't replaced" {
+  tab = open_saved(barely_touched(0))
+  open_file(tab, json.encode(own_plan()))
+  tab.set_storage_full(true)
+  pick_new(tab, "N:")
+  expect tab.is_visible("The browser has no room to keep your plan, so it wasn't replaced.")
+  expect plan_in(tab) == own_plan()
+
+  tab.set_storage_full(false)
+  pick_new(tab, bring_back)
+  expect plan_in(tab) == barely_touched(0)
+}
+
+test "a browser that has never had room still replaces plans, and brings them back" {
+  tab = open_blank_tab()
+  tab.set_storage_full(true)
+  tab.visit("/")
+  open_file(tab, json.encode(own_plan()))
+  pick_new(tab, "N:")
+  expect tab.count(css(".piece")) == 0
+  pick_new(tab, bring_back)
+  expect plan_in(tab) == own_plan()
 }

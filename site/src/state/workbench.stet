@@ -1,5 +1,5 @@
-// The plan that's being worked on, which is saved in the browser, and the ends that are chosen in
-// it.
+// The plan that's being worked on and the previous one, which are saved in the browser, and the ends
+// that are chosen.
 import storage
 import extra/undo { History }
 import widgets/toasts
@@ -7,16 +7,20 @@ import ../rules/building { Step }
 import ../rules/example { example }
 import ../rules/layout { End, PieceId }
 import ../rules/plan { Plan }
+import ../rules/previous { previous_after }
 
-// Undo brings back the chosen ends too, so that work goes on from the same place.
-data Snapshot { plan: Plan, chosen: List<End> }
+// Undo brings back the chosen ends too, so that work goes on from the same place. It also brings back the previous plan, or undoing a swap would lose one of the two.
+data Snapshot { plan: Plan, previous: Plan?, chosen: List<End> }
 
 pub const first_visit = example()
+
+const plan_key = "plan"
 
 var history = History<Snapshot>.new(max_steps: 200)
 
 // Undo would erase another tab's work, and the same numbers may be other pieces there.
-live saved = storage.slot("plan", first_visit.plan, on.outside_change: forget_session())
+live saved = storage.slot(plan_key, first_visit.plan, on.outside_change: forget_session())
+live kept = storage.slot<Plan?>("previous-plan", none, on.outside_change: forget_session())
 
 // It's none until something has been chosen, and the example then shows its own gap.
 var clicked_ends: List<End>? = none
@@ -24,6 +28,7 @@ var clicked_ends: List<End>? = none
 var clicked_piece: PieceId? = none
 
 pub live plan = @saved.value
+pub live previous_plan = @kept.value
 pub live layout = @plan.layout
 
 // There are up to two. New pieces are joined to the last.
@@ -56,9 +61,10 @@ fn forget_session() {
   choose_nothing()
 }
 
-fn snapshot() -> Snapshot { Snapshot { plan: @plan, chosen: @chosen } }
+fn snapshot() -> Snapshot { Snapshot { plan: @plan, previous: @previous_plan, chosen: @chosen } }
 
 fn restore(state: Snapshot) {
+  if state.previous != @previous_plan { @kept.set(state.previous) }
   @saved.set(state.plan)
   choose(state.chosen)
 
@@ -66,7 +72,26 @@ fn restore(state: Snapshot) {
   select(@selected)
 }
 
-// Every change to the plan goes through here, as one step to undo.
+// Puts another plan in this one's place, as one step to undo. Returns false, and changes nothing, if
+// this one is saved and the browser has no room to keep it.
+pub fn replace_plan(other: Plan) -> Bool {
+  var state = snapshot()
+  previous = previous_after(state.plan, other, state.previous)
+  if previous != state.previous {
+    @kept.set(previous)
+    if @kept.has_failed and Storage.get(:local, plan_key) is not none {
+      @kept.set(state.previous)
+      return false
+    }
+  }
+
+  @history.change(edit state, it => (it.plan, it.previous) = (other, previous))
+  restore(state)
+  choose_nothing()
+  true
+}
+
+// Every other change to the plan goes through here, as one step to undo.
 pub fn change(make_change: fn(edit Plan)) {
   var state = snapshot()
   @history.change(edit state, it => make_change(edit it.plan))

@@ -59,5 +59,10 @@ view NewMenu() {
     }
     <hr/>
     <menus.MenuItem on.click={files.show_example()}>"Show the example"</menus.MenuItem>
+    if workbench.previous_plan is not none {
+      <menus.MenuItem on.click={files.bring_back_previous()}>
+        "Bring back the previous plan"
+      </menus.MenuItem>
+    }
   </menus.Menu>
 }

@@ -86,7 +86,9 @@ fn Stretch.side_for(self, patch: Patch, car: Car) -> Int? {
   side = try [0, 1].first_where(
     it => has_track(@sides[it], patch.a) and has_track(@sides[1 - it], patch.b)
   )
-  _ = try @patches.find_last_where(it => it.is_within(patch, (car.length + car.width) / 2.0))
+  _ = try @patches.find_last_where(
+    it => it.is_within(patch, car.length / 2.0 + 2.0 * stand_spacing)
+  )
   side
 }
 

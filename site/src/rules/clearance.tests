@@ -187,6 +187,18 @@ test "a stretch is one scrape, however small its pieces are" {
   expect depths(layout) == [2.0]
 }
 
+test "a long curve that's only just too tight is still one scrape" (wider: u8, longer: u8) {
+  set_time_limit(120s)
+  length = 30.0 + 1.4 * F64(longer)
+  car = Car { length, width: 30.0, trucks: 0.72 * length }
+  inner = 300.0 + 2.0 * F64(wider)
+  corner = ((inner * inner - car.trucks * car.trucks / 4.0).sqrt() + 15.0).hypot(length / 2.0)
+  depth = each(0.01, 0.1, 0.6)
+  outer = (corner + 15.0 - depth).hypot(car.trucks / 2.0)
+  expect find_scrapes(double_curve(inner, outer), car) is [scrape]
+    and (scrape.needed - scrape.spacing).is_near(depth, 0.001)
+}
+
 test "two bends with a straight between them are two scrapes, even if that's one piece" {
   var layout = Layout([])
   for radius in [402.0, 360.0] {

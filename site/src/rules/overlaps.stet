@@ -42,6 +42,21 @@ pub fn depth_of(a: Stand, b: Stand, car: Car) -> F64 {
   min(pushes(a, b, car).shortest(), pushes(b, a, car).shortest())
 }
 
+// About where in a berth a car comes deepest into another one.
+pub fn deepest_against(berth: Berth, other: Stand, car: Car) -> Stand {
+  var best = berth.stands.max_by(it => depth_of(it, other, car)) else panic("a berth has a stand")
+
+  // Cars that only just clear there may touch between two stands.
+  var step = stand_spacing / 2.0
+  while step > 0.1 and -1.0 < depth_of(best, other, car) <= least_depth {
+    nearby = [best.along - step, best.along + step].filter_map(along => berth.stand_at(along))
+    best = (nearby + [best]).max_by(it => depth_of(it, other, car)) else best
+    step /= 2.0
+  }
+
+  best
+}
+
 // All or part of a berth. If a car moved evenly, each push would be longest at one of its ends.
 // `bow` allows for the way that it really curves, and `travel` is how far any of the car moves.
 pub type Span { first: Stand, middle: Stand, last: Stand, travel: F64, bow: F64 }

@@ -5,7 +5,7 @@ import ./encounters { Throat, station_spacing, throats_of }
 import ./geometry { Point, direction, distance }
 import ./guides { Place }
 import ./layout { Layout, PieceId }
-import ./overlaps { climb, deepest, depth_of }
+import ./overlaps { climb, deepest, deepest_against, depth_of }
 
 // Tracks that meet at a wider angle than this are crossing, and not running side by side.
 const widest_parallel = 30.0
@@ -56,11 +56,9 @@ pub fn Traffic.worst_near(self, a: Berth, b: Berth, known: Touch) -> Touch {
   @touch(a, ours, b, theirs) else panic("a climb never goes down")
 }
 
-// For each stand of `a`, its touch with the stand of `b` that it's deepest in.
+// For each stand of `a`, about its worst touch with a car in `b`.
 pub fn Traffic.touches_along(self, a: Berth, b: Berth) -> List<Touch> {
-  a.stands.filter_map(ours => {
-    @touch(a, ours, b, try b.stands.max_by(theirs => depth_of(ours, theirs, @car)))
-  })
+  a.stands.filter_map(ours => @touch(a, ours, b, deepest_against(b, ours, @car)))
 }
 
 // Cars are judged by the tracks where they're closest. If those are let off, the cars may still

@@ -124,7 +124,9 @@ pub fn gap_with_long_arms(edit rng: Rng) -> Gap {
   for end in far_ends {
     side = if rng.chance(0.5) { 1.0 } else { -1.0 }
     aside = side * (gap.plan.scale.bed + 10.0 + give_or_take(edit rng, 15.0))
-    if rng.chance(0.4) { _ = put(edit layout, arm, end.then(pose(-100.0, aside, 0.0))) }
+    if rng.chance(0.4) {
+      _ = put(edit layout, arm, end.then(pose(-100.0, aside, 0.0)))
+    }
   }
 
   expect layout.set_owned(arm, layout.laid(arm))

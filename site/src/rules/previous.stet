@@ -27,7 +27,9 @@ fn are_alike(a: Plan, b: Plan) -> Bool {
     and a.layout.kinds == b.layout.kinds
     and a.layout.partners == b.layout.partners
     and a.layout.pieces.size == b.layout.pieces.size
-    and a.layout.pieces.all((id, piece) => b.layout.pieces.get(id) is some(it) and lie_alike(piece, it))
+    and a.layout.pieces.all(
+      (id, piece) => b.layout.pieces.get(id) is some(it) and lie_alike(piece, it)
+    )
 }
 
 fn lie_alike(a: Piece, b: Piece) -> Bool {

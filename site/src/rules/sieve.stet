@@ -1,5 +1,6 @@
-// Sifts out the runs that are blocked where they'd lie, or would swing a section into trouble. That's
-// far quicker than a trial of each. But it knows nothing of joints, so what gets through still needs one.
+// Sifts out the runs that are blocked where they'd lie, or would swing a section into trouble.
+// That's far quicker than a trial of each. But it knows nothing of joints, so what gets through
+// still needs one.
 import ./building { Step }
 import ./encounters { Track, comes_near, tracks_of }
 import ./geometry { Lane, Pose, distance, turn_between }
@@ -81,7 +82,9 @@ fn Sieve.is_clear_from_anchor(edit self, steps: [Step]) -> Bool {
 
 fn Sieve.can_swing_to(edit self, tip: Pose) -> Bool {
   for (known, is_clear) in @swings {
-    if distance(known.at, tip.at) + turn_between(known.heading, tip.heading).abs() < 1e-7 { return is_clear }
+    if distance(known.at, tip.at) + turn_between(known.heading, tip.heading).abs() < 1e-7 {
+      return is_clear
+    }
   }
 
   if @swings.size == most_swings_sifted { return true }

@@ -1,5 +1,5 @@
-// The plan that's being worked on and the previous one, which are saved in the browser, and the ends
-// that are chosen.
+// The plan that's being worked on and the previous one, which are saved in the browser, and the
+// ends that are chosen.
 import storage
 import extra/undo { History }
 import widgets/toasts
@@ -9,7 +9,8 @@ import ../rules/layout { End, PieceId }
 import ../rules/plan { Plan }
 import ../rules/previous { previous_after }
 
-// Undo brings back the chosen ends too, so that work goes on from the same place. It also brings back the previous plan, or undoing a swap would lose one of the two.
+// Undo brings back the chosen ends too, so that work goes on from the same place. It also brings
+// back the previous plan, or undoing a swap would lose one of the two.
 data Snapshot { plan: Plan, previous: Plan?, chosen: List<End> }
 
 pub const first_visit = example()
@@ -61,7 +62,9 @@ fn forget_session() {
   choose_nothing()
 }
 
-fn snapshot() -> Snapshot { Snapshot { plan: @plan, previous: @previous_plan, chosen: @chosen } }
+fn snapshot() -> Snapshot {
+  Snapshot { plan: @plan, previous: @previous_plan, chosen: @chosen }
+}
 
 fn restore(state: Snapshot) {
   if state.previous != @previous_plan { @kept.set(state.previous) }
@@ -72,8 +75,8 @@ fn restore(state: Snapshot) {
   select(@selected)
 }
 
-// Puts another plan in this one's place, as one step to undo. Returns false, and changes nothing, if
-// this one is saved and the browser has no room to keep it.
+// Puts another plan in this one's place, as one step to undo. Returns false, and changes nothing,
+// if this one is saved and the browser has no room to keep it.
 pub fn replace_plan(other: Plan) -> Bool {
   var state = snapshot()
   previous = previous_after(state.plan, other, state.previous)

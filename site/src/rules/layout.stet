@@ -13,7 +13,8 @@ pub type Quantity = Int where 0 <= it <= 999, "Enter 0 to 999."
 // One sort of piece. `owned` counts those on the table as well as those still in the box.
 pub data Kind { name: Name, shape: Shape, owned: Quantity }
 
-pub data Piece { kind: KindId, pose: Pose }
+// A kept piece is one that no swap may take up.
+pub data Piece { kind: KindId, pose: Pose, is_kept: Bool = false }
 
 pub data End { piece: PieceId, port: Port }
 
@@ -132,6 +133,12 @@ pub fn Layout.set_pose(edit self, piece: PieceId, pose: Pose) {
   claim has_same_pieces(old self, self) and identical(@partners, old @partners)
 
   @pieces[piece].pose = pose
+}
+
+pub fn Layout.set_kept(edit self, piece: PieceId, is_kept: Bool) {
+  claim has_same_pieces(old self, self) and identical(@partners, old @partners)
+
+  @pieces[piece].is_kept = is_kept
 }
 
 pub fn Layout.put_back(edit self, piece: PieceId) {

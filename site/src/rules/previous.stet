@@ -34,6 +34,7 @@ fn are_alike(a: Plan, b: Plan) -> Bool {
 
 fn lie_alike(a: Piece, b: Piece) -> Bool {
   a.kind == b.kind
+    and a.is_kept == b.is_kept
     and distance(a.pose.at, b.pose.at) < 1e-6
     and turn_between(a.pose.heading, b.pose.heading).abs() < 1e-6
 }

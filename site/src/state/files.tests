@@ -81,6 +81,7 @@ fn barely_touched(change: Int) -> Plan {
     4 => expect plan.layout.set_owned(0, 9)
     5 => _ = put(edit plan.layout, 0, pose(500.0, 500.0, 0.0))
     6 => slide(edit plan.layout, plan.layout.pieces.keys(), point(0.0, 0.01))
+    7 => plan.layout.set_kept(plan.layout.pieces.keys()[0], true)
     else => plan.layout.uncouple(plan.layout.pieces.keys()[0])
   }
 
@@ -104,7 +105,7 @@ fn expect_kept_after_reload(tab: BrowserTab, plan: Plan) {
 
 test "Open and a reload never lose a plan, however little it has been worked on" {
   set_time_limit(120s)
-  plan = barely_touched(each(0..8))
+  plan = barely_touched(each(0..9))
   tab = open_saved(plan)
   open_file(tab, json.encode(own_plan()))
   expect_kept_after_reload(tab, plan)

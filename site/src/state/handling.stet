@@ -124,6 +124,11 @@ pub fn uncouple_piece() {
   })
 }
 
+pub fn toggle_kept() {
+  piece = workbench.selected else return
+  workbench.change(plan => plan.layout.set_kept(piece, not plan.layout.pieces[piece].is_kept))
+}
+
 // The ends that this frees are chosen, ready for something else to go there.
 pub fn put_back_piece() {
   piece = workbench.selected else return

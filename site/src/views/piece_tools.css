@@ -9,3 +9,4 @@
 
 strong { margin-inline-end: 0.4rem; white-space: nowrap }
 button { flex: none; background: var(--card); border: 1px solid var(--border) }
+button[aria-pressed="true"] { background: var(--primary); color: var(--primary-foreground) }

@@ -30,6 +30,17 @@ pub view PieceTools() {
       <button class="small" on.click={handling.put_back_piece()}>
         <Icon name={icons.package_open}/>"Put back"
       </button>
+      if workbench.layout.kind_of(piece).shape is not :switch(..) {
+        is_kept = workbench.layout.pieces[piece].is_kept
+        <button
+          class="small"
+          aria-pressed={is_kept}
+          data-tip="No swap takes up a kept piece"
+          on.click={handling.toggle_kept()}
+        >
+          <Icon name={if is_kept { icons.lock } else { icons.lock_open }}/>"Keep this piece"
+        </button>
+      }
       if not is_alone {
         <button class="small" on.click={handling.put_back_section()}>
           "Put back all {handling.section.size}"

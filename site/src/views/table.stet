@@ -11,6 +11,7 @@ import ../state/running
 import ../state/workbench
 import ./ghost { Ghost }
 import ./loose_ends { LooseEnds }
+import ./piece_marks { KeptMarks }
 import ./track { Track }
 import ./train_view { Trains }
 import ./warnings { Warnings }
@@ -66,6 +67,7 @@ pub view TableView() {
         if running.is_running { <Trains/> }
         <Warnings unit={@marker_unit}/>
       }
+      <KeptMarks layout={handling.shown_layout} unit={@marker_unit}/>
       if workbench.selected is some(piece) { <TurnHandle piece={piece}/> }
       <LooseEnds layout={handling.shown_layout} unit={@marker_unit}/>
     </svg>

@@ -132,7 +132,7 @@ fn best_of_size(plan: Plan, from: End, to: End, chains: Chains, size: Int) -> Li
     not it.rank.is_circle
   })
 
-  var tried = try_each(plan, from, to, best)
+  var tried = try_each(plan, from, to, best, kept_of_each_size)
 
   // If none of those will do, a run that fits and wasn't tried may be clear.
   has_more = has_set_aside or tried.count(it => it.fits) == shortlist_size
@@ -142,21 +142,79 @@ fn best_of_size(plan: Plan, from: End, to: End, chains: Chains, size: Int) -> Li
       not it.rank.misses and sieve.passes(it.steps)
     })
 
-    tried += try_each(plan, from, to, sifted).filter(it => it.is_sound())
+    tried += try_each(plan, from, to, sifted, kept_of_each_size).filter(it => it.is_sound())
   }
 
   tried.sort_by(closure => (not closure.fits, closure.obstacle is not none))
+  first_unlike(tried, kept_of_each_size)
+}
 
+// The best runs of one size that fit and are clear, each of different pieces, up to `enough`.
+pub fn clear_runs(
+  plan: Plan,
+  from: End,
+  to: End,
+  chains: Chains,
+  size: Int,
+  enough: Int,
+) -> List<Closure> {
+  target = plan.layout.end_pose(from).step_to(plan.layout.end_pose(to))
+  windows = windows_within(plan.tolerance)
+
+  // As for a suggestion, the first look sets full circles aside.
+  var has_set_aside = false
+  best = shortlist(plan, chains, target, size, windows, it => {
+    if it.rank.is_circle and not it.rank.misses { has_set_aside = true }
+    not it.rank.is_circle and not it.rank.misses
+  })
+
+  var found = best_clear(plan.layout, try_each(plan, from, to, best, enough), enough)
+  if not has_set_aside and best.size < shortlist_size { return found }
+
+  // A shortlist can be full of blocked runs, or of the same pieces in other orders. So each further
+  // look takes only runs that would improve on what has been found.
+  var sieve = Sieve(plan, from, to)
+  loop {
+    held = found.map(it => (it.merit(plan.layout), it.parts()))
+    sifted = shortlist(plan, chains, target, size, windows, it => {
+      ahead = held.filter(((merit, _)) => merit <= (it.rank.switches, it.rank.strain))
+      not it.rank.misses
+        and ahead.size < enough
+        and ahead.all(((_, parts)) => parts != parts_of(it.steps))
+        and sieve.passes(it.steps)
+    })
+
+    better = best_clear(plan.layout, found + try_each(plan, from, to, sifted, enough), enough)
+    if better == found { return found }
+    found = better
+  }
+}
+
+// Its switches, and then its strain. Among clear runs of one size, the least is the best.
+pub fn Closure.merit(self, layout: Layout) -> (Int, Int) {
+  (switches_in(layout, @steps), @misfit.strain())
+}
+
+fn switches_in(layout: Layout, steps: [Step]) -> Int {
+  steps.count(step => layout.kinds[step.kind].shape is :switch(..))
+}
+
+fn best_clear(layout: Layout, closures: [Closure], enough: Int) -> List<Closure> {
+  first_unlike(closures.filter(it => it.is_sound()).sorted_by(it => it.merit(layout)), enough)
+}
+
+// The first few, passing over any that has the same pieces as one before it.
+fn first_unlike(closures: [Closure], enough: Int) -> List<Closure> {
   var kept = List<Closure>()
-  for closure in tried {
-    if kept.size == kept_of_each_size { break }
+  for closure in closures {
+    if kept.size == enough { break }
     if kept.all(other => other.parts() != closure.parts()) { kept.push(closure) }
   }
 
   kept
 }
 
-fn try_each(plan: Plan, from: End, to: End, runs: [List<Step>]) -> List<Closure> {
+fn try_each(plan: Plan, from: End, to: End, runs: [List<Step>], enough: Int) -> List<Closure> {
   proved require plan.layout.pieces.has(from.piece), plan.layout.pieces.has(to.piece)
   claim every closure in result { is_honest(closure, plan, from, to) }
 
@@ -165,7 +223,7 @@ fn try_each(plan: Plan, from: End, to: End, runs: [List<Step>]) -> List<Closure>
     invariant every closure in tried { is_honest(closure, plan, from, to) }
 
     // A trial goes over the whole table, so none is spent on a run that couldn't be kept.
-    if tried.count(it => it.is_sound()) == kept_of_each_size { break }
+    if tried.count(it => it.is_sound()) == enough { break }
     if tried.any(it => it.is_sound() and it.parts() == parts_of(steps)) { continue }
     if try_out(plan, from, to, steps) is some(closure) { tried.push(closure) }
   }
@@ -219,11 +277,10 @@ fn best_in_window(
   var best = List<Proposal>()
   chains.each_reaching(target.reversed(), size, window, (steps, end, turn) => {
     misfit = misfit_between(end, target)
-    switches = steps.count(step => plan.layout.kinds[step.kind].shape is :switch(..))
     rank = Rank {
       misses: not plan.tolerance.allows(misfit),
       is_circle: turn.abs() > 359.0,
-      switches,
+      switches: switches_in(plan.layout, steps),
       strain: misfit.strain(),
     }
 

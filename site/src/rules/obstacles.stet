@@ -6,12 +6,13 @@ import ./tabletop { any_collides, overhanging }
 
 pub type Obstacle = table_edge | other_track
 
-// What Checks would find in `after`, which has had track added or moved, and doesn't in the plan.
+// What Checks would find in `after`, and doesn't in the plan. Track may have been added, moved, or
+// taken up from a loose end.
 pub fn new_obstacle(plan: Plan, after: Layout) -> Obstacle? {
   before = plan.layout
   all = after.pieces.keys()
   added = all.filter(piece => not before.pieces.has(piece))
-  moved = before.pieces.keys().filter(piece => after.pieces[piece] != before.pieces[piece])
+  moved = all.filter(piece => before.pieces.get(piece) is some(was) and after.pieces[piece] != was)
 
   if overhanging(after, added, plan.table, plan.scale) != [] { return :table_edge }
   hanging = overhanging(after, moved, plan.table, plan.scale)

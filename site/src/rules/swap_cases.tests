@@ -1,0 +1,72 @@
+// Gaps whose swaps can be worked out by hand, for the tests of the rules and of the page. Pieces go
+// by name: S200 is a 200 mm straight, Q and R are curves of 90° and 30°, and W is a 200 mm switch.
+import ./drawn_gaps { build_on }
+import ./geometry { Pose, pose }
+import ./helpers { entry_of, exit_of, forward, plan_of, put }
+import ./layout { End, Kind, KindId, Layout }
+import ./plan { Plan }
+import ./shapes { Arc, Shape }
+import ./tabletop { Tabletop }
+
+pub data Case { plan: Plan, a: End, b: End }
+
+fn shape_named(name: Str) -> Shape {
+  match name {
+    "Q" => :curve(Arc { radius: 400.0, sweep: 90.0 })
+    "R" => :curve(Arc { radius: 400.0, sweep: 30.0 })
+    "W" => :switch(:right, 200.0, Arc { radius: 400.0, sweep: 30.0 })
+    else => :straight(name[1..].to_float() else panic("no such piece"))
+  }
+}
+
+// Adds a piece to the box for each name, and returns their kinds.
+pub fn stock(edit layout: Layout, names: Str) -> List<KindId> {
+  var kinds = List<KindId>()
+  for name in names.words() {
+    if not layout.kinds.any((_, kind) => kind.name == name) {
+      layout.add_kind(Kind { name, shape: shape_named(name), owned: 0 })
+    }
+
+    id = layout.kinds.keys().first_where(it => layout.kinds[it].name == name) else panic("it's gone")
+    expect layout.set_owned(id, layout.kinds[id].owned + 1)
+    kinds.push(id)
+  }
+
+  kinds
+}
+
+// Lays new pieces in a line, and returns its first and last ends.
+pub fn lay_line(edit layout: Layout, start: Pose, names: Str) -> (End, End) {
+  kinds = stock(edit layout, names)
+  first = put(edit layout, kinds[0], start)
+  (entry_of(first), build_on(edit layout, exit_of(first), kinds[1..].map(forward)))
+}
+
+fn case_of(take layout: Layout, a: End, b: End, spares: Str) -> Case {
+  _ = stock(edit layout, spares)
+  Case { plan: Plan { ..plan_of(layout), table: Tabletop { width: 6000, depth: 6000 } }, a, b }
+}
+
+// B is the line's start, and A is its far end.
+pub fn one_line(names: Str, spares: Str) -> Case {
+  var layout = Layout([])
+  (b, a) = lay_line(edit layout, pose(3000.0, 1000.0, 0.0), names)
+  case_of(layout, a, b, spares)
+}
+
+// A is the end of the first line, and B is the start of the second.
+pub fn two_lines(first: (Pose, Str), second: (Pose, Str), spares: Str) -> Case {
+  var layout = Layout([])
+  (_, a) = lay_line(edit layout, first.0, first.1)
+  (b, _) = lay_line(edit layout, second.0, second.1)
+  case_of(layout, a, b, spares)
+}
+
+// Four curves can bridge this gap, by bulging away from the table's back edge.
+pub fn by_the_edge() -> Case {
+  two_lines(
+    (pose(1000.0, 60.0, 0.0), "S200 S100 S100"),
+    (pose(2100.0, 60.0, 0.0), "S200"),
+    "S900 R R R R",
+  )
+}

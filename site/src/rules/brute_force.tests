@@ -14,7 +14,7 @@ import ./shapes { Route, Shape }
 import ./tabletop { collisions, overhanging }
 
 // `gap` and `angle` are in hundredths.
-data Run {
+pub data Run {
   steps: List<Step>,
   gap: Int,
   angle: Int,
@@ -24,13 +24,13 @@ data Run {
   obstacle: Obstacle? = none,
 }
 
-fn Run.strain(self) -> Int { @gap + 2 * @angle }
+pub fn Run.strain(self) -> Int { @gap + 2 * @angle }
 
 fn Run.rank(self) -> (Bool, Int, Int) { (not @fits, @switches, @strain()) }
 
-fn Run.parts(self) -> List<KindId> { @steps.map(step => step.kind).sorted() }
+pub fn Run.parts(self) -> List<KindId> { @steps.map(step => step.kind).sorted() }
 
-fn Run.misfit(self) -> Misfit {
+pub fn Run.misfit(self) -> Misfit {
   Misfit { gap: Hundredths.units(@gap), angle: Hundredths.units(@angle) }
 }
 
@@ -56,7 +56,7 @@ fn hundredths(error: F64) -> Int {
 }
 
 // Adds every run that starts with `steps`, and is a near miss or better.
-fn find_runs(gap: Gap, steps: [Step], end: Pose, edit found: List<Run>) {
+pub fn find_runs(gap: Gap, steps: [Step], end: Pose, edit found: List<Run>) {
   (layout, tolerance) = (gap.plan.layout, gap.plan.tolerance)
   (start, target) = (layout.end_pose(gap.from), layout.end_pose(gap.to))
   apart = hundredths((end.at.x - target.at.x).hypot(end.at.y - target.at.y))
@@ -103,7 +103,7 @@ fn is_sound(gap: Gap, run: Run) -> Bool { run.fits and obstacle_to(gap, run) is 
 
 // Of the runs of one size, the search lays the best 40, from among those that fit within a
 // millimeter if there are enough. It may or may not lay one that ties for the last place.
-fn sure_to_be_tried(runs: [Run]) -> List<Run> {
+pub fn sure_to_be_tried(runs: [Run]) -> List<Run> {
   closest = runs.filter(run => run.fits and run.gap <= 100)
   ranked = if closest.size >= 40 { closest.sorted_by(Run.rank) } else { runs.sorted_by(Run.rank) }
   if ranked.size <= 40 { ranked } else { ranked.filter(run => run.rank() < ranked[40].rank()) }
@@ -182,7 +182,7 @@ fn with_small_box(edit rng: Rng, take gap: Gap) -> Gap {
   gap
 }
 
-const tolerances = [
+pub const tolerances = [
   Tolerance { gap: 0.5, angle: 3 },
   Tolerance { gap: 2, angle: 1 },
   Tolerance { gap: 8, angle: 3 },

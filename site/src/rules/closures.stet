@@ -184,7 +184,8 @@ pub fn clear_runs(
         and sieve.passes(it.steps)
     })
 
-    better = best_clear(plan.layout, found + try_each(plan, from, to, sifted, enough), enough)
+    tried = try_each(plan, from, to, sifted, enough)
+    better = best_clear(plan.layout, copy found + tried, enough)
     if better == found { return found }
     found = better
   }

@@ -48,8 +48,12 @@ fn pose_near(edit rng: Rng, center: Pose, reach: F64, angle: F64) -> Pose {
   )
 }
 
+fn random_kind(edit rng: Rng, layout: Layout) -> KindId {
+  layout.kinds.keys()[rng.below(layout.kinds.size)]
+}
+
 fn random_step(edit rng: Rng, layout: Layout) -> Step {
-  kind = rng.below(layout.kinds.size)
+  kind = random_kind(edit rng, layout)
   routes = layout.kinds[kind].shape.routes()
   Step { kind, route: routes[rng.below(routes.size)] }
 }
@@ -273,6 +277,31 @@ pub fn random_gap_in_loop(edit rng: Rng) -> Gap {
   with_clutter(edit rng, gap)
 }
 
+// Builds on from the gap's ends with up to three wrong pieces, and keeps a few pieces at random. The
+// box is left with just what was missing, and one more.
+pub fn with_wrong_turns(edit rng: Rng, take gap: Gap) -> Gap {
+  edit layout = gap.plan.layout
+  for kind in layout.kinds.keys() { expect layout.set_owned(kind, 99) }
+  for _ in 0..rng.below(4) {
+    step = random_step(edit rng, layout)
+    edit end = if rng.chance(0.5) { gap.from } else { gap.to }
+    end = build_on(edit layout, end, [step])
+  }
+
+  spares = gap.missing + [random_kind(edit rng, layout)]
+  for kind in layout.kinds.keys() {
+    expect layout.set_owned(kind, layout.laid(kind) + spares.count(it => it == kind))
+  }
+
+  for piece in layout.pieces.keys() {
+    if rng.chance(0.1) and layout.kind_of(piece).shape is not :switch(..) {
+      layout.set_kept(piece, true)
+    }
+  }
+
+  gap
+}
+
 // The pieces that Checks finds over the edge, and the pairs that it gathers into overlaps.
 fn troubles(plan: Plan, layout: Layout) -> (List<PieceId>, List<(PieceId, PieceId)>) {
   all = layout.pieces.keys()
@@ -287,7 +316,10 @@ fn troubles(plan: Plan, layout: Layout) -> (List<PieceId>, List<(PieceId, PieceI
 pub fn found_by_checks(plan: Plan, closure: Closure) -> Obstacle? {
   var laid = copy plan.layout
   expect closure.lay(edit laid, plan.tolerance) is not none
+  new_to_checks(plan, laid)
+}
 
+pub fn new_to_checks(plan: Plan, laid: Layout) -> Obstacle? {
   (before, after) = (troubles(plan, plan.layout), troubles(plan, laid))
   if after.0.any(piece => not before.0.has(piece)) { return :table_edge }
   if after.1.any(pair => not before.1.has(pair)) { :other_track } else { none }

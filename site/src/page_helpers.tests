@@ -5,9 +5,11 @@ import ./rules/helpers { empty_table, line, long, plan_of, quarter, short }
 import ./rules/layout { Layout }
 import ./rules/plan { Plan }
 
-pub fn open_with(layout: Layout) -> BrowserTab {
+pub fn open_with(layout: Layout) -> BrowserTab { open_saved(plan_of(layout)) }
+
+pub fn open_saved(plan: Plan) -> BrowserTab {
   tab = open_blank_tab()
-  tab.store(:local, "plan", json.encode(plan_of(layout)))
+  tab.store(:local, "plan", json.encode(plan))
   tab.visit("/")
   tab
 }

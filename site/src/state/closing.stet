@@ -1,20 +1,41 @@
 // The suggestions for the two chosen ends. They're worked out from the plan as it is now, so they
-// can't be out of date.
+// can't be out of date. Swaps take longer, so those are worked out only when they're asked for.
 import widgets/toasts
 import ../rules/building { Step }
 import ../rules/closures { Closure, Suggestions, suggest }
 import ../rules/fit { Misfit }
 import ../rules/layout { End }
 import ../rules/outcome { outcome_of }
+import ../rules/plan { Plan }
 import ../rules/sections { Joint }
+import ../rules/swaps { Swap, find_swaps }
 import ./workbench
 
+data Answer { plan: Plan, chosen: List<End>, swaps: List<Swap> }
+
 var previewed_steps: List<Step>? = none
+var answer: Answer? = none
 
 pub live suggestions: Suggestions? = if workbench.chosen is [from, to] {
   suggest(workbench.plan, from, to)
 } else {
   none
+}
+
+// It's none unless they were asked for with just this plan and these ends.
+pub live listed_swaps: List<Swap>? = if @answer is some(it)
+    and it.plan == workbench.plan
+    and it.chosen == workbench.chosen {
+  it.swaps
+} else {
+  none
+}
+
+// Otherwise Undo would bring an answer back unasked.
+task forget_answer {
+  run while @answer is not none and @listed_swaps is none
+
+  @answer = none
 }
 
 // The one that's drawn on the table.
@@ -30,7 +51,22 @@ pub fn preview(closure: Closure) { @previewed_steps = closure.steps }
 pub fn lay(closure: Closure) {
   var tip: End? = none
   workbench.change(plan => tip = closure.lay(edit plan.layout, plan.tolerance))
-  last = tip else return
+  if tip is some(last) { report(closure, last) }
+}
+
+pub fn ask_for_swaps() {
+  [a, b] = workbench.chosen else return
+  @answer = Answer { plan: workbench.plan, chosen: [a, b], swaps: find_swaps(workbench.plan, a, b) }
+}
+
+pub fn make_swap(swap: Swap) {
+  var tip: End? = none
+  workbench.change(plan => tip = swap.make(edit plan.layout, plan.tolerance))
+  if tip is some(last) { report(swap.closure, last) }
+}
+
+// Says what came of a run that has just been laid, and that ends at `last`.
+fn report(closure: Closure, last: End) {
   @previewed_steps = none
 
   joint = Joint { near: last, far: closure.to }

@@ -1,5 +1,5 @@
 import test_tabs { BrowserTab, css, open_blank_tab, open_tab }
-import ../page_helpers { open_file, pick_new, plan_in }
+import ../page_helpers { open_file, open_saved, pick_new, plan_in }
 import ../rules/clearance { Car }
 import ../rules/fit { Tolerance }
 import ../rules/geometry { point, pose }
@@ -86,13 +86,6 @@ fn barely_touched(change: Int) -> Plan {
   }
 
   plan
-}
-
-fn open_saved(plan: Plan) -> BrowserTab {
-  tab = open_blank_tab()
-  tab.store(:local, "plan", json.encode(plan))
-  tab.visit("/")
-  tab
 }
 
 fn expect_kept_after_reload(tab: BrowserTab, plan: Plan) {

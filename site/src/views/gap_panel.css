@@ -1,6 +1,6 @@
 .closures { display: grid; gap: 0.5rem; margin: 0; padding: 0; list-style: none }
 
-.closure {
+.closure, .swap {
   display: grid;
   gap: 0.4rem;
   margin: 0;
@@ -26,3 +26,9 @@
 }
 
 .step [role=img] { display: flex }
+
+/* It's there before its answer, so that a screen reader hears that arrive, but takes no room. */
+.swaps:empty { position: absolute }
+.swap dl { display: grid; grid-template-columns: auto 1fr; align-items: baseline; gap: 0.3rem 0.6rem; margin: 0 }
+.swap dt { margin: 0; color: var(--muted-foreground); font-weight: normal }
+h3 { font-size: 0.95rem }

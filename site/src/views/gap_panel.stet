@@ -3,6 +3,7 @@ import icons { Icon }
 import ../rules/building { Step }
 import ../rules/closures { Closure, Suggestions }
 import ../rules/fit { misfit_between }
+import ../rules/swaps { Swap }
 import ../state/closing
 import ../state/workbench
 import ./leftover { Leftover }
@@ -59,13 +60,17 @@ view ToleranceFields() {
 
 view Results(found: Suggestions) {
   if found.closures.is_empty() {
-    <p class="alert warning">
-      "No run of up to {found.longest} spare pieces joins them. Build the ends closer together, or take up a piece to give the search more room."
-    </p>
+    <p class="alert warning">"No run of up to {found.longest} spare pieces joins them."</p>
   } else if not found.closures.any(closure => closure.fits) {
     <p class="alert warning">
-      "No run of up to {found.longest} spare pieces is within your tolerance. Take up a piece beside the gap to give the search more room."
+      "No run of up to {found.longest} spare pieces is within your tolerance."
     </p>
+  }
+  if not found.closures.any(closure => closure.is_sound()) {
+    <Swaps/>
+    if closing.listed_swaps is not none and not found.closures.is_empty() {
+      <h3>"With spare pieces alone"</h3>
+    }
   }
   <ol class="closures">
     // A press can commit a new tolerance and reorder these, so each button keeps its own run.
@@ -107,6 +112,56 @@ view Suggestion(number: Int, closure: Closure) {
       for i, step in closure.steps key i { <StepChip step={step}/> }
     </p>
     <Leftover misfit={closure.misfit}/>
+  </li>
+}
+
+view Swaps() {
+  <button on.click={closing.ask_for_swaps()}>
+    <Icon name={icons.replace}/>"Try swapping track"
+  </button>
+  <div class="swaps" aria-live="polite">
+    found = closing.listed_swaps else return
+    if found.is_empty() {
+      <p class="alert warning">"No swap of up to three pieces closes this gap."</p>
+    } else {
+      <ol class="closures" aria-label="Swaps">
+        for i, swap in found key i { <SwapCard number={i + 1} swap={swap}/> }
+      </ol>
+    }
+  </div>
+}
+
+view SwapCard(number: Int, swap: Swap) {
+  <li class="swap">
+    <div class="heading">
+      <strong>"Take up {swap.taken().size}, lay {swap.closure.steps.size}"</strong>
+      <button
+        class="small"
+        class.primary={number == 1}
+        aria-label="Swap it, choice {number}"
+        on.click={closing.make_swap(swap)}
+      >
+        "Swap it"
+      </button>
+    </div>
+    <dl>
+      for side, pieces in [swap.at_a, swap.at_b] key side {
+        if pieces.is_empty() { continue }
+        <dt>"Take up at {wording.letter(side)}"</dt>
+        <dd class="steps">
+          for piece in pieces {
+            kind = workbench.layout.pieces.get(piece)?.kind else continue
+            <span class="step">{workbench.layout.kinds[kind].name}</span>
+          }
+        </dd>
+      }
+      <dt>"Lay from A"</dt>
+      <dd class="steps">
+        if swap.closure.steps.is_empty() { "Nothing, since the ends meet" }
+        for i, step in swap.closure.steps key i { <StepChip step={step}/> }
+      </dd>
+    </dl>
+    <Leftover misfit={swap.closure.misfit}/>
   </li>
 }
 

@@ -1,0 +1,157 @@
+import json
+import test_tabs { BrowserTab, css, open_tab }
+import ../page_helpers { enter, open_checks, open_file, open_saved, pick_new, plan_in, spares }
+import ../rules/geometry { pose }
+import ../rules/swap_cases { Case, by_the_edge, lay_line, one_line, two_lines }
+
+with test_tabs
+
+const ask = "Try swapping track"
+const no_swap = "No swap of up to three pieces closes this gap."
+const first_swap = "Swap it, choice 1"
+
+fn short_oval() -> Case { one_line("Q Q S300 Q Q S200", "S150 S150") }
+
+const short_oval_card =
+  "Take up 1, lay 2 Swap it Take up at A S200 Lay from A S150 S150 Gap 0.00 mm Angle 0.00°"
+
+fn choose_ends(tab: BrowserTab, case: Case) {
+  layout = case.plan.layout
+  for end in [case.a, case.b] {
+    number = 1 + (layout.loose_ends().find(end) else panic("it isn't loose"))
+    tab.press_in("Loose end {number}, on {layout.kind_of(end.piece).name}", "enter")
+  }
+}
+
+fn asked(case: Case) -> BrowserTab {
+  tab = open_saved(case.plan)
+  choose_ends(tab, case)
+  tab.click(ask)
+  tab
+}
+
+fn cards(tab: BrowserTab) -> List<Text> { tab.texts(css(".swap")) }
+
+test "asking changes nothing, a swap closes the loop, and one Undo takes it all back" {
+  tab = asked(short_oval())
+  expect tab.texts(css(".alert")) == ["No run of up to 6 spare pieces joins them."]
+  expect cards(tab) == [short_oval_card] and tab.count(css(".closure")) == 0
+  expect tab.is_disabled("Undo") and plan_in(tab) == short_oval().plan
+
+  tab.click(first_swap)
+  expect tab.is_visible("The loop is closed, with 0.00 mm and 0.00° left over.")
+  expect spares(tab) == "×0 ×0 ×1 ×0" and tab.count(css(".loose-end")) == 0
+
+  tab.click("Undo")
+  expect tab.is_disabled("Undo") and plan_in(tab) == short_oval().plan
+  expect tab.texts(css(".loose-end")) == ["B", "A"] and cards(tab) == []
+}
+
+test "a card names the pieces at each end, nearest the gap first" {
+  tab = asked(one_line("S100 Q Q S500 Q Q S120 S110", "S501"))
+  expect cards(tab) == [
+    "Take up 3, lay 1 Swap it Take up at A S110 S120 Take up at B S100 Lay from A S501 Gap 1.00 mm Angle 0.00°",
+  ]
+}
+
+test "each of four cards makes its own swap" {
+  (number, left) =
+    each((1, "×1 ×0 ×0 ×0 ×1"), (2, "×1 ×0 ×0 ×0 ×1"), (3, "×1 ×0 ×0 ×1 ×0"), (4, "×1 ×0 ×0 ×1 ×0"))
+  case = one_line("S100 Q Q S500 Q Q S100", "S400 S401")
+  tab = asked(case)
+  expect tab.texts(css(".swap dl")) == [
+    "Take up at A S100 Lay from A S400",
+    "Take up at B S100 Lay from A S400",
+    "Take up at A S100 Lay from A S401",
+    "Take up at B S100 Lay from A S401",
+  ]
+
+  tab.click("Swap it, choice {number}")
+  expect spares(tab) == left
+  expect plan_in(tab).layout.pieces.has(case.b.piece) == (number is 1 | 3)
+}
+
+test "a swap between two lines says that they're joined" {
+  var case = by_the_edge()
+  _ = lay_line(edit case.plan.layout, pose(1550.0, 165.0, 0.0), "S300")
+  tab = asked(case)
+  tab.click(first_swap)
+  expect tab.is_visible("The two ends are joined.")
+}
+
+test "it's offered where every run that's within the tolerance is blocked" {
+  var case = two_lines(
+    (pose(1000.0, 60.0, 0.0), "S300 S100"),
+    (pose(2200.0, 60.0, 0.0), "S200"),
+    "S900 R R R R",
+  )
+  _ = lay_line(edit case.plan.layout, pose(1650.0, 165.0, 0.0), "S300")
+  tab = asked(case)
+  expect tab.texts(css(".closure .badge")) == ["Leaves the table"]
+  expect tab.texts(css(".swap dl")) == ["Take up at A S100 Lay from A S900"]
+}
+
+test "the answer goes when the plan or the ends change, and doesn't come back with them" {
+  set_time_limit(120s)
+  tab = asked(short_oval())
+  tab.press("n")
+  expect cards(tab) == [short_oval_card]
+
+  change = each(0..4)
+  match change {
+    0 => tab.press("d")
+    1 => enter(tab, "Gap allowed", "3")
+    2 => tab.click("Loose end 1, on Q")
+    else => tab.store(:local, "plan", json.encode(one_line("Q Q S300 Q Q S200", "").plan))
+  }
+
+  expect cards(tab) == []
+  if change < 2 { tab.click("Undo") }
+  if change == 2 { tab.click("Loose end 1, on Q") }
+  expect cards(tab) == [] and tab.is_visible(ask) == (change < 3)
+}
+
+test "a kept piece stops a swap, after a reload or Open too, until it has been in the box" {
+  set_time_limit(120s)
+  tab = asked(short_oval())
+  tab.press("p")
+  tab.click("Keep this piece")
+  expect cards(tab) == [] and not tab.is_visible(no_swap)
+  tab.click(ask)
+  expect tab.is_visible(no_swap)
+
+  if each(false, true) {
+    tab.reload()
+  } else {
+    file = json.encode(plan_in(tab))
+    pick_new(tab, "N:")
+    open_file(tab, file)
+  }
+
+  choose_ends(tab, short_oval())
+  tab.click(ask)
+  expect tab.is_visible(no_swap)
+
+  for key in ["escape", "p", "delete"] { tab.press(key) }
+  tab.click("Add S200")
+  tab.click("Loose end 1, on Q")
+  tab.click(ask)
+  expect cards(tab) == [short_oval_card]
+}
+
+test "the example needs a swap only once the gap allowed is a millimeter" {
+  set_time_limit(120s)
+  tab = open_tab("/")
+  expect not tab.is_visible(ask)
+  enter(tab, "Gap allowed", "1")
+  suggested = tab.texts(css(".closure"))
+  tab.click(ask)
+  expect tab.texts(css(".closure")) == suggested
+  expect cards(tab)[0]
+    == "Take up 2, lay 5 Swap it Take up at B R2 R9 Lay from A R2 R2 R3 R3 S107 Gap 0.01 mm Angle 0.00°"
+  expect tab.count(css(`.swap:first-child [aria-label="to the right"]`)) == 4
+
+  tab.click(first_swap)
+  open_checks(tab)
+  expect tab.texts(css(".badge.success")) == ["Closed", "Closed"]
+}

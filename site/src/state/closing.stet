@@ -11,7 +11,7 @@ import ../rules/sections { Joint }
 import ../rules/swaps { Swap, find_swaps }
 import ./workbench
 
-data Answer { plan: Plan, chosen: List<End>, swaps: List<Swap> }
+data Answer { plan: Plan, chosen: List<End>, swaps: List<Swap>, previewed: Swap? = none }
 
 var previewed_steps: List<Step>? = none
 var answer: Answer? = none
@@ -38,15 +38,24 @@ task forget_answer {
   @answer = none
 }
 
-// The one that's drawn on the table.
-pub live previewed: Closure? = if @suggestions is some(found) {
+pub live previewed_swap: Swap? = if @listed_swaps is none { none } else { @answer?.previewed }
+
+// The suggestion that's drawn on the table, unless a swap is.
+pub live previewed: Closure? = if @previewed_swap is none and @suggestions is some(found) {
   found.closures.first_where(closure => closure.steps == @previewed_steps)
     else found.closures.first()
 } else {
   none
 }
 
-pub fn preview(closure: Closure) { @previewed_steps = closure.steps }
+pub fn preview(closure: Closure) {
+  @previewed_steps = closure.steps
+  preview_swap(none)
+}
+
+pub fn preview_swap(take swap: Swap?) {
+  if edit @answer is some(it) { it.previewed = swap }
+}
 
 pub fn lay(closure: Closure) {
   var tip: End? = none

@@ -1,7 +1,9 @@
 import json
 import test_tabs { BrowserTab, css, open_tab }
-import ../page_helpers { enter, open_checks, open_file, open_saved, pick_new, plan_in, spares }
-import ../rules/geometry { pose }
+import ../page_helpers {
+  enter, open_checks, open_file, open_saved, pick_new, place_of, plan_in, spares,
+}
+import ../rules/geometry { point, pose }
 import ../rules/swap_cases { Case, by_the_edge, lay_line, one_line, two_lines }
 
 with test_tabs
@@ -154,4 +156,54 @@ test "the example needs a swap only once the gap allowed is a millimeter" {
   tab.click(first_swap)
   open_checks(tab)
   expect tab.texts(css(".badge.success")) == ["Closed", "Closed"]
+}
+
+// ## On the table
+
+test "the swap that's pointed at or focused on is drawn, with a cross on what would go" {
+  tab = asked(one_line("S100 Q Q S500 Q Q S100", "S400 S401"))
+  expect tab.count(css(".going")) == 0 and tab.count(css(".suggested")) == 0
+
+  by_pointer = each(true, false)
+  for (number, run_starts, cross) in [(1, 2600.0, 2650.0), (4, 2700.0, 3050.0)] {
+    button = "Swap it, choice {number}"
+    if by_pointer { tab.hover(button) } else { tab.focus(button) }
+    expect place_of(tab, ".suggested") == point(run_starts, 1000.0)
+    expect (place_of(tab, ".going") - point(cross, 1000.0)).length() < 0.001
+    expect tab.count(css(".faded")) == 1 and tab.count(css(".previewed")) == 1
+  }
+
+  expect tab.name_of(css(".going")) == "Would be taken up: S100"
+  tab.click(first_swap)
+  expect tab.count(css(".going, .faded, .suggested")) == 0
+}
+
+test "a swap and a suggestion take turns on the table" {
+  set_time_limit(120s)
+  tab = open_tab("/")
+  enter(tab, "Gap allowed", "1")
+  tab.click(ask)
+  tab.hover(first_swap)
+  expect tab.count(css(".going")) == 2 and tab.count(css(".suggested")) == 5
+  expect tab.count(css(".misses, .closure.previewed")) == 0
+  tab.hover("Lay suggestion 2")
+  expect tab.count(css(".going, .swap.previewed")) == 0 and tab.count(css(".misses")) == 4
+}
+
+test "a cross on a short piece isn't hidden by the marker on its loose end" {
+  set_time_limit(120s)
+  tab = asked(one_line("Q Q S500 Q Q S100", "S500"))
+  tab.resize(each(1280, 390), 800)
+  tab.focus(first_swap)
+  cross = tab.bounding_box(css(".going circle"))
+  marker = tab.bounding_box(css(`[aria-label="Loose end 2, on S100"] .disc`))
+  expect cross.y >= marker.y + marker.height
+}
+
+test "the cards fit a phone" {
+  set_time_limit(120s)
+  tab = asked(one_line("S50 Q Q S1200 Q Q S120 S110", "W W W W W W"))
+  tab.resize(320, 700)
+  expect tab.count(css(".swap .step")) == 9
+  expect not tab.overflows_horizontally(css("html"))
 }

@@ -10,7 +10,7 @@
   background: var(--card);
 }
 
-.closure.previewed { border-color: #d99a00; box-shadow: 0 0 0 2px var(--signal-yellow) }
+.previewed { border-color: #d99a00; box-shadow: 0 0 0 2px var(--signal-yellow) }
 .heading { display: flex; align-items: center; gap: 0.5rem }
 .heading button { margin-inline-start: auto }
 .steps { display: flex; flex-wrap: wrap; gap: 0.2rem; margin: 0 }

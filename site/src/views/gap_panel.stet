@@ -132,7 +132,12 @@ view Swaps() {
 }
 
 view SwapCard(number: Int, swap: Swap) {
-  <li class="swap">
+  <li
+    class="swap"
+    class.previewed={closing.previewed_swap == swap}
+    on.pointerenter={closing.preview_swap(swap)}
+    on.focusin={closing.preview_swap(swap)}
+  >
     <div class="heading">
       <strong>"Take up {swap.taken().size}, lay {swap.closure.steps.size}"</strong>
       <button

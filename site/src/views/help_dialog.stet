@@ -16,6 +16,12 @@ pub view HelpDialog(on.close) {
         </li>
         <li>"Click two loose ends to search for spare pieces that join them."</li>
         <li>
+          "If nothing fits, press “Try swapping track”. A swap takes up one to three pieces beside the gap, and lays a run that may use them. Point at one to see its run, and a cross on each piece that would go."
+        </li>
+        <li>
+          "A swap never takes up a switch. To protect any other piece, such as one that's glued down, click it and press “Keep this piece”."
+        </li>
+        <li>
           "Look under “Checks” for loops that aren't closed, and curves where cars would scrape."
         </li>
       </ol>

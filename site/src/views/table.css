@@ -11,6 +11,7 @@ svg { touch-action: none; margin-inline: auto; user-select: none; overflow: visi
 .piece.overhanging { --ballast: #ff9e8a }
 .piece.highlighted { --ballast: #d9b8ff }
 .piece.selected { --ballast: #6cc4f5 }
+.piece.faded { opacity: 0.5 }
 
 .arm { stroke: #6cc4f5; stroke-linecap: round; pointer-events: none }
 .knob circle { fill: #6cc4f5 }

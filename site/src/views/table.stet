@@ -11,7 +11,7 @@ import ../state/running
 import ../state/workbench
 import ./ghost { Ghost }
 import ./loose_ends { LooseEnds }
-import ./piece_marks { KeptMarks }
+import ./piece_marks { PieceMarks }
 import ./track { Track }
 import ./train_view { Trains }
 import ./warnings { Warnings }
@@ -30,6 +30,13 @@ live marker_unit = @unit / @zoom.scale.sqrt()
 live margin = 4.0 * @unit
 live view_width = F64(workbench.plan.table.width) + 2.0 * @margin
 live view_height = F64(workbench.plan.table.depth) + 2.0 * @margin
+
+// The pieces that the swap on show would take up.
+live going: List<PieceId> = if closing.previewed_swap is some(swap) and not handling.is_dragging {
+  swap.taken()
+} else {
+  []
+}
 
 fn pixel_size(event: PointerEvent) -> F64 {
   max(@view_width / event.width, @view_height / event.height)
@@ -64,10 +71,13 @@ pub view TableView() {
       <Pieces/>
       if not handling.is_dragging {
         if closing.previewed is some(closure) { <Ghost closure={closure} unit={@marker_unit}/> }
+        if closing.previewed_swap is some(swap) {
+          <Ghost closure={swap.closure} unit={@marker_unit}/>
+        }
         if running.is_running { <Trains/> }
         <Warnings unit={@marker_unit}/>
       }
-      <KeptMarks layout={handling.shown_layout} unit={@marker_unit}/>
+      <PieceMarks layout={handling.shown_layout} going={@going} unit={@marker_unit}/>
       if workbench.selected is some(piece) { <TurnHandle piece={piece}/> }
       <LooseEnds layout={handling.shown_layout} unit={@marker_unit}/>
     </svg>
@@ -94,6 +104,7 @@ view Pieces() {
       class.in-section={handling.section.has(id)}
       class.overhanging={checks.overhanging.has(id)}
       class.highlighted={checks.highlighted.has(id)}
+      class.faded={@going.has(id)}
       class.selected={workbench.selected == id}
       shape={kind.shape}
       pose={piece.pose}

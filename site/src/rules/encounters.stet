@@ -127,6 +127,7 @@ pub fn comes_near(lane: Lane, others: [Track], limit: F64) -> Bool {
   middle = lane.middle().at
   others.any(other => {
     distance(middle, other.middle) <= (lane.length + other.lane.length) / 2.0 + limit
+      and other.lane.distance_to(middle) <= lane.length / 2.0 + limit
       and (passes_within(lane, other.lane, limit) or passes_within(other.lane, lane, limit))
   })
 }

@@ -63,7 +63,13 @@ pub fn lay(closure: Closure) {
   if tip is some(last) { report(closure, last) }
 }
 
-pub fn ask_for_swaps() {
+pub action ask_for_swaps() {
+  skip if running
+
+  // The search holds up the page, so this first lets a frame be painted that says it's under way.
+  _ = await Window.next_frame()
+  await sleep(10ms)
+
   [a, b] = workbench.chosen else return
   @answer = Answer { plan: workbench.plan, chosen: [a, b], swaps: find_swaps(workbench.plan, a, b) }
 }

@@ -1,5 +1,5 @@
 import json
-import test_tabs { BrowserTab, css, open_tab }
+import test_tabs { BrowserTab, css, open_tab, wait }
 import ../page_helpers {
   enter, open_checks, open_file, open_saved, pick_new, place_of, plan_in, spares,
 }
@@ -25,10 +25,17 @@ fn choose_ends(tab: BrowserTab, case: Case) {
   }
 }
 
+fn try_swapping(tab: BrowserTab) {
+  tab.click(ask)
+  expect tab.is_visible("Looking for swaps…")
+  wait(100ms)
+  expect not tab.is_visible("Looking for swaps…")
+}
+
 fn asked(case: Case) -> BrowserTab {
   tab = open_saved(case.plan)
   choose_ends(tab, case)
-  tab.click(ask)
+  try_swapping(tab)
   tab
 }
 
@@ -119,7 +126,7 @@ test "a kept piece stops a swap, after a reload or Open too, until it has been i
   tab.press("p")
   tab.click("Keep this piece")
   expect cards(tab) == [] and not tab.is_visible(no_swap)
-  tab.click(ask)
+  try_swapping(tab)
   expect tab.is_visible(no_swap)
 
   if each(false, true) {
@@ -131,13 +138,13 @@ test "a kept piece stops a swap, after a reload or Open too, until it has been i
   }
 
   choose_ends(tab, short_oval())
-  tab.click(ask)
+  try_swapping(tab)
   expect tab.is_visible(no_swap)
 
   for key in ["escape", "p", "delete"] { tab.press(key) }
   tab.click("Add S200")
   tab.click("Loose end 1, on Q")
-  tab.click(ask)
+  try_swapping(tab)
   expect cards(tab) == [short_oval_card]
 }
 
@@ -147,7 +154,7 @@ test "the example needs a swap only once the gap allowed is a millimeter" {
   expect not tab.is_visible(ask)
   enter(tab, "Gap allowed", "1")
   suggested = tab.texts(css(".closure"))
-  tab.click(ask)
+  try_swapping(tab)
   expect tab.texts(css(".closure")) == suggested
   expect cards(tab)[0]
     == "Take up 2, lay 5 Swap it Take up at B R2 R9 Lay from A R2 R2 R3 R3 S107 Gap 0.01 mm Angle 0.00°"
@@ -182,7 +189,7 @@ test "a swap and a suggestion take turns on the table" {
   set_time_limit(120s)
   tab = open_tab("/")
   enter(tab, "Gap allowed", "1")
-  tab.click(ask)
+  try_swapping(tab)
   tab.hover(first_swap)
   expect tab.count(css(".going")) == 2 and tab.count(css(".suggested")) == 5
   expect tab.count(css(".misses, .closure.previewed")) == 0

@@ -120,6 +120,7 @@ view Swaps() {
     <Icon name={icons.replace}/>"Try swapping track"
   </button>
   <div class="swaps" aria-live="polite">
+    if closing.ask_for_swaps.running { <p class="muted">"Looking for swaps…"</p> }
     found = closing.listed_swaps else return
     if found.is_empty() {
       <p class="alert warning">"No swap of up to three pieces closes this gap."</p>

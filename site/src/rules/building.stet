@@ -1,7 +1,9 @@
 // What a person does with track: adding to a line, pushing sections together and taking pieces up.
 import ./fit { Tolerance, misfit_between }
 import ./geometry { Pose, distance }
-import ./layout { End, Kind, KindId, Layout, PieceId, has_same_pieces, keeps_joints }
+import ./layout {
+  End, Kind, KindId, Layout, PieceId, has_no_old_ids, has_same_pieces, keeps_joints,
+}
 import ./sections { Joint, carry, ends_meet, tighten }
 import ./shapes { Route, Shape }
 
@@ -43,6 +45,7 @@ pub fn attach(edit layout: Layout, end: End, step: Step) -> End? {
   claim (result is none) == (not old layout.is_loose(end) or old layout.spare(step.kind) == 0)
   claim if result is none { identical(layout, old layout) }
   claim is_built_on(old layout, layout, end)
+  claim has_no_old_ids(old layout, layout)
   claim if result is some(tip) {
     layout.is_loose(tip)
       and not (old layout).pieces.has(tip.piece)
@@ -82,6 +85,7 @@ pub fn attach_all(edit layout: Layout, end: End, steps: [Step]) -> End? {
   }
 
   claim is_built_on(old layout, layout, end)
+  claim has_no_old_ids(old layout, layout)
   claim if result is some(tip) and (old layout).pieces.has(end.piece) {
     identical(some(layout.end_pose(tip)), end_of_run(layout.kinds, old layout.end_pose(end), steps))
   }
@@ -98,7 +102,7 @@ pub fn attach_all(edit layout: Layout, end: End, steps: [Step]) -> End? {
 
   var trial = layout, tip = end
   for at, step in steps {
-    invariant is_built_on(layout, trial, end)
+    invariant is_built_on(layout, trial, end) and has_no_old_ids(layout, trial)
     invariant if at == 0 {
       tip == end and identical(trial, layout)
     } else {
@@ -179,8 +183,33 @@ pub fn snap(edit layout: Layout, section: [PieceId], reach: F64, tolerance: Tole
   join_meeting_ends(edit layout, section, tolerance)
 }
 
+// Just the pieces `gone` have left the table, and the joints between the others stay. The box has
+// gained no more than those pieces.
+pub spec fn is_left_without(before: Layout, after: Layout, gone: [PieceId]) -> Bool {
+  identical(after.kinds, before.kinds)
+    and has_no_old_ids(before, after)
+    and (every id: PieceId {
+      after.pieces.get(id)?.kind == if gone.has(id) { none } else { before.pieces.get(id)?.kind }
+    })
+    and (every end, other in before.partners {
+      gone.has(end.piece) or gone.has(other.piece) or after.partners.get(end) == other
+    })
+    and every kind: KindId {
+      after.spare(kind)
+        <= before.spare(kind) + gone.count(id => before.pieces.get(id)?.kind == kind)
+    }
+}
+
 pub fn take_up(edit layout: Layout, pieces: [PieceId]) {
-  for piece in pieces { layout.put_back(piece) }
+  claim is_left_without(old layout, layout, pieces)
+
+  spec before = layout
+  for at, piece in pieces {
+    invariant is_left_without(before, layout, pieces[..at])
+
+    layout.put_back(piece)
+  }
+
   tighten(edit layout)
 }
 

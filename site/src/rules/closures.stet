@@ -4,7 +4,9 @@ import ./building { Step, attach_all, end_of_run, is_in_box, join_meeting_ends }
 import ./chains { Chains, Window }
 import ./fit { Misfit, Tolerance, misfit_between }
 import ./geometry { Pose }
-import ./layout { End, KindId, Layout, Piece, PieceId, has_same_pieces, keeps_joints }
+import ./layout {
+  End, KindId, Layout, Piece, PieceId, has_no_old_ids, has_same_pieces, keeps_joints,
+}
 import ./obstacles { Obstacle, new_obstacle }
 import ./plan { Plan }
 import ./sections { Joint, ends_meet, tighten }
@@ -77,7 +79,7 @@ pub spec fn can_be_laid(layout: Layout, closure: Closure) -> Bool {
 }
 
 // The claims of `suggest`, as each stage of the search passes them on.
-spec fn is_honest(closure: Closure, plan: Plan, from: End, to: End) -> Bool {
+pub spec fn is_honest(closure: Closure, plan: Plan, from: End, to: End) -> Bool {
   closure.from == from
     and closure.to == to
     and is_measured_on(plan.layout, closure)
@@ -158,6 +160,8 @@ pub fn clear_runs(
   size: Int,
   enough: Int,
 ) -> List<Closure> {
+  claim every closure in result { is_honest(closure, plan, from, to) and closure.fits }
+
   target = plan.layout.end_pose(from).step_to(plan.layout.end_pose(to))
   windows = windows_within(plan.tolerance)
 
@@ -175,6 +179,8 @@ pub fn clear_runs(
   // look takes only runs that would improve on what has been found.
   var sieve = Sieve(plan, from, to)
   loop {
+    invariant every closure in found { is_honest(closure, plan, from, to) and closure.fits }
+
     held = found.map(it => (it.merit(plan.layout), it.parts()))
     sifted = shortlist(plan, chains, target, size, windows, it => {
       ahead = held.filter(((merit, _)) => merit <= (it.rank.switches, it.rank.strain))
@@ -201,11 +207,19 @@ fn switches_in(layout: Layout, steps: [Step]) -> Int {
 }
 
 fn best_clear(layout: Layout, closures: [Closure], enough: Int) -> List<Closure> {
+  claim every closure in result {
+    closure.fits and any given in closures { identical(closure, given) }
+  }
+
   first_unlike(closures.filter(it => it.is_sound()).sorted_by(it => it.merit(layout)), enough)
 }
 
 // The first few, passing over any that has the same pieces as one before it.
 fn first_unlike(closures: [Closure], enough: Int) -> List<Closure> {
+  claim every closure in result {
+    any given in closures { identical(closure, given) }
+  }
+
   var kept = List<Closure>()
   for closure in closures {
     if kept.size == enough { break }
@@ -343,6 +357,8 @@ fn obstacle_to(plan: Plan, trial: Layout, added: [PieceId], last: Joint) -> Obst
 pub fn Closure.lay(self, edit layout: Layout, tolerance: Tolerance) -> End? {
   claim if result is none { identical(layout, old layout) }
   claim keeps_joints(old layout, layout)
+  claim every id, piece in (old layout).pieces { layout.pieces.get(id)?.kind == piece.kind }
+  claim has_no_old_ids(old layout, layout)
 
   // It takes its steps from the box, and nothing else.
   claim identical(layout.kinds, old layout.kinds)

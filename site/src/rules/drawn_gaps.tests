@@ -277,8 +277,8 @@ pub fn random_gap_in_loop(edit rng: Rng) -> Gap {
   with_clutter(edit rng, gap)
 }
 
-// Builds on from the gap's ends with up to three wrong pieces, and keeps a few pieces at random. The
-// box is left with just what was missing, and one more.
+// Builds on from the gap's ends with up to three wrong pieces, and keeps a few pieces at random.
+// The box is left with just what was missing, and one more.
 pub fn with_wrong_turns(edit rng: Rng, take gap: Gap) -> Gap {
   edit layout = gap.plan.layout
   for kind in layout.kinds.keys() { expect layout.set_owned(kind, 99) }

@@ -56,12 +56,19 @@ pub proof fn no_end_is_shared(layout: Layout, a: End, b: End, shared: End) {
 // The same pieces are on the table and in the box, though some may have moved.
 pub spec fn has_same_pieces(before: Layout, after: Layout) -> Bool {
   identical(after.kinds, before.kinds)
+    and after.next_id == before.next_id
     and (every id: PieceId { after.pieces.get(id)?.kind == before.pieces.get(id)?.kind })
     and every kind: KindId { after.spare(kind) == before.spare(kind) }
 }
 
 pub spec fn keeps_joints(before: Layout, after: Layout) -> Bool {
   every end, other in before.partners { after.partners.get(end) == other }
+}
+
+// No number is used twice, so a piece that has left the table is never taken for a new one.
+pub spec fn has_no_old_ids(before: Layout, after: Layout) -> Bool {
+  after.next_id >= before.next_id
+    and every id, _ in after.pieces { before.pieces.has(id) or id >= before.next_id }
 }
 
 // An empty table, and a box whose kinds are numbered from 0.

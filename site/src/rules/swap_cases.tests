@@ -27,7 +27,8 @@ pub fn stock(edit layout: Layout, names: Str) -> List<KindId> {
       layout.add_kind(Kind { name, shape: shape_named(name), owned: 0 })
     }
 
-    id = layout.kinds.keys().first_where(it => layout.kinds[it].name == name) else panic("it's gone")
+    id = layout.kinds.keys().first_where(it => layout.kinds[it].name == name)
+      else panic("it's gone")
     expect layout.set_owned(id, layout.kinds[id].owned + 1)
     kinds.push(id)
   }

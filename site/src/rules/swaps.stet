@@ -1,9 +1,9 @@
 // Closes a gap that no spare pieces will, by taking up some of the track beside it first.
-import ./building { take_up }
+import ./building { is_left_without, take_up }
 import ./chains { Chains }
-import ./closures { Closure, clear_runs }
+import ./closures { Closure, can_be_laid, clear_runs }
 import ./fit { Tolerance }
-import ./layout { End, Layout, PieceId }
+import ./layout { End, KindId, Layout, PieceId }
 import ./obstacles { new_obstacle }
 import ./plan { Plan }
 
@@ -17,10 +17,31 @@ pub fn Swap.taken(self) -> List<PieceId> { @at_a + @at_b }
 
 // The best of the clear swaps that take up the fewest pieces.
 pub fn find_swaps(plan: Plan, a: End, b: End) -> List<Swap> {
+  // A swap names one to three pieces, and never a switch or a kept piece.
+  claim every swap in result {
+    1 <= swap.at_a.size + swap.at_b.size <= 3
+      and (every piece in swap.at_a { may_go(plan.layout, piece) })
+      and every piece in swap.at_b { may_go(plan.layout, piece) }
+  }
+
+  // It never uses more of any piece than remains in the box, plus what it takes up.
+  claim every swap in result { is_affordable(plan.layout, swap) }
+
+  // It can be made, and it's within the tolerance, so `make` joins its ends.
+  claim every swap in result {
+    can_be_made(plan.layout, swap) and plan.tolerance.allows(swap.closure.misfit)
+  }
+
+  claim every swap in result { is_clear(plan, swap) }
+
   (from_a, from_b) = (way_back(plan.layout, a), way_back(plan.layout, b))
   for count in 1..=most_taken_up {
     var found = List<Swap>()
     for at_a in 0..=count {
+      invariant every swap in found {
+        is_honest(swap, plan) and swap.at_a.size + swap.at_b.size == count
+      }
+
       at_b = count - at_a
       if at_a < from_a.size and at_b < from_b.size {
         found += swaps_along(plan, from_a[..=at_a], from_b[..=at_b])
@@ -35,10 +56,46 @@ pub fn find_swaps(plan: Plan, a: End, b: End) -> List<Swap> {
   []
 }
 
+spec fn may_go(layout: Layout, id: PieceId) -> Bool {
+  layout.pieces.get(id) is some(piece)
+    and not piece.is_kept
+    and layout.kinds[piece.kind].shape is :straight(_) | :curve(_)
+}
+
+spec fn is_affordable(layout: Layout, swap: Swap) -> Bool {
+  every kind: KindId {
+    swap.closure.steps.count(step => step.kind == kind)
+      <= layout.spare(kind) + swap.taken().count(id => layout.pieces.get(id)?.kind == kind)
+  }
+}
+
+// What `find_swaps` promises, and `make` relies on.
+spec fn can_be_made(layout: Layout, swap: Swap) -> Bool {
+  can_be_laid(without(layout, swap.taken()), swap.closure)
+}
+
+spec fn is_way_back(layout: Layout, way: [End]) -> Bool {
+  every at in 0..way.size - 1 { may_go(layout, way[at].piece) }
+}
+
+// The claims of `find_swaps`, as the search passes them on.
+spec fn is_honest(swap: Swap, plan: Plan) -> Bool {
+  (every piece in swap.at_a { may_go(plan.layout, piece) })
+    and (every piece in swap.at_b { may_go(plan.layout, piece) })
+    and can_be_made(plan.layout, swap)
+    and is_affordable(plan.layout, swap)
+    and plan.tolerance.allows(swap.closure.misfit)
+    and is_clear(plan, swap)
+}
+
 // A loose end, and then the one that each piece would leave as it was taken up.
 fn way_back(layout: Layout, start: End) -> List<End> {
+  claim is_way_back(layout, result)
+
   var ends: List<End> = [start]
   for at in 0..most_taken_up {
+    invariant ends.size == at + 1 and is_way_back(layout, ends)
+
     End { piece, port } = ends[at]
     if layout.kind_of(piece).shape is :switch(..) or layout.pieces[piece].is_kept { break }
     other_end = End { piece, port: if port == :entry { :exit } else { :entry } }
@@ -50,21 +107,51 @@ fn way_back(layout: Layout, start: End) -> List<End> {
 
 // The best swaps that work back to the last end of each way.
 fn swaps_along(plan: Plan, from_a: [End], from_b: [End]) -> List<Swap> {
+  proved require is_way_back(plan.layout, from_a), is_way_back(plan.layout, from_b)
+  claim every swap in result {
+    is_honest(swap, plan)
+      and swap.at_a.size == from_a.size - 1
+      and swap.at_b.size == from_b.size - 1
+  }
+
   (from, to) = (from_a[from_a.size - 1], from_b[from_b.size - 1])
   (at_a, at_b) = (pieces_before_last(from_a), pieces_before_last(from_b))
   opened = Plan { ..plan, layout: without(plan.layout, at_a + at_b) }
 
   // On a short line, working back from both ends can meet in the middle.
-  if not opened.layout.is_loose(from) or not opened.layout.is_loose(to) { return [] }
+  if not opened.layout.is_loose(from) or not opened.layout.is_loose(to) or from == to { return [] }
 
-  chains = Chains(opened.layout)
+  prove every piece in at_a { may_go(plan.layout, piece) }
+  prove every piece in at_b { may_go(plan.layout, piece) }
+
   var found = List<Swap>()
+  for closure in best_runs(opened, from, to) {
+    invariant every swap in found {
+      is_honest(swap, plan) and swap.at_a.size == at_a.size and swap.at_b.size == at_b.size
+    }
+
+    swap = Swap { at_a, at_b, closure }
+    prove identical(without(plan.layout, swap.taken()), opened.layout)
+    prove can_be_made(plan.layout, swap)
+    prove is_affordable(plan.layout, swap)
+    if is_clear(plan, swap) { found.push(swap) }
+  }
+
+  found
+}
+
+// As many clear runs as could be listed, shortest first.
+fn best_runs(plan: Plan, from: End, to: End) -> List<Closure> {
+  proved require plan.layout.is_loose(from), plan.layout.is_loose(to), from != to
+  claim every run in result {
+    can_be_laid(plan.layout, run) and plan.tolerance.allows(run.misfit)
+  }
+
+  chains = Chains(plan.layout)
+  var found = List<Closure>()
   for size in 0..=chains.longest() {
     if found.size == most_listed { break }
-    for closure in clear_runs(opened, from, to, chains, size, most_listed - found.size) {
-      swap = Swap { at_a, at_b, closure }
-      if is_clear(plan, swap) { found.push(swap) }
-    }
+    found += clear_runs(plan, from, to, chains, size, most_listed - found.size)
   }
 
   found
@@ -73,6 +160,8 @@ fn swaps_along(plan: Plan, from_a: [End], from_b: [End]) -> List<Swap> {
 fn pieces_before_last(way: [End]) -> List<PieceId> { way[..way.size - 1].map(end => end.piece) }
 
 fn without(layout: Layout, pieces: [PieceId]) -> Layout {
+  claim is_left_without(layout, result, pieces)
+
   var rest = layout
   take_up(edit rest, pieces)
   rest
@@ -86,6 +175,23 @@ fn is_clear(plan: Plan, swap: Swap) -> Bool {
 
 // Puts its pieces back and lays its run, or else changes nothing. Returns the end of the run.
 pub fn Swap.make(self, edit layout: Layout, tolerance: Tolerance) -> End? {
+  claim if result is none { identical(layout, old layout) }
+
+  // It takes up exactly the pieces that it names, and every joint between the others stays.
+  claim if result is not none {
+    every id, piece in (old layout).pieces {
+      layout.pieces.get(id)?.kind == if @taken().has(id) { none } else { some(piece.kind) }
+    }
+  }
+
+  claim every end, other in (old layout).partners {
+    @taken().has(end.piece) or @taken().has(other.piece) or layout.partners.get(end) == other
+  }
+
+  claim if can_be_made(old layout, self) and tolerance.allows(@closure.misfit) {
+    result is some(tip) and layout.partners.get(@closure.to) == tip
+  }
+
   var after = without(layout, @taken())
   tip = try @closure.lay(edit after, tolerance)
   layout = after

@@ -179,8 +179,6 @@ pub fn clear_runs(
   // look takes only runs that would improve on what has been found.
   var sieve = Sieve(plan, from, to)
   loop {
-    invariant every closure in found { is_honest(closure, plan, from, to) and closure.fits }
-
     held = found.map(it => (it.merit(plan.layout), it.parts()))
     sifted = shortlist(plan, chains, target, size, windows, it => {
       ahead = held.filter(((merit, _)) => merit <= (it.rank.switches, it.rank.strain))

@@ -2,18 +2,19 @@
 // small box allows, and looking at Checks. The model is written from README.md's words.
 import random { Rng }
 import ./brute_force { Run, find_runs, sure_to_be_tried, tolerances }
-import ./building { take_up }
+import ./building { attach, take_up }
 import ./closures { Closure }
 import ./drawn_gaps {
-  Gap, crowded_gap, full_turn_gap, gap_by_edge, gap_with_long_arms, new_to_checks,
+  Gap, crowded_gap, full_turn_gap, gap_by_edge, gap_with_long_arms, hemmed_in_gap, new_to_checks,
   random_gap_in_loop, with_wrong_turns,
 }
 import ./geometry { distance, turn_between }
+import ./helpers { backward, forward }
 import ./layout { End, Layout, PieceId }
 import ./swaps { find_swaps }
 
-// Past the best 40 runs of a length, the search makes no allowance for a switch in the run, so it
-// isn't sure to find such a one.
+// Past the best 40 runs of a length, the search isn't sure to find one that has a switch, or that
+// 40 blocked runs could crowd out.
 data ByHand { at_a: List<PieceId>, at_b: List<PieceId>, run: Run, after: Layout, is_sure: Bool }
 
 fn ByHand.count(self) -> Int { @at_a.size + @at_b.size }
@@ -53,15 +54,21 @@ fn clear_swaps(gap: Gap, count_at_a: Int, count_at_b: Int) -> List<ByHand> {
     sure_to_be_tried(runs.filter(it => it.steps.size == size and not it.is_circle))
   })
 
-  var found = List<ByHand>()
+  var found = List<ByHand>(), blocked = [0; 7]
   for run in runs {
     (from, to, steps, misfit) = (opened.from, opened.to, run.steps, run.misfit())
     closure = Closure { from, to, steps, pieces: [], misfit, fits: true, obstacle: none }
     var after = copy opened.plan.layout
     expect closure.lay(edit after, gap.plan.tolerance) is not none
-    if new_to_checks(gap.plan, after) is not none { continue }
-    is_sure = run.switches == 0 or tried[steps.size].has(run)
-    found.push(ByHand { at_a, at_b, run, after, is_sure })
+    if new_to_checks(gap.plan, after) is none {
+      found.push(ByHand { at_a, at_b, run, after, is_sure: tried[steps.size].has(run) })
+    } else {
+      blocked[steps.size] += 1
+    }
+  }
+
+  for edit swap in found {
+    if swap.run.switches == 0 and blocked[swap.run.steps.size] < 40 { swap.is_sure = true }
   }
 
   found
@@ -90,7 +97,9 @@ fn expect_same_table(made: Layout, by_hand: Layout) {
 
 fn expect_same_as_by_hand(edit rng: Rng, start: Gap) {
   var gap = with_wrong_turns(edit rng, start)
-  gap.plan.tolerance = tolerances[rng.below(tolerances.size)]
+
+  // The gap's own tolerance is wide enough for the run that was missing.
+  if rng.chance(0.5) { gap.plan.tolerance = tolerances[rng.below(tolerances.size)] }
   all = all_by_hand(gap)
 
   var listed = List<ByHand>()
@@ -106,6 +115,7 @@ fn expect_same_as_by_hand(edit rng: Rng, start: Gap) {
     var made = copy gap.plan.layout
     expect swap.make(edit made, gap.plan.tolerance) is some(tip)
       and made.partners.get(tip) == swap.closure.to
+    expect made.partners.has(swap.closure.from)
     expect_same_table(made, same.after)
   }
 
@@ -130,12 +140,22 @@ test "it lists the best swaps in a loop, by an edge and between two long section
   expect_same_as_by_hand(edit rng, gap)
 }
 
-test "it lists the best swaps where hundreds of runs fit" (seed: u32) {
-  set_time_limit(120s)
+fn expect_best_in_crowded_gap(seed: u32) {
   var rng = random.new(seed)
   var gap = crowded_gap(edit rng)
   gap.missing.truncate(4)
   expect_same_as_by_hand(edit rng, gap)
+}
+
+test "it lists the best swaps where hundreds of runs fit" (seed: u32) {
+  set_time_limit(120s)
+  expect_best_in_crowded_gap(seed)
+}
+
+// Here stray track is beside an end, where only a trial can tell which runs it blocks.
+test "it lists all that it's sure to find, where its limits make it miss others" {
+  set_time_limit(120s)
+  expect_best_in_crowded_gap(2372377113)
 }
 
 test "it lists the best swaps where they have to turn a full circle" (seed: u32) {
@@ -143,4 +163,31 @@ test "it lists the best swaps where they have to turn a full circle" (seed: u32)
   var rng = random.new(seed)
   gap = full_turn_gap(edit rng)
   expect_same_as_by_hand(edit rng, gap)
+}
+
+// A starter box has too many runs to try them all, but here one swap is known.
+test "wrong pieces that were built onto a gap never hide the clear run that it had" (seed: u32) {
+  set_time_limit(120s)
+  var rng = random.new(seed)
+  var gap = hemmed_in_gap(edit rng)
+  edit layout = gap.plan.layout
+  plain = layout.kinds.keys().filter(kind => layout.kinds[kind].shape is not :switch(..))
+
+  var wrong = 0
+  for _ in 0..3 {
+    kind = plain[rng.below(plain.size)]
+    edit end = if rng.chance(0.5) { gap.from } else { gap.to }
+    step = if rng.chance(0.5) { forward(kind) } else { backward(kind) }
+    end = attach(edit layout, end, step) else continue
+    wrong += 1
+  }
+
+  if wrong == 0 { return }
+  found = find_swaps(gap.plan, gap.from, gap.to)
+  expect not found.is_empty()
+  for swap in found {
+    var made = copy gap.plan.layout
+    expect swap.taken().size <= wrong and swap.make(edit made, gap.plan.tolerance) is not none
+    expect new_to_checks(gap.plan, made) is none
+  }
 }

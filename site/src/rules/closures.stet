@@ -79,7 +79,7 @@ pub spec fn can_be_laid(layout: Layout, closure: Closure) -> Bool {
 }
 
 // The claims of `suggest`, as each stage of the search passes them on.
-pub spec fn is_honest(closure: Closure, plan: Plan, from: End, to: End) -> Bool {
+spec fn is_honest(closure: Closure, plan: Plan, from: End, to: End) -> Bool {
   closure.from == from
     and closure.to == to
     and is_measured_on(plan.layout, closure)

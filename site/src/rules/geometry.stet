@@ -51,6 +51,11 @@ pub fn Pose.reversed(self) -> Pose {
   Pose { at: @at, heading: (@heading + 180.0).floor_mod(360.0) }
 }
 
+// As it's seen in a mirror that stands up and down the table, where x is `axis`.
+pub fn Pose.mirrored(self, axis: F64) -> Pose {
+  pose(2.0 * axis - @at.x, @at.y, (180.0 - @heading).floor_mod(360.0))
+}
+
 // The center line of a stretch of track. `bend` is 1 / radius, which is negative for a curve to the
 // left, and zero for a straight.
 pub data Lane { start: Pose, length: F64, bend: F64 }
@@ -73,6 +78,20 @@ pub fn Lane.reversed(self) -> Lane {
 
 // Where this lane lies if it's measured from `base`.
 pub fn Lane.placed(self, base: Pose) -> Lane { Lane { ..self, start: base.then(@start) } }
+
+// The x of each point that could be its leftmost or rightmost. Those are its ends, and wherever a
+// curve heads straight up or down the table.
+pub fn Lane.side_extremes(self) -> List<F64> {
+  var places: List<F64> = [0.0, @length]
+  if @bend != 0.0 {
+    for heading in [90.0, 270.0] {
+      along = turn_between(@start.heading, heading).to_radians() / @bend
+      if 0.0 < along < @length { places.push(along) }
+    }
+  }
+
+  places.map(along => @pose_at(along).at.x)
+}
 
 // How far along the lane `spot` is straight across from, or none if that's beyond an end.
 pub fn Lane.abreast_of(self, spot: Point) -> F64? {

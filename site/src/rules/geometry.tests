@@ -21,6 +21,19 @@ test "a quarter circle ends one radius ahead and one to the side" {
   expect is_at(right_quarter.reversed().finish(), 10.0, 20.0, 180.0)
 }
 
+test "a mirror swaps left for right, and leaves up and down alone" {
+  expect is_at(pose(100.0, 50.0, 30.0).mirrored(130.0), 160.0, 50.0, 150.0)
+  expect is_at(pose(100.0, 50.0, 270.0).mirrored(0.0), -100.0, 50.0, 270.0)
+}
+
+test "a lane reaches as far to each side as its extremes do" (heading: u16) {
+  lane = Lane { ..right_quarter, start: pose(0.0, 0.0, F64(heading)), bend: each(0.01, -0.01, 0.0) }
+  extremes = lane.side_extremes().sorted()
+  sampled = lane.stations(0.5).map(along => lane.pose_at(along).at.x).sorted()
+  expect -1e-9 <= sampled[0] - extremes[0] <= 0.25
+  expect -1e-9 <= extremes[extremes.size - 1] - sampled[sampled.size - 1] <= 0.25
+}
+
 test "a spot is abreast of a lane only between its ends" {
   lane = Lane { ..right_quarter, bend: each(0.01, -0.01, 0.0) }
   aside = pose(0.0, each(-30.0, 30.0), 0.0)

@@ -18,6 +18,12 @@ pub data Piece { kind: KindId, pose: Pose, is_kept: Bool = false }
 
 pub data End { piece: PieceId, port: Port }
 
+// What this end is called once the entry and the exit of each of `pieces` have changed places.
+pub fn End.after_reversing(self, pieces: Set<PieceId>) -> End {
+  if @port == :branch or not pieces.has(@piece) { return self }
+  End { piece: @piece, port: if @port == :entry { :exit } else { :entry } }
+}
+
 pub type Layout {
   pub readonly kinds: Map<KindId, Kind>,
   pub readonly pieces: Map<PieceId, Piece>,
@@ -148,6 +154,22 @@ pub fn Layout.set_kept(edit self, piece: PieceId, is_kept: Bool) {
   @pieces[piece].is_kept = is_kept
 }
 
+// Puts a switch of another kind in each one's place, with the same joints. That's done all at once,
+// so two can trade places when the box has no more of either. Returns false, and changes nothing,
+// if too few are owned, or if a new kind isn't a switch.
+pub fn Layout.exchange_switches(edit self, new_kinds: Map<PieceId, KindId>) -> Bool {
+  if not new_kinds.all((_, kind) => @kinds.get(kind)?.shape is some(:switch(..))) { return false }
+
+  var pieces = copy @pieces
+  for id, piece in @pieces {
+    if new_kinds.get(id) is some(kind) { pieces[id] = Piece { ..piece, kind } }
+  }
+
+  if @kinds.any((id, kind) => count_of(id, pieces) > kind.owned) { return false }
+  @pieces = pieces
+  true
+}
+
 pub fn Layout.put_back(edit self, piece: PieceId) {
   claim not @pieces.has(piece)
   claim every kind: KindId {
@@ -192,6 +214,17 @@ pub fn Layout.join(edit self, a: End, b: End) -> Bool {
   @partners[a] = b
   @partners[b] = a
   true
+}
+
+// Whatever was joined to the entry of one of `pieces` is now joined to its exit, and the other way
+// about. It's for the caller to turn them round on the table.
+pub fn Layout.reverse_joints(edit self, pieces: Set<PieceId>) {
+  var partners = Map<End, End>()
+  for end, other in @partners {
+    partners[end.after_reversing(pieces)] = other.after_reversing(pieces)
+  }
+
+  @partners = partners
 }
 
 // Parts a piece from its neighbors, and leaves it where it is.

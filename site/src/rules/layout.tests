@@ -36,6 +36,27 @@ test "a joined end takes no other, until its neighbor is put back" {
   expect layout.join(entry_of(c), exit_of(a))
 }
 
+test "a reversed piece keeps its neighbors, at its other ends" {
+  var layout = empty_table()
+  [a, b, c] = [0, 1, 2].map(_ => put(edit layout, long, origin)) else panic("there are three")
+  expect layout.join(exit_of(a), entry_of(b)) and layout.join(exit_of(b), entry_of(c))
+  layout.reverse_joints(Set.of([b, c]))
+  expect layout.partners[exit_of(a)] == exit_of(b) and layout.partners[entry_of(b)] == exit_of(c)
+  expect layout.loose_ends() == [entry_of(a), entry_of(c)]
+}
+
+test "two switches can trade places with an empty box, but one can't be exchanged alone" {
+  var layout = empty_table()
+  layout.add_kind(Kind { name: "Other", shape: layout.kinds[fork].shape.mirrored(), owned: 1 })
+  other = fork + 1
+  (a, b) = (put(edit layout, fork, origin), put(edit layout, other, origin))
+  before = copy layout
+  expect not layout.exchange_switches(Map.of([(a, each(other, long, 99))], it => it))
+  expect layout == before
+  expect layout.exchange_switches(Map.of([(a, other), (b, fork)], it => it))
+  expect layout.pieces[a].kind == other and layout.pieces[b].kind == fork
+}
+
 test "a saved layout that breaks a rule isn't read" {
   var layout = empty_table()
   a = put(edit layout, long, origin)

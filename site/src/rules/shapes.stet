@@ -33,6 +33,15 @@ pub fn Shape.has_port(self, port: Port) -> Bool { port != :branch or self is :sw
 
 pub fn Shape.ports(self) -> List<Port> { Port.all.filter(port => @has_port(port)) }
 
+// Only a switch differs from its mirror image.
+pub fn Shape.mirrored(self) -> Shape {
+  match self {
+    :switch(:left, length, arc) => :switch(:right, length, arc)
+    :switch(:right, length, arc) => :switch(:left, length, arc)
+    :straight(_) | :curve(_) => self
+  }
+}
+
 // The lane from the entry to another port.
 fn Shape.lane_to(self, port: Port) -> Lane {
   match self {

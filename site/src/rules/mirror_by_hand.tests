@@ -1,0 +1,126 @@
+// Random tables are mirrored, and compared with what a real mirror would show.
+import random { Rng }
+import ./building { Step, attach_all }
+import ./geometry { Lane, Point, distance, point, pose, turn_between }
+import ./helpers { backward, entry_of, exit_of, forward, plan_of, put, usual }
+import ./layout { End, Kind, Layout, PieceId }
+import ./loops { find_loops }
+import ./mirror { Shortage, mirror, mirrored_ends }
+import ./sections { Joint, section_of, turn }
+import ./shapes { Arc, Shape }
+
+const arc = Arc { radius: 200.0, sweep: 90.0 }
+
+// The straight is a little long, so some ways round have a gap.
+const box_shapes: List<Shape> = [
+  :straight(200.7),
+  :curve(arc),
+  :switch(:left, 200.0, arc),
+  :switch(:right, 200.0, arc),
+]
+
+data Drawn { layout: Layout, section: List<PieceId> }
+
+// An oval that starts with any piece, with random track inside it where ends often meet. It lies at
+// any angle, beside a second section, and some of its pieces are kept.
+fn random_table(seed: u32) -> Drawn {
+  var rng = random.new(seed)
+  var plan = plan_of(Layout(box_shapes.map(shape => Kind { name: "Piece", shape, owned: 40 })))
+  offset = rng.below(3)
+  oval = List.filled_by(12, i => if (i + offset) % 3 == 2 { 1 } else { [0, 3, 3][rng.below(3)] })
+  first = put(edit plan.layout, oval[0], pose(-200.0 + 200.0 * F64(offset), -400.0, 0.0))
+  last = attach_all(edit plan.layout, exit_of(first), oval[1..].map(forward)) else panic("no track")
+  expect plan.layout.join(entry_of(first), last)
+
+  for _ in 0..rng.below(80) {
+    (ends, kind) = (plan.layout.loose_ends(), rng.below(box_shapes.size))
+    if ends.is_empty() { break }
+    routes = box_shapes[kind].routes()
+    (end, route) = (ends[rng.below(ends.size)], routes[rng.below(routes.size)])
+    next = plan.layout.end_pose(end).then(box_shapes[kind].advance(route))
+    if next.at.max_abs_component() < 450.0 { _ = plan.extend(end, Step { kind, route }) }
+  }
+
+  var layout = plan.layout
+  section = section_of(layout, first).pieces()
+  turn(edit layout, section, 360.0 * rng.float())
+  for piece in section { layout.set_kept(piece, rng.chance(0.2)) }
+  other = put(edit layout, 2, pose(500.0 * rng.float(), 0.0, 360.0 * rng.float()))
+  expect attach_all(edit layout, exit_of(other), [backward(1), forward(3)]) is not none
+  Drawn { layout, section }
+}
+
+fn after_mirroring(drawn: Drawn) -> Layout {
+  var layout = drawn.layout
+  mirror(edit layout, drawn.section)
+  layout
+}
+
+fn points_along(lanes: [Lane], parts: Int) -> List<Point> {
+  lanes.flat_map(lane => {
+    List.filled_by(parts + 1, i => lane.pose_at(lane.length * F64(i) / F64(parts)).at)
+  })
+}
+
+test "every point of the section goes to its image, and other track stays" (seed: u32) {
+  drawn = random_table(seed)
+  (before, after) = (drawn.layout, after_mirroring(drawn))
+
+  // Points 8 mm apart can miss the outside of a curve by 0.04 mm.
+  xs = points_along(drawn.section.flat_map(it => before.lanes_of(it)), 40).map(it => it.x).sorted()
+  twice_axis = xs[0] + xs[xs.size - 1]
+  expect after.pieces.keys() == before.pieces.keys() and after.kinds == before.kinds
+  for id, piece in before.pieces {
+    if not drawn.section.has(id) {
+      expect after.pieces[id] == piece
+      expect before.ends_of(id).all(end => after.partners.get(end) == before.partners.get(end))
+      continue
+    }
+
+    expect after.pieces[id].is_kept == piece.is_kept
+    found = points_along(after.lanes_of(id), 2)
+    for spot in points_along(before.lanes_of(id), 2) {
+      expect found.any(it => distance(it, point(twice_axis - spot.x, spot.y)) < 0.05)
+    }
+  }
+}
+
+test "every joint is kept with its gap and angle, and no other is made" (seed: u32) {
+  drawn = random_table(seed)
+  (before, after) = (drawn.layout, after_mirroring(drawn))
+  expect after.partners.size == before.partners.size
+  for near, far in before.partners {
+    ends = mirrored_ends(before, drawn.section, [near, far])
+    expect after.partners.get(ends[0]) == ends[1]
+    expect Joint { near: ends[0], far: ends[1] }.misfit(after) == Joint { near, far }.misfit(before)
+  }
+}
+
+test "mirroring twice puts all the track back" (seed: u32) {
+  drawn = random_table(seed)
+  twice = after_mirroring(Drawn { ..drawn, layout: after_mirroring(drawn) })
+  expect twice.partners == drawn.layout.partners
+  for id, piece in drawn.layout.pieces {
+    back = twice.pieces[id]
+    expect back.kind == piece.kind and distance(back.pose.at, piece.pose.at) < 1e-9
+    expect turn_between(back.pose.heading, piece.pose.heading).abs() < 1e-9
+  }
+}
+
+test "it's refused just when too few switches are owned, and never the second time" (seed: u32) {
+  drawn = random_table(seed)
+  var layout = drawn.layout
+  (lefts, rights) = (layout.laid(2), layout.laid(3))
+
+  // The other section has one of each hand, so the two hands just change places.
+  is_short = each(false, true) and lefts != rights
+  owned = max(lefts, rights) - if is_short { 1 } else { 0 }
+  expect layout.set_owned(2, max(lefts, owned)) and layout.set_owned(3, max(rights, owned))
+  if is_short {
+    expect mirror(edit layout, drawn.section) fails Shortage { .. }
+  } else {
+    mirror(edit layout, drawn.section)
+    expect (layout.laid(2), layout.laid(3)) == (rights, lefts)
+    mirror(edit layout, drawn.section)
+  }
+}

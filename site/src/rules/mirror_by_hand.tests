@@ -1,10 +1,11 @@
 // Random tables are mirrored, and compared with what a real mirror would show.
 import random { Rng }
 import ./building { Step, attach_all }
+import ./fit { Misfit }
+import ./loops { Form, find_loops }
 import ./geometry { Lane, Point, distance, point, pose, turn_between }
 import ./helpers { backward, entry_of, exit_of, forward, plan_of, put, usual }
 import ./layout { End, Kind, Layout, PieceId }
-import ./loops { find_loops }
 import ./mirror { Shortage, mirror, mirrored_ends }
 import ./sections { Joint, section_of, turn }
 import ./shapes { Arc, Shape }
@@ -123,4 +124,20 @@ test "it's refused just when too few switches are owned, and never the second ti
     expect (layout.laid(2), layout.laid(3)) == (rights, lefts)
     mirror(edit layout, drawn.section)
   }
+}
+
+fn listed_loops(layout: Layout) -> List<(Misfit, Form, List<PieceId>)> {
+  find_loops(layout, usual).map(ring => (ring.misfit, ring.form(layout), ring.pieces()))
+}
+
+test "Checks lists the same loops, in the same order" (seed: u32) {
+  drawn = random_table(seed)
+  expect listed_loops(after_mirroring(drawn)) == listed_loops(drawn.layout)
+}
+
+test "the loops that are listed don't depend on which way the oldest curve bends" {
+  drawn = random_table(10)
+  expect drawn.layout.kind_of(drawn.section[0]).shape is :curve(_)
+  expect listed_loops(drawn.layout).size == 3
+  expect listed_loops(after_mirroring(drawn)) == listed_loops(drawn.layout)
 }

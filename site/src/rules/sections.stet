@@ -68,6 +68,13 @@ pub fn section_of(layout: Layout, root: PieceId) -> Section {
   claim is_section_of(layout, result)
 
   var section = Section { root }, reached = Set.of([root]), frontier = joints_of(layout, root)
+
+  // Mirroring swaps a curve's entry and exit. So its newer neighbor goes first, whichever end that's
+  // at, or a section and its mirror image could list different loops.
+  if layout.kind_of(root).shape is :curve(_) {
+    frontier.sort_with((a, b) => a.far.piece > b.far.piece)
+  }
+
   while not frontier.is_empty() {
     invariant every piece: PieceId {
       reached.has(piece) == reaches(section, section.links.size, piece)

@@ -14,6 +14,7 @@ pub type Action =
   | select(step: Int)
   | move(x: F64, y: F64)
   | turn(degrees: F64)
+  | mirror
   | snap
   | uncouple
   | put_back
@@ -37,6 +38,7 @@ pub const all: List<Command<Action>> = [
   Command { id: :move(1.0, 0.0), label: "Move it right 1 mm", keys: "shift+d" },
   Command { id: :turn(-handle_step), label: "Turn it left {handle_step}°", keys: "shift+q" },
   Command { id: :turn(handle_step), label: "Turn it right {handle_step}°", keys: "shift+e" },
+  Command { id: :mirror, label: "Mirror it, left for right", keys: "m" },
   Command { id: :snap, label: "Snap it onto a nearby loose end", keys: "j" },
   Command { id: :uncouple, label: "Uncouple the piece", keys: "u" },
   Command { id: :put_back, label: "Put the piece back", keys: "delete" },
@@ -60,6 +62,7 @@ pub fn press(key: KeyEvent) {
     :select(step) => handling.select_another(step)
     :move(x, y) => handling.nudge_section(point(x, y))
     :turn(degrees) => handling.turn_section(degrees)
+    :mirror => handling.mirror_section()
     :snap => handling.snap_section()
     :uncouple => handling.uncouple_piece()
     :put_back => handling.put_back_piece()

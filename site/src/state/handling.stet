@@ -1,7 +1,9 @@
 // The selected piece, and what can be done with it and its section.
+import widgets/toasts
 import ../rules/building { pull_apart, snap, take_up }
 import ../rules/geometry { Point, bearing, direction, distance }
 import ../rules/layout { Layout, PieceId }
+import ../rules/mirror { Shortage, mirror, mirrored_ends }
 import ../rules/sections { center_of, section_of, slide, turn }
 import ./workbench
 
@@ -97,6 +99,30 @@ pub fn select_another(step: Int) {
 pub fn turn_section(degrees: F64) {
   pieces = copy @section
   workbench.change(plan => turn(edit plan.layout, pieces, degrees))
+}
+
+pub fn mirror_section() {
+  if @section.is_empty() { return }
+
+  var layout = workbench.layout
+  ends = mirrored_ends(layout, @section, workbench.chosen)
+  mirror(edit layout, @section) catch shortage { return report(shortage) }
+  workbench.change_with_ends((plan, chosen) => (plan.layout, chosen) = (layout, ends))
+}
+
+fn report(shortage: Shortage) {
+  needs = shortage.counts.map((id, count) => {
+    kind = workbench.layout.kinds[id]
+    hand = if kind.shape is :switch(:left, _, _) { "right" } else { "left" }
+    switches = count.with_noun("more {hand} switch", "more {hand} switches")
+    "{switches} of the same size as “{kind.name}”"
+  })
+
+  toasts.show(
+    "This section can't be mirrored. Your box needs {needs.join(", and ")}.",
+    kind: :error,
+    duration: 10s,
+  )
 }
 
 // As in a drag, the selected piece stays on the table.

@@ -96,8 +96,13 @@ pub fn replace_plan(other: Plan) -> Bool {
 
 // Every other change to the plan goes through here, as one step to undo.
 pub fn change(make_change: fn(edit Plan)) {
+  change_with_ends((plan, _) => make_change(edit plan))
+}
+
+// For a change that gives the chosen ends new names.
+pub fn change_with_ends(make_change: fn(edit Plan, edit List<End>)) {
   var state = snapshot()
-  @history.change(edit state, it => make_change(edit it.plan))
+  @history.change(edit state, it => make_change(edit it.plan, edit it.chosen))
   state.chosen.retain(end => state.plan.layout.is_loose(end))
   restore(state)
 }

@@ -14,6 +14,9 @@ pub view HelpDialog(on.close) {
         <li>
           "Click a loose end, and then pieces in the box, to build a line. Drag a section up to another, and it snaps on."
         </li>
+        <li>
+          "To have a section the other way round, click one of its pieces and press “Mirror”. Every curve and switch then bends the other way. Each switch is exchanged for one of the other hand and the same size, so you have to own enough of those."
+        </li>
         <li>"Click two loose ends to search for spare pieces that join them."</li>
         <li>
           "If nothing fits, press “Try swapping track”. A swap takes up one to three pieces beside the gap, and lays a run that may use them. Point at one to see its run, and a cross on each piece that would go."

@@ -24,6 +24,13 @@ pub view PieceTools() {
       >
         <Icon name={icons.rotate_cw}/>
       </button>
+      <button
+        class="small"
+        data-tip="Mirror the section, left for right"
+        on.click={handling.mirror_section()}
+      >
+        <Icon name={icons.flip_horizontal_2}/>"Mirror"
+      </button>
       <button class="small" disabled={is_alone} on.click={handling.uncouple_piece()}>
         <Icon name={icons.unlink}/>"Uncouple"
       </button>

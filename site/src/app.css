@@ -12,6 +12,7 @@ main {
   display: grid;
   grid-template: auto minmax(0, 1fr) / minmax(0, 1fr);
   background: var(--floor);
+  container-type: inline-size;
 }
 
 aside {
@@ -24,9 +25,10 @@ aside {
 /* On a small screen the parts are stacked, and the page scrolls. */
 @media (max-width: 50rem), (max-height: 32rem) {
   .planner {
-    grid-template: "top" auto "table" min(85vw, 75dvh) "box" auto "side" auto / minmax(0, 1fr);
+    grid-template: "top" auto "table" auto "box" auto "side" auto / minmax(0, 1fr);
     height: auto;
   }
 
+  main { grid-template-rows: auto calc(min(85vw, 75dvh) - 2.75rem) }
   aside { border-inline-start: none }
 }

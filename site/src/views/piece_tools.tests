@@ -1,0 +1,52 @@
+import json
+import test_tabs { BrowserTab, css, open_blank_tab }
+import ../rules/geometry { origin }
+import ../rules/helpers { line, plan_of }
+import ../rules/layout { Kind, Layout }
+
+with test_tabs
+
+fn expect_all_in_view(tab: BrowserTab, pieces: Int) {
+  bar = tab.bounding_box(css(".piece-tools"))
+  labels = ["Turn left", "Turn right", "Mirror", "Uncouple", "Put back", "Keep this piece"]
+  for label in labels[..] + ["Put back all {pieces}"] {
+    button = tab.bounding_box(label)
+    expect bar.x <= button.x and button.x + button.width <= bar.x + bar.width
+    expect bar.y <= button.y and button.y + button.height <= bar.y + bar.height
+  }
+
+  expect not tab.overflows_horizontally(css(".piece-tools"))
+  expect not tab.overflows_horizontally(css("html"))
+}
+
+test "all of a piece's buttons are in view, and selecting it doesn't shift the table" {
+  set_time_limit(120s)
+  tab = open_blank_tab()
+
+  // A touch screen gets larger buttons.
+  if each(true, false) { tab.add_touch_screen() }
+  tab.visit("/")
+  for width in [390, 360, 440, 820, 1150] {
+    tab.resize(width, 800)
+    table = tab.bounding_box(css("#table"))
+    tab.press("n")
+    expect_all_in_view(tab, 51)
+    expect tab.bounding_box(css("#table")) == table
+    tab.press("escape")
+  }
+}
+
+test "the widest name and a long section leave room for the buttons" {
+  set_time_limit(120s)
+  var layout = Layout([Kind { name: "WWWWWWWWWWWW", shape: :straight(20.0), owned: 100 }])
+  _ = line(edit layout, origin, [0; 100])
+  tab = open_blank_tab()
+  tab.add_touch_screen()
+  tab.store(:local, "plan", json.encode(plan_of(layout)))
+  tab.visit("/")
+  tab.press("n")
+  for width in [390, 1150] {
+    tab.resize(width, 800)
+    expect_all_in_view(tab, 100)
+  }
+}

@@ -4,6 +4,7 @@ import widgets/tooltips
 import ./rules/building
 import ./rules/closures
 import ./rules/layout { Layout }
+import ./rules/mirror
 import ./state/commands
 import ./views/box_tray { BoxTray }
 import ./views/piece_tools { PieceTools }
@@ -19,6 +20,9 @@ claim never uses Layout.join except [
   building.join_meeting_ends,
   closures.join_up,
 ]
+
+// Only mirroring moves a joint to a piece's other end, and it turns that piece round as well.
+claim never uses Layout.reverse_joints except [mirror.mirror]
 
 view Page() {
   <div class="planner" on.keydown={commands.press(event)}>

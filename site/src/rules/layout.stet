@@ -71,6 +71,14 @@ pub spec fn keeps_joints(before: Layout, after: Layout) -> Bool {
   every end, other in before.partners { after.partners.get(end) == other }
 }
 
+// Just the same ends are joined, though those of `pieces` have changed names.
+pub spec fn has_reversed_joints(before: Layout, after: Layout, pieces: Set<PieceId>) -> Bool {
+  every end: End {
+    after.partners.get(end.after_reversing(pieces))
+      == before.partners.get(end).map(other => other.after_reversing(pieces))
+  }
+}
+
 // No number is used twice, so a piece that has left the table is never taken for a new one.
 pub spec fn has_no_old_ids(before: Layout, after: Layout) -> Bool {
   after.next_id >= before.next_id
@@ -144,6 +152,9 @@ pub fn Layout.place(edit self, kind: KindId, pose: Pose) -> PieceId? {
 
 pub fn Layout.set_pose(edit self, piece: PieceId, pose: Pose) {
   claim has_same_pieces(old self, self) and identical(@partners, old @partners)
+  claim every id: PieceId {
+    id == piece or identical(@pieces.get(id), (old @pieces).get(id))
+  }
 
   @pieces[piece].pose = pose
 }
@@ -158,10 +169,23 @@ pub fn Layout.set_kept(edit self, piece: PieceId, is_kept: Bool) {
 // so two can trade places when the box has no more of either. Returns false, and changes nothing,
 // if too few are owned, or if a new kind isn't a switch.
 pub fn Layout.exchange_switches(edit self, new_kinds: Map<PieceId, KindId>) -> Bool {
+  claim if not result { identical(self, old self) }
+  claim identical(@kinds, old @kinds) and identical(@partners, old @partners)
+  claim every id: PieceId { @pieces.has(id) == (old @pieces).has(id) }
+  claim every id, piece in old @pieces {
+    not result or identical(@pieces[id], Piece { ..piece, kind: new_kinds.get(id) else piece.kind })
+  }
+
   if not new_kinds.all((_, kind) => @kinds.get(kind)?.shape is some(:switch(..))) { return false }
 
   var pieces = copy @pieces
   for id, piece in @pieces {
+    invariant every it: PieceId { pieces.has(it) == @pieces.has(it) }
+    invariant every it, was in @pieces {
+      kind = if _rest.has(it) { was.kind } else { new_kinds.get(it) else was.kind }
+      identical(pieces[it], Piece { ..was, kind })
+    }
+
     if new_kinds.get(id) is some(kind) { pieces[id] = Piece { ..piece, kind } }
   }
 
@@ -219,8 +243,21 @@ pub fn Layout.join(edit self, a: End, b: End) -> Bool {
 // Whatever was joined to the entry of one of `pieces` is now joined to its exit, and the other way
 // about. It's for the caller to turn them round on the table.
 pub fn Layout.reverse_joints(edit self, pieces: Set<PieceId>) {
+  claim identical(@kinds, old @kinds) and identical(@pieces, old @pieces)
+  claim has_reversed_joints(old self, self, pieces)
+
   var partners = Map<End, End>()
   for end, other in @partners {
+    invariant every it: End {
+      was = it.after_reversing(pieces)
+      partners.get(it)
+        == if _rest.has(was) {
+          none
+        } else {
+          @partners.get(was).map(to => to.after_reversing(pieces))
+        }
+    }
+
     partners[end.after_reversing(pieces)] = other.after_reversing(pieces)
   }
 

@@ -69,8 +69,8 @@ pub fn section_of(layout: Layout, root: PieceId) -> Section {
 
   var section = Section { root }, reached = Set.of([root]), frontier = joints_of(layout, root)
 
-  // Mirroring swaps a curve's entry and exit. So its newer neighbor goes first, whichever end that's
-  // at, or a section and its mirror image could list different loops.
+  // Mirroring swaps a curve's entry and exit. So its newer neighbor goes first, whichever end
+  // that's at, or a section and its mirror image could list different loops.
   if layout.kind_of(root).shape is :curve(_) {
     frontier.sort_with((a, b) => a.far.piece > b.far.piece)
   }

@@ -95,9 +95,7 @@ pub fn replace_plan(other: Plan) -> Bool {
 }
 
 // Every other change to the plan goes through here, as one step to undo.
-pub fn change(make_change: fn(edit Plan)) {
-  change_with_ends((plan, _) => make_change(edit plan))
-}
+pub fn change(make_change: fn(edit Plan)) { change_with_ends((plan, _) => make_change(edit plan)) }
 
 // For a change that gives the chosen ends new names.
 pub fn change_with_ends(make_change: fn(edit Plan, edit List<End>)) {

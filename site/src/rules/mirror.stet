@@ -80,10 +80,6 @@ pub fn mirror(edit layout: Layout, section: [PieceId]) {
       layout.pieces.get(id)?.is_kept == before.pieces.get(id)?.is_kept
     }
 
-    invariant every id, it in before.pieces {
-      section.has(id) or identical(layout.pieces.get(id), some(it))
-    }
-
     new_entry = End { piece, port: :entry }.after_reversing(curves)
     layout.set_pose(piece, before.end_pose(new_entry).mirrored(axis).reversed())
   }

@@ -42,3 +42,63 @@ README.md names or allows each of these but the last, and each could hurt someon
 - **"No run of up to 6 spare pieces joins them" can be untrue.** On a table 1,000 mm deep, put S200 at (1000, 500), with S200 and four Q spare, and choose its two ends. That oval is exact, and only leaves the table.
 - **Two straights can be a closed circuit.** With 10 mm allowed, add a 5 mm straight twice.
 - **Sleepers that overlap only at the tips aren't reported.** Put one S200 from (800, 1000) to (1000, 1000), and another heading down the table from (1000.5, 1000.5). Their corners overlap by 14 mm each way, and Checks finds nothing.
+
+## 2027-01-08, second review, at af7360c
+
+I looked where the first review didn't: touch (as Chromium emulates it), what a click on the table really hits, ends that overshoot, slow swap searches, the focus and menus, double clicks, odd names and five more screen sizes. I also ran 113 random sessions on the built page, measuring every joint by my own geometry, and compared the scrapes of 36 pairs of rings with a formula, for cars of 20 to 600 mm. Those two found nothing, and I saw no panic and no lost plan. I didn't try a real phone or another browser.
+
+Every case below was seen on the page, at 1,440 × 900 with a mouse unless it says otherwise. A phone is 390 × 844, with touch. The numbers go on from the first review's, whose bugs I didn't try again.
+
+### Bugs
+
+**3. Clicking a loose end's dot can choose a different end.**
+
+Under New, take the HO box. Add Right "going straight on", and press Escape. Click the middle of the white dot on its straight leg, and add S239.
+
+- **Right:** the straight leg is A, and S239 goes on it. README.md says to click a loose end, and the page says that those "are the white dots".
+- **Seen:** the branch is A, and S239 is joined to the branch. The OO and N boxes choose the branch too. Only 30% of the dot chooses its own end, and on a phone none of it does, until you zoom in.
+
+It also hits two ends that nearly meet, which is what the page is for. In the HO box, add S239, R1 to the right six times, S231, and R1 to the right six times. The ends overshoot by 8.14 mm.
+
+- **Right:** a tap on the S239's dot makes it B, and the search runs.
+- **Seen, on a phone:** the tap lets go of A, and another chooses A again. No part of that dot chooses its end at any zoom, though a tap 12 pixels beside it can. With the two straights exchanged, the ends fall short, and the tap goes wrong in the same way. With a mouse, the middle of the dot gives the wrong end where they overshoot.
+
+**4. A pinch that starts on track moves the track, and doesn't zoom.**
+
+On a phone, in the example, put one finger on the bare table at (1400, 450), and a second on the inner oval at (1300, 900). Spread them up and down the screen, by 40 pixels each.
+
+- **Right:** it zooms, as it does when both fingers are on bare table, and the plan doesn't change. The track is 6 pixels wide there, so a finger can't easily keep off it.
+- **Seen:** there's no zoom. All 51 pieces move 266 mm toward the front, nine of them hang over the edge, and that's saved. Undo is the way back, until a reload. With both fingers on track, it moves too. With only the first on track, it neither moves nor zooms.
+
+**5. A search for swaps can freeze the page for four minutes, with nine pieces on the table.**
+
+On a table of 3,000 × 2,000 mm, own these, which is 29 kinds, and one 1,900 mm straight:
+
+- Ten of each straight: 188.3, 171.7, 94.2, 77.5, 70.8, 64.3, 229.3, 236.1, 360 and 30 mm.
+- Ten of each curve, by radius: 360 (30°, 15°, 7.5°), 437.5 (30°, 15°, 7.5°, 24.3°, 5.7°), 515 (30°, 15°, 7.5°), 579.3 (30°, 15°), 643.6 (30°, 15°), 902 (15°) and 1,114.6 (12.1°).
+- Four switches of each hand: 188.3 mm, radius 437.5 mm, 24.3°.
+
+Lay four S188.3 from (400, 1000), and four more from (1353.2, 1000). Run the long straight down the table from (1250, 50), through the gap between them. Allow 20 mm and 10°, choose the gap's two ends, and press **Try swapping track**.
+
+- **Right:** an answer in seconds, or a way to stop. The suggestions for the same gap take 1 s, and the worst that README.md warns of is 38 s.
+- **Seen:** the page is frozen for 235 s, and then says that no swap closes the gap. It takes 36 s with 10 mm and 5° allowed, and 8 s with 2 mm and 1°.
+
+**6. Two ends that overshoot by 4 mm or more are reported as a scrape.**
+
+Build the oval of bug 3, with S239 first, and open Checks.
+
+- **Right:** an overlap, and no scrape, since there's only one line. README.md says that two loose ends that face each other in line don't scrape.
+- **Seen:** the overlap, and also "Scrape 1, 48.9 mm too close. The tracks are 0.0 mm apart, center to center, and two cars need 48.9 mm." The two flags are drawn on top of each other. Two straights in line do the same at 4 to 20 mm of overshoot, and not at 3 mm.
+
+**7. "Move it down 1 mm" can move a section 114 mm sideways.** This one is small.
+
+In the HO box, add S239 seven times. Click the last one, which hangs over the right edge, and press Shift+S.
+
+- **Right:** the line starts at (960, 151), as Help says, or else stays where it is.
+- **Seen:** it starts at (846.05, 151), and nothing says why.
+
+### For the owner to decide
+
+- **Correcting the car's length leaves its trucks wrong.** In the example, enter 30 as the length by mistake, and then 303 again. The truck centers have gone from 218 to 22 mm, with no message, and the one scrape of 2.2 mm is now two, of 3.5 and 3.4 mm. Neither README.md nor Help says that the trucks can move.
+- **A refused number doesn't say what's allowed.** Enter 1828.8 as the table's width, which is six feet, and press Tab. It goes back to 2400, and the notice reads "Table widthmm: This isn't valid." A gap of 50 mm gets "Gap allowedmm: This isn't valid."
+- **Keys act on the track while the New menu is open.** Select a piece, open New and press Backspace, and the piece is put back.

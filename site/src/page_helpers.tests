@@ -69,3 +69,24 @@ pub fn plan_in(tab: BrowserTab) -> Plan {
   file = tab.downloads().last() else panic("nothing was saved")
   json.try_decode<Plan>(file.text()) else panic("it isn't a plan")
 }
+
+// With `is_phone`, it's 390 × 844 pixels, with touch.
+pub fn open_on(is_phone: Bool, plan: Plan) -> BrowserTab {
+  tab = open_blank_tab()
+  if is_phone {
+    tab.add_touch_screen()
+    tab.resize(390, 844)
+  }
+
+  tab.store(:local, "plan", json.encode(plan))
+  tab.visit("/")
+  tab
+}
+
+// Adds pieces from the HO box, for an oval whose ends miss by 8.14 mm.
+pub fn build_oval(tab: BrowserTab, first_straight: Str, second_straight: Str) {
+  for straight in [first_straight, second_straight] {
+    tab.click("Add {straight}")
+    for _ in 0..6 { tab.click("Add R1 to the right") }
+  }
+}

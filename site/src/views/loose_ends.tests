@@ -1,5 +1,8 @@
-import test_tabs { BrowserTab, css }
+import random { Rng }
+import test_tabs { BrowserTab, css, wait }
 import ../page_helpers { build_oval, open_on, place_of, plan_in }
+import ../rules/geometry { direction, distance, point }
+import ../rules/helpers { empty_table, long, plan_of, put }
 import ../rules/starter_boxes { StarterBox }
 
 with test_tabs
@@ -58,5 +61,55 @@ test "both ends of a nearly closed oval can be chosen, in either order" {
     tab.press("escape")
     for number in order { click_middle(tab, is_phone, number) }
     expect chosen(tab) == order and tab.is_visible("They're 8.14 mm and 0.00° apart.")
+  }
+}
+
+// ## Crowds of dots, at any zoom
+
+const crowd_size = 5
+
+// Straights that start near the middle of the table, where zooming keeps them in view. Some lie
+// right on top of others. Their near ends are the odd-numbered ones.
+fn open_crowd(edit rng: Rng, is_phone: Bool, doublings: Int) -> BrowserTab {
+  var layout = empty_table(), start = geometry.origin
+  for i in 0..crowd_size {
+    if i == 0 or rng.chance(0.6) {
+      start.at = point(1500.0, 1000.0) + direction(360.0 * rng.float()) * 30.0 * rng.float()
+      start.heading = 360.0 * rng.float()
+    }
+
+    _ = put(edit layout, long, start)
+  }
+
+  tab = open_on(is_phone, plan_of(layout))
+  for _ in 0..doublings { tab.click("Zoom in") }
+  wait(1s)
+  tab
+}
+
+test "a click goes to the nearest dot, and every end can be chosen" (seed: u32) {
+  set_time_limit(120s)
+  var rng = random.new(seed)
+  is_phone = rng.chance(0.5)
+  tab = open_crowd(edit rng, is_phone, rng.below(5))
+  pixel = 3000.0 / tab.bounding_box(css(".baize")).width
+  reach = tab.bounding_box(css("{dot(1)} .reach")).width / 2.0 - 2.0
+  middles = List.filled_by(2 * crowd_size, i => place_of(tab, dot(i + 1)))
+
+  for number in 1..2 * crowd_size by 2 {
+    // A pointer lands on a whole pixel, so near a tie either dot may be the nearest.
+    spot = middles[number - 1] + direction(360.0 * rng.float()) * reach * pixel * rng.float()
+    tab.press("escape")
+    click_at(tab, is_phone, spot)
+    expect chosen(tab) is [hit]
+      and middles.all(it => distance(spot, middles[hit - 1]) < distance(spot, it) + 1.5 * pixel)
+
+    tab.press("escape")
+    sharing = middles.count(it => distance(it, middles[number - 1]) < 3.0 * pixel)
+    for _ in 0..sharing {
+      if not chosen(tab).has(number) { click_middle(tab, is_phone, number) }
+    }
+
+    expect chosen(tab).has(number)
   }
 }

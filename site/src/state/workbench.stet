@@ -4,6 +4,7 @@ import storage
 import extra/undo { History }
 import widgets/toasts
 import ../rules/building { Step }
+import ../rules/dots { after_click }
 import ../rules/example { example }
 import ../rules/layout { End, PieceId }
 import ../rules/plan { Plan }
@@ -131,16 +132,7 @@ pub fn choose_too(ends: [End]) {
   choose(all[max(0, all.size - 2)..])
 }
 
-// A third end starts a new pair.
-pub fn toggle_end(end: End) {
-  if @chosen.has(end) {
-    choose(@chosen.filter(other => other != end))
-  } else if @chosen is [first] {
-    choose([first, end])
-  } else {
-    choose([end])
-  }
-}
+pub fn click_ends(ends: [End]) { choose(after_click(@chosen, ends)) }
 
 // The choice moves on to the new piece's far end.
 pub fn add_piece(step: Step) {

@@ -1,6 +1,6 @@
 .loose-end { cursor: pointer; outline: none }
 .reach { fill: transparent }
-.loose-end:hover .reach { fill: rgb(255 255 255 / 0.45) }
+.loose-ends:hover .aimed-at .reach { fill: rgb(255 255 255 / 0.45) }
 .loose-end:focus-visible .reach { stroke: white; stroke-width: 3 }
 .disc { fill: white; stroke: #b97700; stroke-width: 3 }
 [aria-pressed="true"] .disc { fill: var(--signal-yellow); stroke: #3b2a00; stroke-width: 2 }

@@ -1,36 +1,45 @@
 // The marker on each loose end, which is also the button that chooses it.
+import ../rules/dots { Aim, Dot, dots_of }
 import ../rules/layout { End, Layout }
-import ../rules/geometry { Point, pose }
 import ../state/workbench
 import ./wording
 
-pub view LooseEnds(layout: Layout, unit: F64) {
-  for i, end in layout.loose_ends() key "{end.piece} {end.port.name}" {
-    // It sits back on its own piece, so that two ends which nearly touch can both be clicked.
-    at = layout.end_pose(end).then(pose(-0.7 * unit, 0.0, 0.0)).at
-    <Marker
-      end={end}
-      at={at}
-      unit={unit}
-      label="Loose end {i + 1}, on {layout.kind_of(end.piece).name}"
-    />
+// Markers overlap, so the one on top hears a click that may be for another. `aim` decides.
+pub view LooseEnds(layout: Layout, unit: F64, aim: Aim?, on.press) {
+  live dots = dots_of(layout, 0.7 * unit)
+  live aimed_at: List<End> = aim?.ends(@dots) else []
+
+  fn click(end: End, event: PointerEvent) {
+    // A screen reader's click comes from no pointer.
+    is_aimed = event.click_count > 0 and not @aimed_at.is_empty()
+    workbench.click_ends(if is_aimed { @aimed_at } else { [end] })
   }
+
+  <g class="loose-ends" on.pointerdown={on.press()}>
+    for i, dot in @dots key "{dot.end.piece} {dot.end.port.name}" {
+      <Marker
+        class.aimed-at={@aimed_at.has(dot.end)}
+        dot={dot}
+        unit={unit}
+        aria-label="Loose end {i + 1}, on {layout.kind_of(dot.end.piece).name}"
+        on.click={click(dot.end, event)}
+      />
+    }
+  </g>
 }
 
-view Marker(end: End, at: Point, unit: F64, label: Str) {
-  live position = workbench.chosen.find(end)
+view Marker(dot: Dot, unit: F64, ...g) {
+  live position = workbench.chosen.find(dot.end)
 
   <g
     class="loose-end"
-    transform="translate({at.x} {at.y}) scale({unit / 10.0})"
+    transform="translate({dot.at.x} {dot.at.y}) scale({unit / 10.0})"
     role="button"
     tabindex="0"
-    aria-label={label}
     aria-pressed={@position is not none}
-    on.pointerdown={event.stop_propagation()}
-    on.click={workbench.toggle_end(end)}
-    on.keydown.enter={workbench.toggle_end(end)}
-    on.keydown.space.prevent={workbench.toggle_end(end)}
+    on.keydown.enter={workbench.click_ends([dot.end])}
+    on.keydown.space.prevent={workbench.click_ends([dot.end])}
+    ...
   >
     <circle class="reach" r="14"/>
     <circle class="disc" r={if @position is none { 7 } else { 12 }}/>

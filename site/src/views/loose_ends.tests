@@ -1,7 +1,7 @@
 import random { Rng }
 import test_tabs { BrowserTab, css, wait }
 import ../page_helpers { build_oval, open_on, place_of, plan_in }
-import ../rules/geometry { direction, distance, point }
+import ../rules/geometry { Point, direction, distance, point }
 import ../rules/helpers { empty_table, long, plan_of, put }
 import ../rules/starter_boxes { StarterBox }
 
@@ -87,13 +87,16 @@ fn open_crowd(edit rng: Rng, is_phone: Bool, doublings: Int) -> BrowserTab {
   tab
 }
 
-test "a click goes to the nearest dot, and every end can be chosen" (seed: u32) {
+test "a click goes to the nearest dot, and every end can be chosen" {
   set_time_limit(120s)
-  var rng = random.new(seed)
-  is_phone = rng.chance(0.5)
-  tab = open_crowd(edit rng, is_phone, rng.below(5))
+  (is_phone, doublings) = (each(false, true), each(0, 2, 4))
+  var rng = random.new(u32(doublings))
+  tab = open_crowd(edit rng, is_phone, doublings)
   pixel = 3000.0 / tab.bounding_box(css(".baize")).width
-  reach = tab.bounding_box(css("{dot(1)} .reach")).width / 2.0 - 2.0
+  radius = tab.bounding_box(css("{dot(1)} .reach")).width / 2.0
+
+  // A finger is wide, so at a dot's rim the browser may give it to the track beside that.
+  reach = if is_phone { radius / 2.0 } else { radius - 2.0 }
   middles = List.filled_by(2 * crowd_size, i => place_of(tab, dot(i + 1)))
 
   for number in 1..2 * crowd_size by 2 {

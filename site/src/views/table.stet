@@ -1,5 +1,6 @@
 // The table as seen from above, with all that's on it. One unit of the drawing is a millimeter.
 import extra/zoomable { Zoom, Zoomable }
+import ../rules/dots { Aim }
 import ../rules/geometry { Point, direction, point }
 import ../rules/layout { PieceId }
 import ../rules/sections { center_of }
@@ -18,10 +19,14 @@ import ./warnings { Warnings }
 
 const slack_pixels = 4.0
 
+type Target = table | dot | track(PieceId, Grip)
+
 var zoom = Zoom.new()
 
 // What a press landed on, while that press bubbles up to the drawing, which can say where it is.
-var pressed: (PieceId, Grip)? = none
+var pressed = Target.table
+
+var aim: Aim? = none
 
 // Labels and markers are sized by this, so they look the same on any table.
 live unit = F64(max(workbench.plan.table.width, 2 * workbench.plan.table.depth)) / 100.0
@@ -47,12 +52,27 @@ fn table_point(event: PointerEvent) -> Point {
   point(@view_width, @view_height) / 2.0 - @margin + from_center * pixel_size(event)
 }
 
+fn take_aim(event: PointerEvent) {
+  @aim = Aim { at: table_point(event), pixel: pixel_size(event) }
+}
+
 // A press on bare table is left for the frame, which pans.
 fn press(event: PointerEvent) {
-  (piece, grip) = replace(edit @pressed, none) else return workbench.select(none)
-  if event.button != 0 { return }
-  event.stop_propagation()
-  handling.grab(piece, grip, event.id, table_point(event), slack_pixels * pixel_size(event))
+  take_aim(event)
+  match replace(edit @pressed, :table) {
+    :table => workbench.select(none)
+    :dot => event.stop_propagation()
+    :track(piece, grip) => if event.button == 0 {
+      event.stop_propagation()
+      handling.grab(piece, grip, event.id, table_point(event), slack_pixels * pixel_size(event))
+    }
+  }
+}
+
+// A tap counts where the finger landed, even if it then rolls.
+fn move(event: PointerEvent) {
+  if not event.touch { take_aim(event) }
+  handling.move_to(event.id, table_point(event))
 }
 
 pub view TableView() {
@@ -63,7 +83,7 @@ pub view TableView() {
       role="group"
       aria-label="Track plan"
       on.pointerdown={press(event)}
-      on.pointermove={handling.move_to(event.id, table_point(event))}
+      on.pointermove={move(event)}
       on.pointerup={handling.drop(event.id)}
       on.pointercancel={handling.cancel_drag()}
     >
@@ -79,7 +99,12 @@ pub view TableView() {
       }
       <PieceMarks layout={handling.shown_layout} going={@going} unit={@marker_unit}/>
       if workbench.selected is some(piece) { <TurnHandle piece={piece}/> }
-      <LooseEnds layout={handling.shown_layout} unit={@marker_unit}/>
+      <LooseEnds
+        layout={handling.shown_layout}
+        unit={@marker_unit}
+        aim={@aim}
+        on.press={@pressed = :dot}
+      />
     </svg>
   </Zoomable>
 }
@@ -109,7 +134,7 @@ view Pieces() {
       shape={kind.shape}
       pose={piece.pose}
       scale={workbench.plan.scale}
-      on.pointerdown={@pressed = (id, :slide)}
+      on.pointerdown={@pressed = :track(id, :slide)}
     />
   }
 }
@@ -131,7 +156,7 @@ view TurnHandle(piece: PieceId) {
   <g
     class="knob"
     transform="translate({knob.x} {knob.y}) scale({@marker_unit / 10.0})"
-    on.pointerdown={@pressed = (piece, :turn)}
+    on.pointerdown={@pressed = :track(piece, :turn)}
   >
     <title>"Drag to turn the section"</title>
     <circle r="13"/>

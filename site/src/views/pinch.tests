@@ -1,0 +1,74 @@
+import test_tabs { BrowserTab, css, open_blank_tab, wait }
+import ../page_helpers { plan_in }
+import ../rules/example { example }
+import ../rules/geometry { Point, point }
+
+with test_tabs
+
+// Places in the example.
+const bare_table = point(1400.0, 450.0)
+const oval_front = point(1300.0, 900.0)
+const oval_back = point(1300.0, 180.0)
+
+fn example_on_phone() -> BrowserTab {
+  tab = open_blank_tab()
+  tab.add_touch_screen()
+  tab.resize(390, 844)
+  tab.visit("/")
+  tab
+}
+
+// Where a place on the table is in the window. Fingers are moved by that, since zooming doesn't
+// shift it.
+fn on_screen(tab: BrowserTab, spot: Point) -> Point {
+  table = tab.bounding_box(css(".baize"))
+  point(table.x, table.y) + spot * table.width / 2400.0
+}
+
+fn put_down(tab: BrowserTab, finger: Int, at: Point) {
+  tab.finger_down(css(".planner"), at.x, at.y, finger: finger)
+}
+
+fn slide(tab: BrowserTab, finger: Int, to: Point) {
+  tab.finger_move(css(".planner"), to.x, to.y, finger: finger)
+}
+
+fn table_width(tab: BrowserTab) -> F64 { tab.bounding_box(css(".baize")).width }
+
+fn first_piece(tab: BrowserTab) -> Text? {
+  tab.attribute(css(":nth-child(1 of .piece)"), "transform")
+}
+
+fn expect_untouched(tab: BrowserTab) {
+  expect tab.is_disabled("Undo") and plan_in(tab) == example().plan
+}
+
+test "a pinch zooms in and moves no track, with either finger on track or both" {
+  set_time_limit(120s)
+  (first, second, dragged) = each(
+    (bare_table, oval_front, 0.0),
+    (oval_front, bare_table, 0.0),
+    (oval_front, oval_back, 0.0),
+    (oval_front, bare_table, 20.0),
+  )
+
+  tab = example_on_phone()
+  (width, drawn) = (table_width(tab), first_piece(tab))
+  (landed, b) = (on_screen(tab, first), on_screen(tab, second))
+  a = landed + point(dragged, 0.0)
+  put_down(tab, 1, landed)
+  slide(tab, 1, a)
+  expect (first_piece(tab) == drawn) == (dragged == 0.0)
+
+  put_down(tab, 2, b)
+  expect first_piece(tab) == drawn
+  spread = point(0.0, if a.y > b.y { 40.0 } else { -40.0 })
+  slide(tab, 1, a + spread)
+  slide(tab, 2, b - spread)
+  for finger in [1, 2] { tab.finger_up(finger: finger) }
+  wait(1s)
+
+  growth = (a - b + spread * 2.0).length() / (a - b).length()
+  expect (table_width(tab) / width).is_near(growth, 0.05)
+  expect_untouched(tab)
+}

@@ -72,3 +72,58 @@ test "a pinch zooms in and moves no track, with either finger on track or both" 
   expect (table_width(tab) / width).is_near(growth, 0.05)
   expect_untouched(tab)
 }
+
+fn middle_of(tab: BrowserTab, target: Str) -> Point {
+  box = tab.bounding_box(target)
+  point(box.x + box.width / 2.0, box.y + box.height / 2.0)
+}
+
+test "two fingers zoom and leave the plan alone, whatever each lands on" {
+  set_time_limit(120s)
+  tab = example_on_phone()
+  tab.press("n")
+  (width, drawn) = (table_width(tab), first_piece(tab))
+
+  // Bare table, track, a dot, the turning handle, the floor, a zoom button, and above the picture.
+  spots = [
+    on_screen(tab, bare_table),
+    on_screen(tab, oval_front),
+    middle_of(tab, css(`[aria-label^="Loose end 1,"]`)),
+    middle_of(tab, css(".knob")),
+    on_screen(tab, point(300.0, 1450.0)),
+    middle_of(tab, "Zoom in"),
+    middle_of(tab, css(".piece-tools")) + point(-190.0, 0.0),
+  ]
+
+  a = spots[each(0..7)]
+  for b in spots.filter(it => it != a) {
+    spread = (a - b).normalize_or_zero() * 25.0
+    put_down(tab, 1, a)
+    put_down(tab, 2, b)
+    slide(tab, 2, b - spread)
+    slide(tab, 1, a + spread)
+    for finger in [1, 2] { tab.finger_up(finger: finger) }
+    wait(1s)
+    expect (table_width(tab) / width).is_near(1.0 + 50.0 / (a - b).length(), 0.05)
+    expect first_piece(tab) == drawn
+
+    tab.press_in(css(".zoomable-frame"), "0")
+    for key in ["escape", "n"] { tab.press(key) }
+    wait(1s)
+  }
+
+  expect_untouched(tab)
+}
+
+test "zooming under a mouse that's held on track doesn't drag it" {
+  tab = test_tabs.open_tab("/")
+  (width, at) = (table_width(tab), on_screen(tab, oval_front))
+  tab.point_at(css(".planner"), at.x, at.y)
+  tab.pointer_down()
+  tab.press_in(css(".zoomable-frame"), "+")
+  wait(1s)
+  tab.point_at(css(".planner"), at.x + 1.0, at.y)
+  tab.pointer_up()
+  expect table_width(tab) > width
+  expect_untouched(tab)
+}

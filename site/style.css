@@ -20,3 +20,6 @@ aside h2 { font-size: 1.05rem }
 .measures { display: grid; grid-auto-flow: column; grid-auto-columns: minmax(0, 1fr); gap: 0.6rem }
 .measures.thirds { grid-template-columns: repeat(3, minmax(0, 1fr)) }
 .measures input { width: 100%; min-width: 0 }
+
+/* A pinch that starts on these is for the table, as it is in the rest of its frame. */
+.zoomable-buttons { touch-action: pan-x pan-y }

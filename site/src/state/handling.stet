@@ -12,15 +12,14 @@ pub const handle_step = 1.25
 
 pub type Grip = slide | turn
 
-// `slack` is how far the pointer can stray before a click becomes a drag.
-data Drag {
-  grip: Grip,
-  pointer: Int,
-  start: Point,
-  now: Point,
-  slack: F64,
-  has_moved: Bool = false,
-}
+// How far a pointer can stray before a click becomes a drag.
+const slack_pixels = 4.0
+
+// `at` is on the table, which a zoom can move under a pointer that's still.
+pub data Pointer { id: Int, at: Point, on_screen: Point }
+
+// `pixel` is how many millimeters one covered at the start.
+data Drag { grip: Grip, start: Pointer, now: Point, pixel: F64, has_moved: Bool = false }
 
 var drag: Drag? = none
 
@@ -48,15 +47,15 @@ fn dragged(drag: Drag) -> Layout {
   match drag.grip {
     :slide => {
       // The point that's held stays on the table, so track can't be lost over the edge.
-      slide(edit layout, @section, workbench.plan.table.nearest_to(drag.now) - drag.start)
+      slide(edit layout, @section, workbench.plan.table.nearest_to(drag.now) - drag.start.at)
 
       // Where the track is drawn small, it snaps from further away.
-      reach = max(@snap_reach, 3.0 * drag.slack)
+      reach = max(@snap_reach, 3.0 * slack_pixels * drag.pixel)
       snap(edit layout, @section, reach, workbench.plan.tolerance)
     }
     :turn => {
       center = center_of(layout, @section)
-      angle = bearing(center, drag.now) - bearing(center, drag.start)
+      angle = bearing(center, drag.now) - bearing(center, drag.start.at)
       turn(edit layout, @section, (angle / handle_step).round() * handle_step)
     }
   }
@@ -64,22 +63,22 @@ fn dragged(drag: Drag) -> Layout {
   layout
 }
 
-// A second finger is ignored.
-pub fn grab(piece: PieceId, grip: Grip, pointer: Int, at: Point, slack: F64) {
-  if @drag is some(drag) and drag.pointer != pointer { return }
+// A second pointer is ignored.
+pub fn grab(piece: PieceId, grip: Grip, pointer: Pointer, pixel: F64) {
+  if @drag is some(drag) and drag.start.id != pointer.id { return }
   workbench.select(piece)
-  @drag = Drag { grip, pointer, start: at, now: at, slack }
+  @drag = Drag { grip, start: pointer, now: pointer.at, pixel }
 }
 
-pub fn move_to(pointer: Int, at: Point) {
-  if edit @drag is some(drag) and drag.pointer == pointer {
-    drag.now = at
-    if distance(drag.start, at) > drag.slack { drag.has_moved = true }
+pub fn move_to(pointer: Pointer) {
+  if edit @drag is some(drag) and drag.start.id == pointer.id {
+    drag.now = pointer.at
+    if distance(drag.start.on_screen, pointer.on_screen) > slack_pixels { drag.has_moved = true }
   }
 }
 
 pub fn drop(pointer: Int) {
-  if @drag?.pointer != pointer { return }
+  if @drag?.start.id != pointer { return }
   dropped = copy @shown_layout
   @drag = none
   workbench.change(plan => plan.layout = dropped)

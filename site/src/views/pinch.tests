@@ -84,7 +84,7 @@ test "two fingers zoom and leave the plan alone, whatever each lands on" {
   tab.press("n")
   (width, drawn) = (table_width(tab), first_piece(tab))
 
-  // Bare table, track, a dot, the turning handle, the floor, a zoom button, and above the picture.
+  // Bare table, track, a dot, the turning handle, the floor, a zoom button, and the piece's own.
   spots = [
     on_screen(tab, bare_table),
     on_screen(tab, oval_front),
@@ -92,7 +92,7 @@ test "two fingers zoom and leave the plan alone, whatever each lands on" {
     middle_of(tab, css(".knob")),
     on_screen(tab, point(300.0, 1450.0)),
     middle_of(tab, "Zoom in"),
-    middle_of(tab, css(".piece-tools")) + point(-190.0, 0.0),
+    middle_of(tab, css(".piece-tools")),
   ]
 
   a = spots[each(0..7)]
@@ -126,4 +126,21 @@ test "zooming under a mouse that's held on track doesn't drag it" {
   tab.pointer_up()
   expect table_width(tab) > width
   expect_untouched(tab)
+}
+
+test "after a pinch, one finger drags track without panning the table" {
+  set_time_limit(120s)
+  tab = example_on_phone()
+  (a, b) = (on_screen(tab, oval_front), on_screen(tab, oval_back))
+  put_down(tab, 1, a)
+  put_down(tab, 2, b)
+  slide(tab, 2, b - point(0.0, 30.0))
+  for finger in [1, 2] { tab.finger_up(finger: finger) }
+  wait(1s)
+
+  (table, start) = (tab.bounding_box(css(".baize")), on_screen(tab, oval_front))
+  put_down(tab, 1, start)
+  slide(tab, 1, start + point(20.0, 0.0))
+  tab.finger_up()
+  expect tab.bounding_box(css(".baize")) == table and tab.is_enabled("Undo")
 }

@@ -1,4 +1,5 @@
 // The table as seen from above, with all that's on it. One unit of the drawing is a millimeter.
+import browser
 import extra/zoomable { Zoom, Zoomable }
 import ../rules/dots { Aim }
 import ../rules/geometry { Point, direction, point }
@@ -7,17 +8,16 @@ import ../rules/sections { center_of }
 import ../rules/tabletop { Tabletop }
 import ../state/checks
 import ../state/closing
-import ../state/handling { Grip }
+import ../state/handling { Grip, Pointer }
 import ../state/running
 import ../state/workbench
 import ./ghost { Ghost }
 import ./loose_ends { LooseEnds }
 import ./piece_marks { PieceMarks }
+import ./pinch
 import ./track { Track }
 import ./train_view { Trains }
 import ./warnings { Warnings }
-
-const slack_pixels = 4.0
 
 type Target = table | dot | track(PieceId, Grip)
 
@@ -52,6 +52,10 @@ fn table_point(event: PointerEvent) -> Point {
   point(@view_width, @view_height) / 2.0 - @margin + from_center * pixel_size(event)
 }
 
+fn pointer_of(event: PointerEvent) -> Pointer {
+  Pointer { id: event.id, at: table_point(event), on_screen: point(event.client_x, event.client_y) }
+}
+
 fn take_aim(event: PointerEvent) {
   @aim = Aim { at: table_point(event), pixel: pixel_size(event) }
 }
@@ -64,7 +68,7 @@ fn press(event: PointerEvent) {
     :dot => event.stop_propagation()
     :track(piece, grip) => if event.button == 0 {
       event.stop_propagation()
-      handling.grab(piece, grip, event.id, table_point(event), slack_pixels * pixel_size(event))
+      handling.grab(piece, grip, pointer_of(event), pixel_size(event))
     }
   }
 }
@@ -72,11 +76,18 @@ fn press(event: PointerEvent) {
 // A tap counts where the finger landed, even if it then rolls.
 fn move(event: PointerEvent) {
   if not event.touch { take_aim(event) }
-  handling.move_to(event.id, table_point(event))
+  handling.move_to(pointer_of(event))
 }
 
 pub view TableView() {
-  <Zoomable label="Table" zoom={edit @zoom} fills={true} wheel_zooms={true} most={12.0}>
+  <Zoomable
+    label="Table"
+    zoom={edit @zoom}
+    fills={true}
+    wheel_zooms={true}
+    most={12.0}
+    on.mount={pinch.watch_fingers(element)}
+  >
     <svg
       id="table"
       viewBox="{-@margin} {-@margin} {@view_width} {@view_height}"

@@ -65,15 +65,22 @@ test "a click that wobbles selects a piece without moving it" {
   expect tab.count(css(".in-section")) == 0
 }
 
-test "a second finger doesn't take over a drag, and an interrupted one changes nothing" {
+test "a drag that's interrupted, or that a second finger cancels, changes nothing" {
   tab = two_sections()
   tab.finger_down(css("#table"), 1200.0, 1000.0)
   tab.finger_move(css("#table"), 2000.0, 1500.0)
-  tab.finger_down(css("#table"), 600.0, 500.0, finger: 2)
-  tab.finger_move(css("#table"), 600.0, 800.0, finger: 2)
-  expect drawn_at(tab, 500, 500, 0) and not drawn_at(tab, 1000, 1000, 0)
-  tab.cancel_touch()
-  expect drawn_at(tab, 1000, 1000, 0) and tab.is_disabled("Undo")
+  expect not drawn_at(tab, 1000, 1000, 0)
+  if each(false, true) {
+    tab.finger_down(css("#table"), 600.0, 500.0, finger: 2)
+    tab.finger_move(css("#table"), 600.0, 800.0, finger: 2)
+    tab.finger_up(finger: 2)
+    tab.finger_move(css("#table"), 1500.0, 1200.0)
+    tab.finger_up()
+  } else {
+    tab.cancel_touch()
+  }
+
+  expect drawn_at(tab, 500, 500, 0) and drawn_at(tab, 1000, 1000, 0) and tab.is_disabled("Undo")
 }
 
 test "a section turns about its middle, by its handle or its buttons" {

@@ -1,0 +1,100 @@
+// An oval with a reversing loop across it, which share a joint that's 1.5 mm out.
+import json
+import test_tabs { BrowserTab, css, wait }
+import ../page_helpers { enter, open_checks, open_file, open_saved, pick_new, plan_in }
+import ../rules/helpers { plan_of }
+import ../rules/layout { Kind, Layout }
+import ../rules/shapes { Arc }
+import ../rules/swap_cases { stock }
+
+with test_tabs
+
+// All but one straight, with the first W's straight leg chosen.
+fn build(straights: Str) -> BrowserTab {
+  shape = shapes.Shape.switch(:right, 400.0, Arc { radius: 400.0, sweep: 90.0 })
+  var layout = Layout([Kind { name: "W", shape, owned: 2 }])
+  _ = stock(edit layout, "Q Q Q Q {straights}")
+  tab = open_saved(plan_of(layout))
+  for way in ["taking its branch", "from its branch"] { tab.click("Add W switch, {way}") }
+  for _ in 0..2 { tab.click("Add Q to the left") }
+  tab.press("escape")
+  tab.click("Loose end 3, on W")
+  tab.click("Add S401.5")
+  for _ in 0..2 { tab.click("Add Q to the right") }
+  tab.click("Loose end 1, on W")
+  tab
+}
+
+// What Checks says of each loop of one form, without its number and length.
+fn listed(tab: BrowserTab, form: Str) -> List<Text> {
+  open_checks(tab)
+  tab.texts(css(".loop")).filter(it => it.starts_with(form)).map(it => it.cut_text(" m ").1 else "")
+}
+
+const closed = "The loop is closed, with"
+const not_closed = "The two ends are joined, but the circuit isn't closed, with"
+
+test "a card, its message and Checks all give the oval's own figures" {
+  set_time_limit(120s)
+  (number, run, at_b, gap, is_closed) = each(
+    (1, "S400", "0.00", "1.50", true),
+    (2, "S398.5", "1.50", "3.00", false),
+    (3, "S401.5", "1.50", "0.00", true),
+  )
+
+  circuit = "{if is_closed { "Closed" } else { "Not closed" }} Gap {gap} mm Angle 0.00°"
+  tab = build("S400 S398.5 S401.5 S401.5")
+  tab.click("Loose end 2, on Q")
+  cards = tab.texts(css(".closure"))
+  expect cards.size == 3
+    and cards[number - 1]
+      == "1 piece Fits Lay it {run} Gap {at_b} mm Angle 0.00° Whole circuit {circuit}"
+
+  tab.click("Lay suggestion {number}")
+  expect tab.is_visible(
+    "{if is_closed { closed } else { not_closed }} {gap} mm and 0.00° left over."
+  )
+  for visit in 0..3 {
+    if visit == 1 { tab.reload() }
+    if visit == 2 {
+      file = json.encode(plan_in(tab))
+      pick_new(tab, "N:")
+      open_file(tab, file)
+    }
+
+    expect listed(tab, "Circuit") == [circuit] and tab.is_enabled("Run trains") == is_closed
+    for ring in listed(tab, "Reversing loop") {
+      expect ring.starts_with("Closed Gap 1.50 mm Angle 0.00°")
+        or (run == "S400" and ring.starts_with("Closed Gap 0.00 mm Angle 0.00°"))
+    }
+  }
+}
+
+test "so do a swap's" {
+  tab = build("S300 S401.5 S401.5")
+  tab.click("Add S300")
+  tab.click("Loose end 1, on Q")
+  tab.click("Try swapping track")
+  wait(1s)
+  circuit = "Closed Gap 0.00 mm Angle 0.00°"
+  expect tab.texts(css(".swap")) == [
+    "Take up 1, lay 1 Swap it Take up at A S300 Lay from A S401.5 Gap 1.50 mm Angle 0.00° Whole circuit {circuit}",
+  ]
+
+  tab.click("Swap it, choice 1")
+  expect tab.is_visible("{closed} 0.00 mm and 0.00° left over.")
+  expect listed(tab, "Circuit") == [circuit] and tab.is_enabled("Run trains")
+}
+
+test "an exact oval isn't closed if one of its joints is beyond the tolerance, and says so" {
+  tab = build("S401.5 S401.5")
+  tab.click("Loose end 2, on Q")
+  tab.click("Lay suggestion 1")
+  enter(tab, "Gap allowed", "1")
+  expect listed(tab, "Circuit") == [
+    "Not closed Gap 0.00 mm Angle 0.00° One of its joints is out by 1.50 mm and 0.00°, which is more than you allow.",
+  ]
+
+  expect listed(tab, "Reversing loop").count(it => it.starts_with("Not closed Gap 1.50 mm")) == 2
+  expect tab.is_disabled("Run trains")
+}

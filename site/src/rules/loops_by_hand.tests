@@ -1,0 +1,162 @@
+// Compares the loops of random networks with driving round every circuit, and laying each one's
+// pieces on a table of their own. The model is written from README.md's words.
+import random { Rng }
+import ./building { Step }
+import ./drawn_gaps { build_on }
+import ./fit { Misfit, Tolerance }
+import ./geometry { origin, pose }
+import ./helpers { line, plan_of, put, usual }
+import ./layout { End, Kind, Layout, PieceId }
+import ./loops { find_loops }
+import ./plan { Plan }
+import ./sections { Joint, all_sections, tighten }
+import ./shapes { Arc, Route, Shape }
+import ./trains { courses }
+
+const arc = Arc { radius: 200.0, sweep: 90.0 }
+
+// Some are a little long, short or open, so errors may add up or cancel.
+const box_shapes: List<Shape> = [
+  :straight(201.3),
+  :straight(198.9),
+  :curve(arc),
+  :curve(Arc { ..arc, sweep: 89.8 }),
+  :switch(:right, 200.0, arc),
+  :switch(:left, 200.0, arc),
+]
+
+fn dead_end(layout: Layout) -> PieceId? {
+  layout.pieces.keys().first_where(piece => layout.neighbors(piece).size == 1)
+}
+
+// An oval with switches, and random track inside it, where ends often meet. A few pieces are then
+// put back and laid again, so that any joint may be the last that was made.
+fn random_network(edit rng: Rng) -> Plan {
+  var plan = plan_of(Layout(box_shapes.map(shape => Kind { name: "Piece", shape, owned: 40 })))
+  oval =
+    List.filled_by(12, i => (if i % 3 == 2 { [2, 2, 2, 3] } else { [0, 1, 4, 4] })[rng.below(4)])
+  (first, last) = line(edit plan.layout, pose(-200.0, -400.0, 0.0), oval)
+  expect plan.layout.join(first, last)
+
+  plan.tolerance = Tolerance { gap: 4, angle: 1 }
+  for round in 1..=400 {
+    (ends, kind) = (plan.layout.loose_ends(), [0, 1, 2, 3, 4, 4, 5, 5][rng.below(8)])
+    if ends.is_empty() { break }
+    routes = box_shapes[kind].routes()
+    (end, route) = (ends[rng.below(ends.size)], routes[rng.below(routes.size)])
+    next = plan.layout.end_pose(end).then(box_shapes[kind].advance(route))
+    if next.at.max_abs_component() < 450.0 { _ = plan.extend(end, Step { kind, route }) }
+
+    // Clearing dead ends away makes room for track that leads somewhere.
+    while round % 10 == 0 and dead_end(plan.layout) is some(piece) { plan.layout.put_back(piece) }
+  }
+
+  for _ in 0..4 {
+    piece = plan.layout.pieces.keys()[rng.below(plan.layout.pieces.size)]
+    kind = plan.layout.pieces[piece].kind
+    end = plan.layout.partners.get(End { piece, port: :entry }) else continue
+    plan.layout.put_back(piece)
+    expect plan.extend(end, helpers.forward(kind)) is not none
+  }
+
+  tighten(edit plan.layout)
+  Plan {
+    ..plan,
+    tolerance: if rng.chance(0.7) { usual } else { Tolerance { gap: 1.2, angle: 0.3 } },
+  }
+}
+
+// ## The model
+
+data Judged { pieces: List<PieceId>, misfit: Misfit, is_closed: Bool }
+
+// Lays a ring's pieces by themselves, from its worst joint round to that again.
+fn judged(plan: Plan, joints: [Joint]) -> Judged {
+  ranks = joints.map(it => {
+    (it.misfit(plan.layout).strain(), [it.near.piece, it.far.piece].sorted().reversed())
+  })
+
+  worst = ranks.find_where(it => it == ranks.max()) else panic("a ring has joints")
+  around = joints[worst..] + joints[..=worst]
+  steps = List.filled_by(joints.size, i => Step {
+    kind: plan.layout.pieces[around[i].far.piece].kind,
+    route: Route { from: around[i].far.port, to: around[i + 1].near.port },
+  })
+
+  var alone = Layout(plan.layout.kinds.values())
+  piece = put(edit alone, steps[0].kind, origin)
+  last = build_on(edit alone, End { piece, port: steps[0].route.to }, steps[1..])
+  misfit = Joint { near: last, far: End { piece, port: steps[0].route.from } }.misfit(alone)
+  Judged {
+    pieces: joints.map(it => it.far.piece).sorted(),
+    misfit,
+    is_closed: ([misfit] + joints.map(it => it.misfit(plan.layout))).all(it => {
+      it.gap <= plan.tolerance.gap and it.angle <= plan.tolerance.angle
+    }),
+  }
+}
+
+fn drive_on(plan: Plan, so_far: [Joint], edit found: List<Judged>) {
+  (home, way_in) = (so_far[0].near, so_far[so_far.size - 1].far)
+  for near in plan.layout.ends_of(way_in.piece) {
+    if (near.port == :entry) == (way_in.port == :entry) { continue }
+    far = plan.layout.partners.get(near) else continue
+    if near == home {
+      found.push(judged(plan, so_far))
+    } else if far.piece >= home.piece and so_far.all(it => it.far.piece != far.piece) {
+      drive_on(plan, so_far + [Joint { near, far }], edit found)
+    }
+  }
+}
+
+// Each is driven from the entry of its oldest piece.
+fn all_circuits(plan: Plan) -> List<Judged> {
+  var found = List<Judged>()
+  for near, far in plan.layout.partners {
+    if near.port == :entry and far.piece > near.piece {
+      drive_on(plan, [Joint { near, far }], edit found)
+    }
+  }
+
+  found
+}
+
+// ## The comparison
+
+test "a loop has the figures of its own pieces, and is closed just when it should be" (seed: u32) {
+  var rng = random.new(seed)
+  plan = random_network(edit rng)
+  for ring in find_loops(plan.layout, plan.tolerance) {
+    own = judged(plan, ring.joints)
+    expect (ring.misfit, ring.is_closed) == (own.misfit, own.is_closed)
+  }
+}
+
+test "every circuit is listed or shares track with one that is, and so for trains" (seed: u32) {
+  var rng = random.new(seed)
+  plan = random_network(edit rng)
+  (listed, circuits) = (find_loops(plan.layout, plan.tolerance), all_circuits(plan))
+  on_circuits =
+    listed.map(it => it.pieces().sorted()).filter(pieces => circuits.any(it => it.pieces == pieces))
+  with_trains = courses(plan.layout, listed).map(course => {
+    listed.first_where(ring => ring.lanes(plan.layout) == course.lanes)
+      else panic("it isn't listed")
+  })
+
+  in_use = with_trains.flat_map(ring => ring.pieces())
+  expect with_trains.all(ring => ring.is_closed) and Set.of(in_use).size == in_use.size
+  for circuit in circuits {
+    expect circuit.pieces.any(piece => on_circuits.any(it => it.has(piece)))
+    expect not circuit.is_closed or circuit.pieces.any(piece => in_use.has(piece))
+  }
+}
+
+test "a joint that's beyond the tolerance keeps a loop of its own, which isn't closed" (seed: u32) {
+  var rng = random.new(seed)
+  plan = random_network(edit rng)
+  listed = find_loops(plan.layout, plan.tolerance)
+  for i, seam in all_sections(plan.layout).flat_map(it => it.seams) {
+    if plan.tolerance.allows(seam.misfit(plan.layout)) { continue }
+    expect not listed[i].is_closed and listed[i].misfit == seam.misfit(plan.layout)
+  }
+}

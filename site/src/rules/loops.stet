@@ -1,7 +1,8 @@
 // Finds the loops in a layout, and decides which of them may be called closed.
-import ./fit { Misfit, Tolerance }
-import ./geometry { Lane }
-import ./layout { Layout, PieceId }
+import ./building { Step, end_of_run }
+import ./fit { Misfit, Tolerance, misfit_between }
+import ./geometry { Lane, origin }
+import ./layout { Kind, KindId, Layout, PieceId }
 import ./sections { Joint, Section, all_sections, is_joined, is_section_of, joints_of, reaches }
 import ./shapes { Route }
 
@@ -12,10 +13,14 @@ const most_pieces_driven = 20_000
 // one, so they can't call a loop closed.
 pub type Loop {
   pub readonly joints: List<Joint>,
+  // Which of them is the worst, and what its own pieces leave there with the others pushed home.
+  pub readonly worst: Int,
   pub readonly misfit: Misfit,
+  // How far out a joint is, if that alone is why the loop isn't closed.
+  pub readonly bad_joint: Misfit?,
   pub readonly is_closed: Bool,
 }
-  claim @joints.size >= 2
+  claim @joints.size >= 2 and 0 <= @worst < @joints.size
 
 // Real joints that lead from piece to piece and back to the start, through no piece twice, and not
 // just out and back through one joint.
@@ -42,13 +47,13 @@ pub spec fn is_path(layout: Layout, joints: [Joint], from: PieceId, to: PieceId)
 pub fn find_loops(layout: Layout, tolerance: Tolerance) -> List<Loop> {
   claim every ring in result { is_ring(layout, ring.joints) }
 
-  claim every ring in result {
-    ring.misfit.gap.units == ring.joints.sum(joint => joint.misfit(layout).gap.units)
-      and ring.misfit.angle.units == ring.joints.sum(joint => joint.misfit(layout).angle.units)
-  }
+  claim every ring in result { has_own_figures(layout, ring) }
 
   claim every ring in result {
-    ring.is_closed == (ring.misfit.gap <= tolerance.gap and ring.misfit.angle <= tolerance.angle)
+    is_within = ring.misfit.gap <= tolerance.gap and ring.misfit.angle <= tolerance.angle
+    ring.is_closed
+        == (is_within and every it in ring.joints { tolerance.allows(it.misfit(layout)) })
+      and (ring.bad_joint is not none) == (is_within and not ring.is_closed)
   }
 
   // A train on a closed loop never meets a joint that's worse than the owner allows.
@@ -151,29 +156,72 @@ spec fn sets_out_through(layout: Layout, path: [Joint], seam: Joint) -> Bool {
     and path.get(1)?.near != seam.far
 }
 
-// The claims of `find_loops`, for one loop.
-spec fn is_judged_fairly(layout: Layout, ring: Loop, tolerance: Tolerance) -> Bool {
-  is_ring(layout, ring.joints)
-    and ring.misfit.gap.units == ring.joints.sum(joint => joint.misfit(layout).gap.units)
-    and ring.misfit.angle.units == ring.joints.sum(joint => joint.misfit(layout).angle.units)
-    and ring.is_closed == tolerance.allows(ring.misfit)
-    and every joint in ring.joints {
-      joint.misfit(layout).gap <= ring.misfit.gap
-        and joint.misfit(layout).angle <= ring.misfit.angle
-    }
+// Its figures are those of its own kinds of piece, laid end to end, and not of where any lies.
+spec fn has_own_figures(layout: Layout, ring: Loop) -> Bool {
+  end_of_run(layout.kinds, origin, steps_round(layout, ring.joints, ring.worst)) is some(end)
+    and ring.misfit == misfit_between(end, origin.reversed())
 }
 
-// The errors of all the joints are added up, so none can be hidden by spreading it round the loop.
+// The claims of `find_loops`, for one loop.
+pub spec fn is_judged_fairly(layout: Layout, ring: Loop, tolerance: Tolerance) -> Bool {
+  is_within = tolerance.allows(ring.misfit)
+  is_ring(layout, ring.joints)
+    and has_own_figures(layout, ring)
+    and ring.is_closed
+      == (is_within and every it in ring.joints { tolerance.allows(it.misfit(layout)) })
+    and (ring.bad_joint is not none) == (is_within and not ring.is_closed)
+}
+
+// Track that a loop shares can leave errors at several of its joints, which may add up or cancel.
+// So it's measured as if it lay by itself.
 fn judge(layout: Layout, joints: [Joint], tolerance: Tolerance) -> Loop {
   proved require is_ring(layout, joints)
   claim result.joints == joints and is_judged_fairly(layout, result, tolerance)
 
-  misfit = Misfit {
-    gap: fit.Hundredths.units(joints.sum(joint => joint.misfit(layout).gap.units)),
-    angle: fit.Hundredths.units(joints.sum(joint => joint.misfit(layout).angle.units)),
+  misfits = joints.map(joint => joint.misfit(layout))
+  worst = List.filled_by(joints.size, i => i).max_by(i => {
+    (a, b) = (joints[i].near.piece, joints[i].far.piece)
+    (misfits[i].strain(), max(a, b), min(a, b))
+  }) else panic("a ring has joints")
+
+  misfit = left_over(layout.kinds, steps_round(layout, joints, worst))
+  bad_joint = misfits.filter(it => not tolerance.allows(it)).max_by(it => it.strain())
+  is_within = tolerance.allows(misfit)
+  Loop {
+    joints,
+    worst,
+    misfit,
+    bad_joint: if is_within { bad_joint } else { none },
+    is_closed: is_within and bad_joint is none,
+  }
+}
+
+// The way through each piece of a ring, from the joint at `start` round to that again.
+fn steps_round(layout: Layout, joints: [Joint], start: Int) -> List<Step> {
+  List.filled_by(joints.size, i => {
+    at = (start + i) % joints.size
+    Step { kind: layout.pieces[joints[at].far.piece].kind, route: route_after(joints, at) }
+  })
+}
+
+fn route_after(joints: [Joint], at: Int) -> Route {
+  Route { from: joints[at].far.port, to: joints[(at + 1) % joints.size].near.port }
+}
+
+// How far a run misses its own start.
+fn left_over(kinds: Map<KindId, Kind>, steps: [Step]) -> Misfit {
+  claim end_of_run(kinds, origin, steps) is some(end)
+    and result == misfit_between(end, origin.reversed())
+
+  var tip = origin
+  for at, step in steps {
+    invariant identical(some(tip), end_of_run(kinds, origin, steps[..at]))
+
+    shape = kinds[step.kind].shape
+    tip = shape.pose_against(step.route.from, tip).then(shape.port_pose(step.route.to))
   }
 
-  Loop { joints, misfit, is_closed: tolerance.allows(misfit) }
+  misfit_between(tip, origin.reversed())
 }
 
 // Goes toward the root from both sides of the seam, until the two ways meet. Only the proof needs
@@ -218,10 +266,9 @@ pub fn Loop.pieces(self) -> List<PieceId> { @joints.map(joint => joint.far.piece
 // The lane through each piece in turn, with none where a train would have to back up.
 fn Loop.passes(self, layout: Layout) -> List<Lane?> {
   List.filled_by(@joints.size, i => {
-    (way_in, way_out) = (@joints[i].far, @joints[(i + 1) % @joints.size].near)
-    route = Route { from: way_in.port, to: way_out.port }
-    lane = try layout.kind_of(way_in.piece).shape.lane_along(route)
-    lane.placed(layout.pieces[way_in.piece].pose)
+    piece = @joints[i].far.piece
+    lane = try layout.kind_of(piece).shape.lane_along(route_after(@joints, i))
+    lane.placed(layout.pieces[piece].pose)
   })
 }
 

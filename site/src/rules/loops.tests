@@ -35,12 +35,14 @@ test "a kink alone keeps a loop from being closed" {
   expect circle.misfit == Misfit { gap: 1.75, angle: 2.00 } and not circle.is_closed
 }
 
-test "errors at several joints add up" {
+test "a piece that's out of place adds nothing to a loop's figures, but its joints have to fit" {
   var layout = empty_table()
   first = joined_line(edit layout, [quarter; 4])
-  layout.set_pose(first, pose(1.5, 0.0, 0.0))
+  (offset, bad_joint) = each((2.0, none), (2.01, some(Misfit { gap: 2.01, angle: 0.00 })))
+  layout.set_pose(first, pose(offset, 0.0, 0.0))
   circle = find_loops(layout, usual)[0]
-  expect circle.misfit.gap == 3.00 and not circle.is_closed
+  expect circle.misfit == fit.perfect
+  expect circle.bad_joint == bad_joint and circle.is_closed == (bad_joint is none)
 }
 
 test "a spur isn't part of a circuit, whose lanes follow on from each other" {

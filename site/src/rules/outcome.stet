@@ -2,7 +2,7 @@
 // section, and can join more ends than the two that were chosen.
 import ./fit { Misfit, Tolerance }
 import ./layout { Layout }
-import ./loops { Loop, find_loops, is_ring }
+import ./loops { Loop, find_loops, is_judged_fairly }
 import ./sections { Joint, is_joined }
 
 pub type Outcome = closed(Loop) | joined | joined_elsewhere | missed(Misfit)
@@ -19,14 +19,7 @@ pub fn outcome_of(layout: Layout, last: Joint, tolerance: Tolerance) -> Outcome 
 
   // A loop that's said to be closed goes through the new joint, and is within the tolerance.
   claim if result is :closed(ring) {
-    gap = ring.joints.sum(joint => joint.misfit(layout).gap.units)
-    angle = ring.joints.sum(joint => joint.misfit(layout).angle.units)
-    is_ring(layout, ring.joints)
-      and has_joint(ring, last)
-      and ring.misfit.gap.units == gap
-      and gap <= tolerance.gap.units
-      and ring.misfit.angle.units == angle
-      and angle <= tolerance.angle.units
+    is_judged_fairly(layout, ring, tolerance) and ring.is_closed and has_joint(ring, last)
   }
 
   // If Checks lists any such loops, the best of them is reported.

@@ -62,6 +62,7 @@ view LoopCard(number: Int, ring: Loop) {
       }
     </div>
     <Leftover misfit={ring.misfit}/>
+    if ring.bad_joint is some(misfit) { <small>{wording.bad_joint(misfit)}</small> }
     if @form == :reversing {
       <small>"On two-rail track, this needs insulated joints or it will short."</small>
     }

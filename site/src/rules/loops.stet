@@ -43,7 +43,8 @@ pub spec fn is_path(layout: Layout, joints: [Joint], from: PieceId, to: PieceId)
     }
 }
 
-// There's one for each seam. Any other way round is made of parts of these.
+// There's one for each seam, and then any circuit that would otherwise go unlisted. Any other way
+// round is made of parts of these.
 pub fn find_loops(layout: Layout, tolerance: Tolerance) -> List<Loop> {
   claim every ring in result { is_ring(layout, ring.joints) }
 
@@ -78,35 +79,45 @@ pub fn find_loops(layout: Layout, tolerance: Tolerance) -> List<Loop> {
 }
 
 // A circuit may go through several seams, as an oval with a line across it can, and then it's no
-// seam's own loop. So if it has its track to itself, it takes the place of one of theirs.
+// seam's own loop.
 fn with_circuits(layout: Layout, loops: [Loop], tolerance: Tolerance) -> List<Loop> {
   proved require every ring in loops { is_judged_fairly(layout, ring, tolerance) }
   claim every ring in result { is_judged_fairly(layout, ring, tolerance) }
 
   // A loop that isn't closed never loses its place.
-  claim result.size == loops.size
+  claim result.size >= loops.size
   claim every i, ring in loops { ring.is_closed or identical(result[i], ring) }
 
-  var found = List<Loop>()
-  var in_use = Set.of(separate_circuits(layout, loops).flat_map(ring => ring.pieces()))
-  for ring in loops {
-    if ring.is_closed
-        and circuit_through(layout, ring.joints[0], in_use, tolerance) is some(circuit) {
-      for piece in circuit.pieces() { in_use.add(piece) }
-      found.push(circuit)
-    } else {
-      found.push(ring)
-    }
+  // A closed one that has room for a train takes the place of one of their loops.
+  var found: List<Loop> = loops
+  var in_use = Set.of(separate_circuits(loops).flat_map(ring => ring.pieces()))
+  closed_seams = loops.filter(ring => ring.is_closed).map(ring => ring.joints[0])
+  while best_circuit(layout, closed_seams, in_use, tolerance) is some(circuit)
+      and circuit.is_closed {
+    place = loops.find_where(ring => ring.is_closed and ring.joints[0] == circuit.joints[0])
+      else panic("it starts from one of those seams")
+    for piece in circuit.pieces() { in_use.add(piece) }
+    found[place] = circuit
+  }
+
+  // Any other is added, unless it shares track with a circuit that's listed.
+  in_use = Set.of(found.filter(ring => ring.form() == :circuit).flat_map(ring => ring.pieces()))
+  seams = loops.map(ring => ring.joints[0])
+  while best_circuit(layout, seams, in_use, tolerance) is some(circuit) {
+    for piece in circuit.pieces() { in_use.add(piece) }
+    found.push(circuit)
   }
 
   found
 }
 
 // The closed circuits, but for any that shares track with one that was taken before it.
-pub fn separate_circuits(layout: Layout, loops: [Loop]) -> List<Loop> {
+pub fn separate_circuits(loops: [Loop]) -> List<Loop> {
   var found = List<Loop>(), in_use = List<PieceId>()
   for ring in loops {
-    if ring.is_closed_circuit(layout) and ring.pieces().all(piece => not in_use.has(piece)) {
+    if ring.is_closed
+        and ring.form() == :circuit
+        and ring.pieces().all(piece => not in_use.has(piece)) {
       found.push(ring)
       in_use += ring.pieces()
     }
@@ -115,45 +126,72 @@ pub fn separate_circuits(layout: Layout, loops: [Loop]) -> List<Loop> {
   found
 }
 
-// Drives on from a seam by every route, until one comes back as a closed circuit.
-fn circuit_through(
+// Of several loops, the least is the best.
+pub fn Loop.rank(self) -> (Bool, Int) { (not @is_closed, @misfit.strain()) }
+
+// The best circuit that goes through one of `starts`, and keeps off the pieces `avoided`.
+pub fn best_circuit(
   layout: Layout,
-  seam: Joint,
+  starts: [Joint],
   avoided: Set<PieceId>,
   tolerance: Tolerance,
 ) -> Loop? {
-  proved require is_joined(layout, seam)
-  claim if result is some(ring) { is_judged_fairly(layout, ring, tolerance) }
+  proved require every start in starts { is_joined(layout, start) }
+  claim if result is some(ring) {
+    is_judged_fairly(layout, ring, tolerance) and starts.has(ring.joints[0])
+  }
 
-  var waiting: List<List<Joint>> = [[seam]]
-  for _ in 0..most_pieces_driven {
-    invariant every path in waiting { sets_out_through(layout, path, seam) }
+  starts.filter_map(start => circuit_through(layout, start, avoided, tolerance)).min_by(Loop.rank)
+}
 
-    path = try waiting.pop()
+// Drives on from a joint by every route, and keeps the best that comes back as a circuit.
+fn circuit_through(
+  layout: Layout,
+  start: Joint,
+  avoided: Set<PieceId>,
+  tolerance: Tolerance,
+) -> Loop? {
+  proved require is_joined(layout, start)
+  claim if result is some(ring) {
+    is_judged_fairly(layout, ring, tolerance) and ring.joints[0] == start
+  }
+
+  var waiting: List<List<Joint>> = [[start]], best: Loop? = none, driven = 0
+  while driven < most_pieces_driven and waiting.pop() is some(path) {
+    invariant every it in waiting { sets_out_through(layout, it, start) }
+    invariant if best is some(ring) {
+      is_judged_fairly(layout, ring, tolerance) and ring.joints[0] == start
+    }
+
+    driven += 1
     way_in = path[path.size - 1].far
     if avoided.has(way_in.piece) { continue }
-    if way_in.piece == seam.near.piece {
+    if way_in.piece == start.near.piece {
+      if form_of(path) != :circuit { continue }
+
+      // Measuring it means driving round it again.
+      driven += path.size
       ring = judge(layout, path, tolerance)
-      if ring.is_closed_circuit(layout) { return ring }
+      if best is not some(other) or ring.rank() < other.rank() { best = ring }
       continue
     }
 
     for next in joints_of(layout, way_in.piece) {
-      is_onward = (next.near.port == :entry) != (way_in.port == :entry)
+      is_onward = Route { from: way_in.port, to: next.near.port }.is_drivable()
       if is_onward and path.all(it => it.far.piece != next.far.piece) {
         waiting.push(path + [next])
       }
     }
   }
 
-  none
+  best
 }
 
-// A path that starts with the seam, and doesn't go straight back through it.
-spec fn sets_out_through(layout: Layout, path: [Joint], seam: Joint) -> Bool {
-  path.first() == seam
-    and is_path(layout, path, seam.near.piece, path[path.size - 1].far.piece)
-    and path.get(1)?.near != seam.far
+// A path that starts with a joint, and doesn't go straight back through it.
+spec fn sets_out_through(layout: Layout, path: [Joint], start: Joint) -> Bool {
+  path.first() == start
+    and is_path(layout, path, start.near.piece, path[path.size - 1].far.piece)
+    and path.get(1)?.near != start.far
 }
 
 // Its figures are those of its own kinds of piece, laid end to end, and not of where any lies.
@@ -263,24 +301,23 @@ fn ring_through(layout: Layout, section: Section, seam: Joint) -> List<Joint> {
 
 pub fn Loop.pieces(self) -> List<PieceId> { @joints.map(joint => joint.far.piece) }
 
-// The lane through each piece in turn, with none where a train would have to back up.
-fn Loop.passes(self, layout: Layout) -> List<Lane?> {
-  List.filled_by(@joints.size, i => {
+// The lane through each piece in turn, but for any where a train would have to back up.
+pub fn Loop.lanes(self, layout: Layout) -> List<Lane> {
+  List.filled_by(@joints.size, i => i).filter_map(i => {
     piece = @joints[i].far.piece
     lane = try layout.kind_of(piece).shape.lane_along(route_after(@joints, i))
     lane.placed(layout.pieces[piece].pose)
   })
 }
 
-pub fn Loop.lanes(self, layout: Layout) -> List<Lane> { @passes(layout).filter_map(lane => lane) }
-
 // A train can run round a circuit. A passing loop parts and meets again. A reversing loop, or a
 // wye, sends a train back the way it came, which joins the left rail to the right one.
 pub type Form = circuit | passing | reversing
 
-pub fn Loop.form(self, layout: Layout) -> Form {
-  reversals = @passes(layout).count(lane => lane is none)
+pub fn Loop.form(self) -> Form { form_of(@joints) }
+
+fn form_of(joints: [Joint]) -> Form {
+  reversals =
+    List.filled_by(joints.size, i => route_after(joints, i)).count(it => not it.is_drivable())
   if reversals == 0 { :circuit } else if reversals % 2 == 0 { :passing } else { :reversing }
 }
-
-fn Loop.is_closed_circuit(self, layout: Layout) -> Bool { @is_closed and @form(layout) == :circuit }

@@ -56,7 +56,7 @@ test "a spur isn't part of a circuit, whose lanes follow on from each other" {
 
   circle = find_loops(layout, usual)[0]
   lanes = circle.lanes(layout)
-  expect circle.is_closed and circle.form(layout) == :circuit and lanes.size == 4
+  expect circle.is_closed and circle.form() == :circuit and lanes.size == 4
   for i, lane in lanes {
     expect distance(lane.finish().at, lanes[(i + 1) % 4].start.at) < 0.001
   }
@@ -67,7 +67,7 @@ test "a line from one leg of a switch to the other is a reversing loop" {
   (first, last) = line(edit layout, origin, [fork, long, long, long, quarter, quarter, quarter])
   expect layout.join(last, End { piece: first.piece, port: :branch })
   balloon = find_loops(layout, usual)[0]
-  expect balloon.is_closed and balloon.form(layout) == :reversing
+  expect balloon.is_closed and balloon.form() == :reversing
 }
 
 test "two switches that are joined leg to leg make a passing loop" {
@@ -75,8 +75,7 @@ test "two switches that are joined leg to leg make a passing loop" {
   (_, a) = line(edit layout, origin, [fork])
   (_, b) = line(edit layout, pose(400.0, 0.0, 180.0), [fork])
   expect layout.join(a, b) and layout.join(End { ..a, port: :branch }, End { ..b, port: :branch })
-  expect find_loops(layout, usual).map(ring => (ring.form(layout), ring.is_closed))
-    == [(:passing, false)]
+  expect find_loops(layout, usual).map(ring => (ring.form(), ring.is_closed)) == [(:passing, false)]
 }
 
 // Up to twelve switches, all in a heap, and joined in any way at all.

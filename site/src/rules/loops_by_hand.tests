@@ -151,6 +151,20 @@ test "every circuit is listed or shares track with one that is, and so for train
   }
 }
 
+test "a circuit that's added is the best of those that share no track with an earlier one" (
+  seed: u32,
+) {
+  var rng = random.new(seed)
+  plan = random_network(edit rng)
+  listed = find_loops(plan.layout, plan.tolerance)
+  for i in all_sections(plan.layout).sum(it => it.seams.size)..listed.size {
+    taken = listed[..i].filter(it => it.form() == :circuit).flat_map(it => it.pieces())
+    free = all_circuits(plan).filter(it => it.pieces.all(piece => not taken.has(piece)))
+    expect free.any(it => it.pieces == listed[i].pieces().sorted())
+    expect free.map(it => (not it.is_closed, it.misfit.strain())).min() == listed[i].rank()
+  }
+}
+
 test "a joint that's beyond the tolerance keeps a loop of its own, which isn't closed" (seed: u32) {
   var rng = random.new(seed)
   plan = random_network(edit rng)

@@ -127,7 +127,7 @@ test "it's refused just when too few switches are owned, and never the second ti
 }
 
 fn listed_loops(layout: Layout) -> List<(Misfit, Form, List<PieceId>)> {
-  find_loops(layout, usual).map(ring => (ring.misfit, ring.form(layout), ring.pieces()))
+  find_loops(layout, usual).map(ring => (ring.misfit, ring.form(), ring.pieces()))
 }
 
 test "Checks lists the same loops, in the same order" (seed: u32) {

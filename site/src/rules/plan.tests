@@ -80,9 +80,15 @@ test "whatever is done to an oval, track stays rigid and every loop is found" (
     sections = all_sections(layout)
     expect sections.all(section => section.links.all(link => link.misfit(layout) == perfect))
 
-    // Euler's formula says how many independent loops there are.
+    // Euler's formula says how many independent loops there are. One more is listed only as a
+    // circuit that isn't closed, where none of those is a circuit.
     found = find_loops(layout, plan.tolerance)
-    expect found.size == layout.partners.size / 2 - layout.pieces.size + sections.size
+    count = layout.partners.size / 2 - layout.pieces.size + sections.size
+    expect found.size >= count and found[count..].all(extra => {
+      sharing = found.filter(ring => ring.pieces().any(piece => extra.pieces().has(piece)))
+      not extra.is_closed and sharing.filter(ring => ring.form() == :circuit) == [extra]
+    })
+
     for ring in found {
       for i, joint in ring.joints {
         expect layout.partners.get(joint.near) == joint.far

@@ -24,6 +24,9 @@ pub type Port = entry | exit | branch
 // A way through a piece.
 pub data Route { from: Port, to: Port }
 
+// A train comes in or goes out by the entry, since it can't turn from one leg onto the other.
+pub fn Route.is_drivable(self) -> Bool { (@from == :entry) != (@to == :entry) }
+
 fn Arc.lane(self, hand: Hand) -> Lane {
   side = if hand == :right { 1.0 } else { -1.0 }
   Lane { start: origin, length: @radius * @sweep.to_radians(), bend: side / @radius }

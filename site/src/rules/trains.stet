@@ -11,7 +11,7 @@ pub type Course { lanes: List<Lane> }
 
 // A train runs on each closed circuit, unless an earlier train uses some of the same track.
 pub fn courses(layout: Layout, loops: [Loop]) -> List<Course> {
-  separate_circuits(layout, loops).map(ring => Course { lanes: ring.lanes(layout) })
+  separate_circuits(loops).map(ring => Course { lanes: ring.lanes(layout) })
 }
 
 fn Course.length(self) -> F64 { @lanes.sum(lane => lane.length) }

@@ -40,7 +40,7 @@ test "an oval with a line across it has a train, whichever piece was laid first"
   }
 
   found = find_loops(plan.layout, usual)
-  expect found.map(ring => ring.form(plan.layout).name).sorted() == ["circuit", "reversing"]
+  expect found.map(ring => ring.form().name).sorted() == ["circuit", "reversing"]
   expect courses(plan.layout, found).size == 1
 }
 

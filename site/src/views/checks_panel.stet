@@ -49,7 +49,7 @@ table form_name(form: Form) -> Str {
 }
 
 view LoopCard(number: Int, ring: Loop) {
-  live form = ring.form(workbench.layout)
+  live form = ring.form()
 
   <Finding class="loop" pieces={ring.pieces()}>
     <div class="row">

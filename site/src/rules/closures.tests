@@ -308,7 +308,9 @@ test "so is a run that closes a loop, which is left with the error that was show
 
     var laid = copy plan.layout
     tip = closure.lay(edit laid, plan.tolerance) else panic("it can't be laid")
-    expect outcome_of(laid, Joint { near: tip, far: to }, plan.tolerance) is :closed(ring)
+    expect outcome_of(plan.layout, laid, Joint { near: tip, far: to }, plan.tolerance)
+        is :completed(ring)
+      and ring.is_closed
       and ring.misfit == closure.misfit
   }
 }

@@ -138,10 +138,23 @@ pub fn best_circuit(
 ) -> Loop? {
   proved require every start in starts { is_joined(layout, start) }
   claim if result is some(ring) {
-    is_judged_fairly(layout, ring, tolerance) and starts.has(ring.joints[0])
+    is_judged_fairly(layout, ring, tolerance) and ring.is_circuit_from(starts)
   }
 
-  starts.filter_map(start => circuit_through(layout, start, avoided, tolerance)).min_by(Loop.rank)
+  var found = List<Loop>()
+  for start in starts {
+    invariant every ring in found {
+      is_judged_fairly(layout, ring, tolerance) and ring.is_circuit_from(starts)
+    }
+
+    if circuit_through(layout, start, avoided, tolerance) is some(ring) { found.push(ring) }
+  }
+
+  found.min_by(Loop.rank)
+}
+
+pub spec fn Loop.is_circuit_from(self, starts: [Joint]) -> Bool {
+  @form() == :circuit and starts.has(@joints[0])
 }
 
 // Drives on from a joint by every route, and keeps the best that comes back as a circuit.
@@ -153,14 +166,14 @@ fn circuit_through(
 ) -> Loop? {
   proved require is_joined(layout, start)
   claim if result is some(ring) {
-    is_judged_fairly(layout, ring, tolerance) and ring.joints[0] == start
+    is_judged_fairly(layout, ring, tolerance) and ring.is_circuit_from([start])
   }
 
   var waiting: List<List<Joint>> = [[start]], best: Loop? = none, driven = 0
   while driven < most_pieces_driven and waiting.pop() is some(path) {
     invariant every it in waiting { sets_out_through(layout, it, start) }
     invariant if best is some(ring) {
-      is_judged_fairly(layout, ring, tolerance) and ring.joints[0] == start
+      is_judged_fairly(layout, ring, tolerance) and ring.is_circuit_from([start])
     }
 
     driven += 1

@@ -1,13 +1,15 @@
 // Compares the loops of random networks with driving round every circuit, and laying each one's
 // pieces on a table of their own. The model is written from README.md's words.
 import random { Rng }
-import ./building { Step }
+import ./building { Step, take_up }
+import ./closures { suggest }
 import ./drawn_gaps { build_on }
 import ./fit { Misfit, Tolerance }
 import ./geometry { origin, pose }
 import ./helpers { line, plan_of, put, usual }
 import ./layout { End, Kind, Layout, PieceId }
 import ./loops { find_loops }
+import ./outcome { foresee_laying, outcome_of }
 import ./plan { Plan }
 import ./sections { Joint, all_sections, tighten }
 import ./shapes { Arc, Route, Shape }
@@ -172,5 +174,44 @@ test "a joint that's beyond the tolerance keeps a loop of its own, which isn't c
   for i, seam in all_sections(plan.layout).flat_map(it => it.seams) {
     if plan.tolerance.allows(seam.misfit(plan.layout)) { continue }
     expect not listed[i].is_closed and listed[i].misfit == seam.misfit(plan.layout)
+  }
+}
+
+test "a run that completes a circuit gives that circuit's figures, before and after" (seed: u32) {
+  set_time_limit(120s)
+  var rng = random.new(seed)
+  var plan = random_network(edit rng)
+  piece = plan.layout.pieces.keys()[rng.below(plan.layout.pieces.size)]
+  var ends = plan.layout.ends_of(piece).filter_map(end => plan.layout.partners.get(end))
+  rng.shuffle(edit ends)
+  [from, to, ..] = ends else return
+  take_up(edit plan.layout, [piece])
+  for kind in plan.layout.kinds.keys() {
+    expect plan.layout.set_owned(kind, plan.layout.laid(kind) + 1)
+  }
+
+  for closure in suggest(plan, from, to).closures.filter(it => it.fits) {
+    var after = copy plan
+    tip = closure.lay(edit after.layout, plan.tolerance) else panic("it can't be laid")
+    outcome = outcome_of(plan.layout, after.layout, Joint { near: tip, far: to }, plan.tolerance)
+    on_card = foresee_laying(plan, closure).map(it => (it.misfit, it.is_closed))
+    if outcome is :completed(ring) {
+      expect (ring.misfit, ring.is_closed) == (on_card else (closure.misfit, true))
+    }
+
+    new = all_circuits(after)
+      .filter(it => not all_circuits(plan).any(old_one => old_one.pieces == it.pieces))
+    listed = find_loops(after.layout, plan.tolerance).map(it => it.pieces().sorted())
+    choices = if new.any(it => listed.has(it.pieces)) {
+      new.filter(it => listed.has(it.pieces))
+    } else {
+      new
+    }
+
+    if choices.map(it => (not it.is_closed, it.misfit.strain())).min() is some(best) {
+      expect outcome is :completed(ring)
+        and ring.rank() == best
+        and choices.any(it => it.pieces == ring.pieces().sorted() and it.misfit == ring.misfit)
+    }
   }
 }

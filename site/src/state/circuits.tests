@@ -98,3 +98,16 @@ test "an exact oval isn't closed if one of its joints is beyond the tolerance, a
   expect listed(tab, "Reversing loop").count(it => it.starts_with("Not closed Gap 1.50 mm")) == 2
   expect tab.is_disabled("Run trains")
 }
+
+test "so do a card and its message" {
+  tab = build("S401.5 S401")
+  tab.click("Loose end 2, on Q")
+  enter(tab, "Gap allowed", "1")
+  reason = "One of its joints is out by 1.50 mm and 0.00°, which is more than you allow."
+  expect tab.texts(css(".closure")) == [
+    "1 piece Fits Lay it S401 Gap 1.00 mm Angle 0.00° Whole circuit Not closed Gap 0.50 mm Angle 0.00° {reason}",
+  ]
+
+  tab.click("Lay suggestion 1")
+  expect tab.is_visible("{not_closed} 0.50 mm and 0.00° left over. {reason}")
+}

@@ -3,12 +3,12 @@
 import widgets/toasts
 import ../rules/building { Step }
 import ../rules/closures { Closure, Suggestions, suggest }
-import ../rules/fit { Misfit }
-import ../rules/layout { End }
+import ../rules/layout { End, Layout }
 import ../rules/outcome { outcome_of }
 import ../rules/plan { Plan }
 import ../rules/sections { Joint }
 import ../rules/swaps { Swap, find_swaps }
+import ./checks { blame_joint, figures }
 import ./workbench
 
 data Answer { plan: Plan, chosen: List<End>, swaps: List<Swap>, previewed: Swap? = none }
@@ -58,9 +58,10 @@ pub fn preview_swap(take swap: Swap?) {
 }
 
 pub fn lay(closure: Closure) {
+  before = copy workbench.layout
   var tip: End? = none
   workbench.change(plan => tip = closure.lay(edit plan.layout, plan.tolerance))
-  if tip is some(last) { report(closure, last) }
+  if tip is some(last) { report(before, closure, last) }
 }
 
 pub action ask_for_swaps() {
@@ -75,19 +76,27 @@ pub action ask_for_swaps() {
 }
 
 pub fn make_swap(swap: Swap) {
+  before = copy workbench.layout
   var tip: End? = none
   workbench.change(plan => tip = swap.make(edit plan.layout, plan.tolerance))
-  if tip is some(last) { report(swap.closure, last) }
+  if tip is some(last) { report(before, swap.closure, last) }
 }
 
 // Says what came of a run that has just been laid, and that ends at `last`.
-fn report(closure: Closure, last: End) {
+fn report(before: Layout, closure: Closure, last: End) {
   @previewed_steps = none
 
   joint = Joint { near: last, far: closure.to }
-  match outcome_of(workbench.layout, joint, workbench.plan.tolerance) {
-    :closed(ring) =>
+  match outcome_of(before, workbench.layout, joint, workbench.plan.tolerance) {
+    :completed(ring) if ring.is_closed =>
       toasts.show("The loop is closed, with {figures(ring.misfit)} left over.", kind: :success)
+    :completed(ring) => {
+      reason = ring.bad_joint.map(misfit => " {blame_joint(misfit)}") else ""
+      toasts.show(
+        "The two ends are joined, but the circuit isn't closed, with {figures(ring.misfit)} left over.{reason}",
+        kind: :warning,
+      )
+    }
     :joined => toasts.show("The two ends are joined.")
     :joined_elsewhere => toasts.show("Laid, but it joined up at a different end.", kind: :warning)
     :missed(misfit) => {
@@ -96,5 +105,3 @@ fn report(closure: Closure, last: End) {
     }
   }
 }
-
-fn figures(misfit: Misfit) -> Text { "{misfit.gap} mm and {misfit.angle}°" }

@@ -5,7 +5,7 @@ import ../rules/layout { PieceId }
 import ../rules/loops { Form, Loop }
 import ../state/checks
 import ../state/workbench
-import ./leftover { Leftover }
+import ./loop_verdict { LoopVerdict }
 import ./measure { Measure }
 import ./wording
 
@@ -52,17 +52,10 @@ view LoopCard(number: Int, ring: Loop) {
   live form = ring.form()
 
   <Finding class="loop" pieces={ring.pieces()}>
-    <div class="row">
+    <LoopVerdict ring={ring}>
       <strong>"{form_name(@form)} {number}"</strong>
       <span class="muted">{wording.meters(ring.lanes(workbench.layout))}</span>
-      if ring.is_closed {
-        <span class="badge success">"Closed"</span>
-      } else {
-        <span class="badge danger">"Not closed"</span>
-      }
-    </div>
-    <Leftover misfit={ring.misfit}/>
-    if ring.bad_joint is some(misfit) { <small>{wording.bad_joint(misfit)}</small> }
+    </LoopVerdict>
     if @form == :reversing {
       <small>"On two-rail track, this needs insulated joints or it will short."</small>
     }

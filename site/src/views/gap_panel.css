@@ -25,6 +25,7 @@
   font-size: 0.8rem;
 }
 
+.completed { display: grid; gap: 0.4rem; margin-top: 0.3rem; padding-top: 0.5rem; border-top: 1px solid var(--border) }
 .step [role=img] { display: flex }
 
 /* It's there before its answer, so that a screen reader hears that arrive, but takes no room. */

@@ -3,10 +3,13 @@ import icons { Icon }
 import ../rules/building { Step }
 import ../rules/closures { Closure, Suggestions }
 import ../rules/fit { misfit_between }
+import ../rules/loops { Loop }
+import ../rules/outcome { foresee_laying, foresee_swapping }
 import ../rules/swaps { Swap }
 import ../state/closing
 import ../state/workbench
 import ./leftover { Leftover }
+import ./loop_verdict { LoopVerdict }
 import ./measure { Measure }
 import ./wording
 
@@ -86,6 +89,7 @@ fn key_of(steps: [Step]) -> Text {
 
 view Suggestion(number: Int, closure: Closure) {
   live verb = if closure.steps.is_empty() { "Join" } else { "Lay" }
+  live completed = foresee_laying(workbench.plan, closure)
 
   <li
     class="closure"
@@ -112,6 +116,7 @@ view Suggestion(number: Int, closure: Closure) {
       for i, step in closure.steps key i { <StepChip step={step}/> }
     </p>
     <Leftover misfit={closure.misfit}/>
+    if @completed is some(ring) { <Completed ring={ring}/> }
   </li>
 }
 
@@ -133,6 +138,8 @@ view Swaps() {
 }
 
 view SwapCard(number: Int, swap: Swap) {
+  live completed = foresee_swapping(workbench.plan, swap)
+
   <li
     class="swap"
     class.previewed={closing.previewed_swap == swap}
@@ -168,7 +175,18 @@ view SwapCard(number: Int, swap: Swap) {
       </dd>
     </dl>
     <Leftover misfit={swap.closure.misfit}/>
+    if @completed is some(ring) { <Completed ring={ring}/> }
   </li>
+}
+
+view Completed(ring: Loop) {
+  <div class="completed">
+    <LoopVerdict ring={ring}>
+      <strong>
+        if ring.form() == :circuit { "Whole circuit" } else { "Whole loop" }
+      </strong>
+    </LoopVerdict>
+  </div>
 }
 
 view Verdict(closure: Closure) {

@@ -229,9 +229,10 @@ test "a loop that a switch's other leg closes is reported with its own error" {
   _ = put(edit layout, long, pose(600.0, 300.0, 90.0))
   expect layout.set_owned(quarter, 4)
   tab = open_with(layout)
-  tab.click("Loose end 4, on Long")
-  tab.click("Loose end 1, on Quarter")
-  expect tab.texts(css(".closure"))[0] == "1 piece Fits Lay it Fork Gap 0.00 mm Angle 0.00°"
+  ends = ["Loose end 4, on Long", "Loose end 1, on Quarter"]
+  for i in each([0, 1], [1, 0]) { tab.click(ends[i]) }
+  expect tab.texts(css(".closure"))[0]
+    == "1 piece Fits Lay it Fork Gap 0.00 mm Angle 0.00° Whole circuit Closed Gap 1.00 mm Angle 0.00°"
   tab.click("Lay suggestion 1")
   expect tab.is_visible("The loop is closed, with 1.00 mm and 0.00° left over.")
 }

@@ -18,7 +18,11 @@ pub view Warnings(unit: F64) {
   for i, spot in checks.collisions key i { <Flag at={spot} unit={unit} words="Overlap"/> }
   for i, ring in checks.all_loops key i {
     if not ring.is_closed {
-      <Flag at={workbench.layout.end_pose(ring.joints[ring.worst].near).at} unit={unit} words="Not closed"/>
+      <Flag
+        at={workbench.layout.end_pose(ring.joints[ring.worst].near).at}
+        unit={unit}
+        words="Not closed"
+      />
     }
   }
 }

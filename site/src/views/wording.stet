@@ -1,5 +1,4 @@
 // How the page puts pieces and measurements into words.
-import ../rules/fit { Misfit }
 import ../rules/geometry { Lane }
 import ../rules/layout { Kind }
 import ../rules/shapes { Arc, Route, Shape }
@@ -10,13 +9,6 @@ pub fn letter(position: Int) -> Text {
 }
 
 pub fn meters(lanes: [Lane]) -> Text { "{(lanes.sum(lane => lane.length) / 1000.0).to_fixed(2)} m" }
-
-pub fn figures(misfit: Misfit) -> Text { "{misfit.gap} mm and {misfit.angle}°" }
-
-// Says why a loop isn't closed, where its own figures don't.
-pub fn bad_joint(misfit: Misfit) -> Text {
-  "One of its joints is out by {figures(misfit)}, which is more than you allow."
-}
 
 fn arc_size(arc: Arc) -> Text { "r {arc.radius.round_to(2)} mm, {arc.sweep.round_to(2)}°" }
 

@@ -1,0 +1,1 @@
+.row { --gap: 0.5rem }

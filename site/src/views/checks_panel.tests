@@ -1,9 +1,13 @@
 import test_tabs { BrowserTab, css, open_tab }
-import ../page_helpers { closed_oval, enter, open_checks, open_oval, open_with, place_of }
+import ../page_helpers {
+  build_oval, closed_oval, enter, open_checks, open_oval, open_saved, open_with, place_of,
+}
 import ../rules/geometry { distance, point, pose }
 import ../rules/helpers { line, long }
 import ../rules/layout { Kind, Layout }
+import ../rules/plan { Plan }
 import ../rules/shapes { Arc }
+import ../rules/starter_boxes { StarterBox }
 
 with test_tabs
 
@@ -62,6 +66,32 @@ test "a scrape's figures add up, beside a siding's end and between two straights
     "Scrape 1 9.6 mm too close The tracks are 40.0 mm apart, center to center, and two cars need 49.6 mm.",
     "Scrape 2 3.0 mm too close The tracks are 33.0 mm apart, center to center, and two cars need 36.0 mm.",
   ]
+}
+
+fn expect_only_an_overlap(tab: BrowserTab) {
+  open_checks(tab)
+  expect tab.texts(css(".alert")) == ["Track runs into other track in 1 place."]
+  expect tab.texts(css(".scrape")) == [] and tab.texts(css(".flag")) == ["Overlap"]
+}
+
+test "an oval whose ends overshoot is an overlap, and not a scrape" {
+  tab = open_saved(StarterBox.ho.plan())
+  build_oval(tab, "S239", "S231")
+  expect_only_an_overlap(tab)
+}
+
+// The first goes from (600, 1000) to (1000, 1000).
+fn two_straights(x: F64, y: F64) -> BrowserTab {
+  var layout = Layout([Kind { name: "Straight", shape: :straight(400.0), owned: 2 }])
+  for start in [pose(600.0, 1000.0, 0.0), pose(x, y, 0.0)] { _ = line(edit layout, start, [0]) }
+  open_saved(Plan { ..StarterBox.ho.plan(), layout })
+}
+
+test "so are two straights that overshoot in line, but not two that lie side by side" {
+  expect_only_an_overlap(two_straights(1000.0 - each(4.0, 10.0, 25.0), 1000.0))
+  tab = two_straights(800.0, 1030.0)
+  open_checks(tab)
+  expect tab.texts(css(".scrape .badge")) == ["6.0 mm too close"]
 }
 
 test "trucks can't be further apart than the car is long" {

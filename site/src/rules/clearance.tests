@@ -1,4 +1,4 @@
-import random
+import random { Rng }
 import ./building { Step, attach }
 import ./drawn_gaps { build_on }
 import ./geometry { origin, pose }
@@ -168,6 +168,46 @@ test "cars that overhang two loose ends can scrape, unless those are one line wi
   lay(edit layout, origin, [:straight(400.0)])
   lay(edit layout, pose(400.0 + gap, aside, 0.0), [:straight(400.0)])
   expect depths(layout) == if expected > 0.0 { [expected] } else { [] }
+}
+
+// A line that's long enough for a car. It starts with any few pieces, which may be tiny.
+fn lay_from_gap(edit rng: Rng, edit layout: Layout, start: Pose) {
+  choices = [
+    Shape.straight(3.0), :straight(11.0), :straight(239.0), curve(360.0, 1.0), curve(360.0, 30.0),
+  ]
+  pieces = List.filled_by(rng.below(4), _ => choices[rng.below(choices.size)])
+  lay(edit layout, start, pieces + [Shape.straight(400.0)])
+}
+
+// It's either way, and often right at the limit.
+fn up_to(edit rng: Rng, most: F64) -> F64 { most * (3.0 * rng.float() - 1.5).clamp(-1.0, 1.0) }
+
+test "one line never scrapes itself at a near miss, whether that's short or long" (seed: u32) {
+  var rng = random.new(seed)
+  var layout = Layout([])
+  tip = pose(0.0, 0.0, 360.0 * rng.float())
+  lay_from_gap(edit rng, edit layout, tip.reversed())
+  miss = pose(up_to(edit rng, 25.0), up_to(edit rng, 4.0), up_to(edit rng, 12.0))
+  lay_from_gap(edit rng, edit layout, tip.then(miss))
+  expect find_scrapes(layout, StarterBox.all[rng.below(StarterBox.all.size)].plan().car) == []
+}
+
+test "ends that overshoot do scrape if it's by over 25 mm, or they're out of line" {
+  (overshoot, aside, expected) =
+    each((25.1, 0.0, [36.0]), (10.0, 18.0, [18.0]), (25.0, 30.0, [6.0]))
+  var layout = Layout([])
+  lay(edit layout, origin, [:straight(400.0)])
+  lay(edit layout, pose(400.0 - overshoot, aside, 0.0), [:straight(400.0)])
+  expect depths(layout) == expected
+}
+
+test "a third track still scrapes beside two ends that overshoot" {
+  var layout = Layout([])
+  for start in [origin, pose(390.0, 0.0, 0.0), pose(200.0, 30.0, 0.0)] {
+    lay(edit layout, start, [:straight(400.0)])
+  }
+
+  expect depths(layout) == [6.0, 6.0]
 }
 
 test "two ends that stop side by side aren't taken for a gap" {

@@ -24,22 +24,27 @@ fn throat_of(layout: Layout, switch: PieceId) -> Throat? {
   // How far each leg's end is from the other leg's line. Half of that leaves room for a bad joint.
   branch_offset = arc.radius * (1.0 - arc.sweep.to_radians().cos())
   exit_offset = length.hypot(arc.radius) - arc.radius
-  var throat = Throat {
-    toe: layout.pieces[switch].pose.at,
-    radius: 2.0 * length,
+  (toe, radius) = (layout.pieces[switch].pose.at, 2.0 * length)
+  legs = layout.ends_of(switch).filter(end => end.port != :entry)
+  Throat {
+    toe,
+    radius,
     least_spacing: min(branch_offset, exit_offset) / 2.0,
-    pieces: Set.of([switch]),
+    pieces: spreading_from(layout, legs, toe, radius),
   }
+}
 
-  var ends = layout.ends_of(switch).filter(end => end.port != :entry)
+// The pieces of `starts`, and the track that leads on from those ends until it leaves a circle.
+pub fn spreading_from(layout: Layout, starts: [End], center: Point, radius: F64) -> Set<PieceId> {
+  var pieces = Set.of(starts.map(end => end.piece)), ends: List<End> = starts
   while ends.pop() is some(end) {
     next = layout.partners.get(end) else continue
-    if throat.pieces.has(next.piece) or not throat.reaches(layout.end_pose(end).at) { continue }
-    throat.pieces.add(next.piece)
+    if pieces.has(next.piece) or distance(center, layout.end_pose(end).at) > radius { continue }
+    pieces.add(next.piece)
     ends += layout.ends_of(next.piece)
   }
 
-  throat
+  pieces
 }
 
 pub fn throats_of(layout: Layout) -> List<Throat> {

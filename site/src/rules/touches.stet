@@ -1,8 +1,8 @@
 // Where cars on two tracks touch, and which tracks are let off.
 import ./berths { Berth, Stand }
 import ./clearance { Car }
-import ./encounters { Throat, station_spacing, throats_of }
-import ./geometry { Point, direction, distance }
+import ./encounters { Throat, spreading_from, station_spacing, throats_of }
+import ./geometry { Point, Pose, direction, distance }
 import ./guides { Place }
 import ./layout { Layout, PieceId }
 import ./overlaps { climb, deepest, deepest_against, depth_of }
@@ -13,6 +13,15 @@ const least_alignment = direction(widest_parallel).x
 
 // Cars that only graze by a trace from the arithmetic don't touch.
 const graze = 1e-6
+
+// Two loose ends in line may run this far past each other, and still be one line.
+const most_overshoot = 25.0
+
+// A place that's this near to a loose end counts as being at it.
+const tip_length = station_spacing / 2.0
+
+// A loose end, and the pieces of its line that an overshoot could reach.
+data Tip { at: Point, ahead: Point, pieces: Set<PieceId> }
 
 // Two cars that overlap by `depth`. Their tracks are `spacing` apart there, on each side of `at`.
 pub data Touch {
@@ -27,7 +36,7 @@ pub type Traffic {
   car: Car,
   neighbors: Map<PieceId, List<PieceId>>,
   throats: List<Throat>,
-  loose_ends: List<Place>,
+  tips: List<Tip>,
 }
 
 pub fn Traffic.new(layout: Layout, car: Car) -> Traffic {
@@ -35,9 +44,10 @@ pub fn Traffic.new(layout: Layout, car: Car) -> Traffic {
     car,
     neighbors: Map.of(layout.pieces.keys(), piece => (piece, layout.neighbors(piece))),
     throats: throats_of(layout),
-    loose_ends: layout.loose_ends().map(end => {
-      tip = layout.end_pose(end)
-      Place { piece: end.piece, at: tip.at, ahead: direction(tip.heading) }
+    tips: layout.loose_ends().map(end => {
+      Pose { at, heading } = layout.end_pose(end)
+      pieces = spreading_from(layout, layout.ends_of(end.piece), at, most_overshoot + tip_length)
+      Tip { at, ahead: direction(heading), pieces }
     }),
   }
 }
@@ -120,18 +130,31 @@ fn Traffic.lets_off(self, a: Place, b: Place) -> Bool {
     or @is_gap(a, b)
 }
 
-// Two loose ends that face each other are one line with a gap in it, and not neighboring tracks.
+// Two loose ends that face each other are one line that falls short or overshoots, and not
+// neighboring tracks.
 fn Traffic.is_gap(self, a: Place, b: Place) -> Bool {
-  ours = @loose_end_at(a) else return false
-  theirs = @loose_end_at(b) else return false
-  ours.ahead.dot(theirs.ahead) < 0.0
-    and [ours, theirs].all(end => end.ahead.cross(b.at - a.at).abs() < @car.width / 2.0)
+  @tips.any(ours => {
+    ours.pieces.has(a.piece) and @tips.any(theirs => {
+      if not theirs.pieces.has(b.piece) or not @is_in_line(ours, theirs, b.at - a.at) { return false }
+      reach = tip_length + @overshoot(ours, theirs)
+      distance(ours.at, a.at) < reach and distance(theirs.at, b.at) < reach
+    })
+  })
 }
 
-fn Traffic.loose_end_at(self, place: Place) -> Place? {
-  @loose_ends.first_where(end => {
-    end.piece == place.piece and distance(end.at, place.at) < station_spacing / 2.0
-  })
+// Whether two ends face each other, and a step across goes less than half a car to the side.
+fn Traffic.is_in_line(self, ours: Tip, theirs: Tip, step: Point) -> Bool {
+  ours.ahead.dot(theirs.ahead) < 0.0
+    and [ours.ahead, theirs.ahead].all(ahead => ahead.cross(step).abs() < @car.width / 2.0)
+}
+
+// How far apart two ends are, if they've run past each other in line by no more than is let off.
+// Otherwise it's zero.
+fn Traffic.overshoot(self, ours: Tip, theirs: Tip) -> F64 {
+  step = theirs.at - ours.at
+  past = min(-step.dot(ours.ahead), step.dot(theirs.ahead))
+  is_let_off = 0.0 < past <= most_overshoot + graze and @is_in_line(ours, theirs, step)
+  if is_let_off { step.length() } else { 0.0 }
 }
 
 // A point on one car's center line, and how far that is from the other's.

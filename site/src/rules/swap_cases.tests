@@ -5,7 +5,7 @@ import ./geometry { Pose, pose }
 import ./helpers { entry_of, exit_of, forward, plan_of, put }
 import ./layout { End, Kind, KindId, Layout }
 import ./plan { Plan }
-import ./shapes { Arc, Shape }
+import ./shapes { Arc, Hand, Shape }
 import ./tabletop { Tabletop }
 
 pub data Case { plan: Plan, a: End, b: End }
@@ -70,4 +70,34 @@ pub fn by_the_edge() -> Case {
     (pose(2100.0, 60.0, 0.0), "S200"),
     "S900 R R R R",
   )
+}
+
+// A box of 29 kinds, and a gap that a long straight walls off. Trying every swap takes minutes at
+// the widest tolerance.
+pub fn walled_off() -> Case {
+  straights =
+    [171.7, 94.2, 77.5, 70.8, 64.3, 229.3, 236.1, 360.0, 30.0].map(it => Shape.straight(it))
+  arcs = [360.0, 437.5, 515.0].flat_map(radius => [30.0, 15.0, 7.5].map(sweep => Arc {
+    radius,
+    sweep,
+  }))
+    + [579.3, 643.6].flat_map(radius => [30.0, 15.0].map(sweep => Arc { radius, sweep }))
+    + [(437.5, 24.3), (437.5, 5.7), (902.0, 15.0), (1114.6, 12.1)].map(((radius, sweep)) => Arc {
+      radius,
+      sweep,
+    })
+
+  plain = straights + arcs.map(it => Shape.curve(it))
+  switches = Hand.all.map(hand => Shape.switch(hand, 188.3, Arc { radius: 437.5, sweep: 24.3 }))
+  var layout = Layout(
+    plain.map(shape => Kind { name: "Piece", shape, owned: 10 })
+      + switches.map(shape => Kind { name: "Switch", shape, owned: 4 })
+  )
+
+  four = "S188.3 ".repeat(4)
+  (_, a) = lay_line(edit layout, pose(400.0, 1000.0, 0.0), four)
+  (b, _) = lay_line(edit layout, pose(1353.2, 1000.0, 0.0), four)
+  _ = lay_line(edit layout, pose(1250.0, 50.0, 90.0), "S1900")
+  _ = stock(edit layout, "S188.3 S188.3")
+  Case { plan: plan_of(layout), a, b }
 }

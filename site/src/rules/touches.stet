@@ -135,7 +135,10 @@ fn Traffic.lets_off(self, a: Place, b: Place) -> Bool {
 fn Traffic.is_gap(self, a: Place, b: Place) -> Bool {
   @tips.any(ours => {
     ours.pieces.has(a.piece) and @tips.any(theirs => {
-      if not theirs.pieces.has(b.piece) or not @is_in_line(ours, theirs, b.at - a.at) { return false }
+      if not theirs.pieces.has(b.piece) or not @is_in_line(ours, theirs, b.at - a.at) {
+        return false
+      }
+
       reach = tip_length + @overshoot(ours, theirs)
       distance(ours.at, a.at) < reach and distance(theirs.at, b.at) < reach
     })

@@ -3,8 +3,9 @@ import test_tabs { BrowserTab, css, open_tab, wait }
 import ../page_helpers {
   enter, open_checks, open_file, open_saved, pick_new, place_of, plan_in, spares,
 }
+import ../rules/fit { Tolerance }
 import ../rules/geometry { point, pose }
-import ../rules/swap_cases { Case, by_the_edge, lay_line, one_line, two_lines }
+import ../rules/swap_cases { Case, by_the_edge, lay_line, one_line, two_lines, walled_off }
 
 with test_tabs
 
@@ -163,6 +164,28 @@ test "the example needs a swap only once the gap allowed is a millimeter" {
   tab.click(first_swap)
   open_checks(tab)
   expect tab.texts(css(".badge.success")) == ["Closed", "Closed"]
+}
+
+// ## Stopping
+
+const stop = "Stop looking"
+
+const stopped_empty =
+  "The search was stopped before it had tried everything, and had found no swap."
+
+test "a long search can be stopped, and then says that it didn't try everything" {
+  set_time_limit(120s)
+  var case = walled_off()
+  case.plan.tolerance = each(Tolerance { gap: 2, angle: 1 }, Tolerance { gap: 20, angle: 10 })
+  tab = open_saved(case.plan)
+  choose_ends(tab, case)
+  tab.click(ask)
+  wait(100ms)
+  expect tab.is_visible("Looking for swaps…")
+  tab.click(stop)
+  wait(10s)
+  expect tab.texts(css(".swaps")) == [stopped_empty] and tab.is_focused(ask)
+  expect tab.is_disabled("Undo") and plan_in(tab) == case.plan
 }
 
 // ## On the table

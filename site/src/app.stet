@@ -1,4 +1,5 @@
 // A planner for a tabletop railway, which finds the spare pieces that will close a loop.
+import worker
 import widgets/toasts
 import widgets/tooltips
 import ./rules/building
@@ -23,6 +24,9 @@ claim never uses Layout.join except [
 
 // Only mirroring moves a joint to a piece's other end, and it turns that piece round as well.
 claim never uses Layout.reverse_joints except [mirror.mirror]
+
+// Looking for a swap's runs can take minutes, so it's never done on the page's own thread.
+claim never uses closures.clear_runs except [worker.Kept.run]
 
 view Page() {
   <div class="planner" on.keydown={commands.press(event)}>

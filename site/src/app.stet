@@ -1,11 +1,11 @@
 // A planner for a tabletop railway, which finds the spare pieces that will close a loop.
-import worker
 import widgets/toasts
 import widgets/tooltips
 import ./rules/building
 import ./rules/closures
 import ./rules/layout { Layout }
 import ./rules/mirror
+import ./state/closing
 import ./state/commands
 import ./views/box_tray { BoxTray }
 import ./views/piece_tools { PieceTools }
@@ -26,7 +26,7 @@ claim never uses Layout.join except [
 claim never uses Layout.reverse_joints except [mirror.mirror]
 
 // Looking for a swap's runs can take minutes, so it's never done on the page's own thread.
-claim never uses closures.clear_runs except [worker.Kept.run]
+claim never uses closures.clear_runs except [closing.advance_in_worker]
 
 view Page() {
   <div class="planner" on.keydown={commands.press(event)}>

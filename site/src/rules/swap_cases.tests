@@ -6,9 +6,17 @@ import ./helpers { entry_of, exit_of, forward, plan_of, put }
 import ./layout { End, Kind, KindId, Layout }
 import ./plan { Plan }
 import ./shapes { Arc, Hand, Shape }
+import ./swaps { Swap, SwapSearch }
 import ./tabletop { Tabletop }
 
 pub data Case { plan: Plan, a: End, b: End }
+
+// What a search lists if it's left to finish.
+pub fn find_swaps(plan: Plan, a: End, b: End) -> List<Swap> {
+  var search = SwapSearch(plan, a, b)
+  while not search.is_done() { search.advance() }
+  search.best()
+}
 
 fn shape_named(name: Str) -> Shape {
   match name {

@@ -15,45 +15,84 @@ const most_listed = 4
 
 pub fn Swap.taken(self) -> List<PieceId> { @at_a + @at_b }
 
-// The best of the clear swaps that take up the fewest pieces.
-pub fn find_swaps(plan: Plan, a: End, b: End) -> List<Swap> {
+// A search that's done a step at a time, so that it can be cut short. It tries taking up one piece,
+// and goes on to two and three only while it has found nothing.
+pub type SwapSearch {
+  plan: Plan,
+  a: End,
+  b: End,
+  count: Int = 0,
+  // The ways of taking up that many take turns, so that all the short runs are tried first.
+  waiting: List<Opening> = [],
+  found: List<Swap> = [],
+}
+  claim every opening in @waiting { is_opening_of(@plan, opening) }
+  claim every swap in @found { is_honest(swap, @plan) }
+
+// One way of taking pieces up, with the table and the ends that it leaves. It has had `runs` clear
+// runs so far, and `size` is the next to try.
+data Opening {
+  at_a: List<PieceId>,
+  at_b: List<PieceId>,
+  plan: Plan,
+  from: End,
+  to: End,
+  chains: Chains,
+  runs: Int = 0,
+  size: Int = 0,
+}
+
+pub fn SwapSearch.new(plan: Plan, a: End, b: End) -> SwapSearch {
+  claim identical(result.plan, plan)
+
+  SwapSearch { plan, a, b }
+}
+
+pub fn SwapSearch.is_done(self) -> Bool {
+  @waiting.is_empty() and (@count == most_taken_up or not @found.is_empty())
+}
+
+// Tries the runs of one size for one opening, or else goes on to taking up one more piece.
+pub fn SwapSearch.advance(edit self) {
+  require not @is_done()
+  claim identical(@plan, old @plan)
+
+  if @waiting.is_empty() {
+    @count += 1
+    @waiting = openings(@plan, @a, @b, @count)
+    return
+  }
+
+  var opening = @waiting.remove(0)
+  @found += next_swaps(@plan, edit opening)
+  if opening.runs < most_listed and opening.size <= opening.chains.longest() {
+    @waiting.push(opening)
+  }
+}
+
+// The best of the clear swaps that have been found so far.
+pub fn SwapSearch.best(self) -> List<Swap> {
   // A swap names one to three pieces, and never a switch or a kept piece.
   claim every swap in result {
     1 <= swap.at_a.size + swap.at_b.size <= 3
-      and (every piece in swap.at_a { may_go(plan.layout, piece) })
-      and every piece in swap.at_b { may_go(plan.layout, piece) }
+      and (every piece in swap.at_a { may_go(@plan.layout, piece) })
+      and every piece in swap.at_b { may_go(@plan.layout, piece) }
   }
 
   // It never uses more of any piece than remains in the box, plus what it takes up.
-  claim every swap in result { is_affordable(plan.layout, swap) }
+  claim every swap in result { is_affordable(@plan.layout, swap) }
 
   // It can be made, and it's within the tolerance, so `make` joins its ends.
   claim every swap in result {
-    can_be_made(plan.layout, swap) and plan.tolerance.allows(swap.closure.misfit)
+    can_be_made(@plan.layout, swap) and @plan.tolerance.allows(swap.closure.misfit)
   }
 
-  claim every swap in result { is_clear(plan, swap) }
+  claim every swap in result { is_clear(@plan, swap) }
 
-  (from_a, from_b) = (way_back(plan.layout, a), way_back(plan.layout, b))
-  for count in 1..=most_taken_up {
-    var found = List<Swap>()
-    for at_a in 0..=count {
-      invariant every swap in found {
-        is_honest(swap, plan) and swap.at_a.size + swap.at_b.size == count
-      }
-
-      at_b = count - at_a
-      if at_a < from_a.size and at_b < from_b.size {
-        found += swaps_along(plan, from_a[..=at_a], from_b[..=at_b])
-      }
-    }
-
-    found.sort_by(it => (it.closure.steps.size, it.closure.merit(plan.layout), it.at_b.size))
-    found.truncate(most_listed)
-    if not found.is_empty() { return found }
-  }
-
-  []
+  var ranked =
+    @found.sorted_by(it => (it.closure.steps.size, it.closure.merit(@plan.layout), it.at_b.size))
+  ranked.truncate(most_listed)
+  ranked
 }
 
 spec fn may_go(layout: Layout, id: PieceId) -> Bool {
@@ -69,7 +108,7 @@ spec fn is_affordable(layout: Layout, swap: Swap) -> Bool {
   }
 }
 
-// What `find_swaps` promises, and `make` relies on.
+// What a search promises, and `make` relies on.
 spec fn can_be_made(layout: Layout, swap: Swap) -> Bool {
   can_be_laid(without(layout, swap.taken()), swap.closure)
 }
@@ -78,10 +117,25 @@ spec fn is_way_back(layout: Layout, way: [End]) -> Bool {
   every at in 0..way.size - 1 { may_go(layout, way[at].piece) }
 }
 
-// The claims of `find_swaps`, as the search passes them on.
+spec fn may_all_go(layout: Layout, at_a: [PieceId], at_b: [PieceId]) -> Bool {
+  1 <= at_a.size + at_b.size <= 3
+    and (every piece in at_a { may_go(layout, piece) })
+    and every piece in at_b { may_go(layout, piece) }
+}
+
+spec fn is_opening_of(plan: Plan, opening: Opening) -> Bool {
+  may_all_go(plan.layout, opening.at_a, opening.at_b)
+    and identical(opening.plan.layout, without(plan.layout, opening.at_a + opening.at_b))
+    and is_left_without(plan.layout, opening.plan.layout, opening.at_a + opening.at_b)
+    and opening.plan.tolerance == plan.tolerance
+    and opening.plan.layout.is_loose(opening.from)
+    and opening.plan.layout.is_loose(opening.to)
+    and opening.from != opening.to
+}
+
+// The claims of `best`, as the search passes them on.
 spec fn is_honest(swap: Swap, plan: Plan) -> Bool {
-  (every piece in swap.at_a { may_go(plan.layout, piece) })
-    and (every piece in swap.at_b { may_go(plan.layout, piece) })
+  may_all_go(plan.layout, swap.at_a, swap.at_b)
     and can_be_made(plan.layout, swap)
     and is_affordable(plan.layout, swap)
     and plan.tolerance.allows(swap.closure.misfit)
@@ -105,55 +159,66 @@ fn way_back(layout: Layout, start: End) -> List<End> {
   ends
 }
 
-// The best swaps that work back to the last end of each way.
-fn swaps_along(plan: Plan, from_a: [End], from_b: [End]) -> List<Swap> {
-  proved require is_way_back(plan.layout, from_a), is_way_back(plan.layout, from_b)
-  claim every swap in result {
-    is_honest(swap, plan)
-      and swap.at_a.size == from_a.size - 1
-      and swap.at_b.size == from_b.size - 1
+// Each way of taking up `count` pieces in all.
+fn openings(plan: Plan, a: End, b: End, count: Int) -> List<Opening> {
+  require 1 <= count <= most_taken_up
+  claim every opening in result { is_opening_of(plan, opening) }
+
+  (from_a, from_b) = (way_back(plan.layout, a), way_back(plan.layout, b))
+  var found = List<Opening>()
+  for at_a in 0..=count {
+    invariant every opening in found { is_opening_of(plan, opening) }
+
+    at_b = count - at_a
+    if at_a >= from_a.size or at_b >= from_b.size { continue }
+    if opening_along(plan, from_a[..=at_a], from_b[..=at_b]) is some(it) { found.push(it) }
   }
+
+  found
+}
+
+// Works back to the last end of each way.
+fn opening_along(plan: Plan, from_a: [End], from_b: [End]) -> Opening? {
+  proved require is_way_back(plan.layout, from_a), is_way_back(plan.layout, from_b)
+  proved require 1 <= from_a.size + from_b.size - 2 <= 3
+  claim if result is some(opening) { is_opening_of(plan, opening) }
 
   (from, to) = (from_a[from_a.size - 1], from_b[from_b.size - 1])
   (at_a, at_b) = (pieces_before_last(from_a), pieces_before_last(from_b))
   opened = Plan { ..plan, layout: without(plan.layout, at_a + at_b) }
 
   // On a short line, working back from both ends can meet in the middle.
-  if not opened.layout.is_loose(from) or not opened.layout.is_loose(to) or from == to { return [] }
+  if not opened.layout.is_loose(from) or not opened.layout.is_loose(to) or from == to {
+    return none
+  }
 
   prove every piece in at_a { may_go(plan.layout, piece) }
   prove every piece in at_b { may_go(plan.layout, piece) }
+  Opening { at_a, at_b, from, to, chains: Chains(opened.layout), plan: opened }
+}
+
+// The swaps of an opening's next size, up to as many as could still be listed.
+fn next_swaps(plan: Plan, edit opening: Opening) -> List<Swap> {
+  proved require is_opening_of(plan, opening)
+  claim is_opening_of(plan, opening)
+  claim every swap in result { is_honest(swap, plan) }
+
+  enough = most_listed - opening.runs
+  runs = clear_runs(opening.plan, opening.from, opening.to, opening.chains, opening.size, enough)
 
   var found = List<Swap>()
-  for closure in best_runs(opened, from, to) {
-    invariant every swap in found {
-      is_honest(swap, plan) and swap.at_a.size == at_a.size and swap.at_b.size == at_b.size
-    }
+  for closure in runs {
+    invariant every swap in found { is_honest(swap, plan) }
 
-    swap = Swap { at_a, at_b, closure }
-    prove identical(without(plan.layout, swap.taken()), opened.layout)
+    swap = Swap { at_a: opening.at_a, at_b: opening.at_b, closure }
+    prove identical(without(plan.layout, swap.taken()), opening.plan.layout)
     prove can_be_made(plan.layout, swap)
     prove is_affordable(plan.layout, swap)
     if is_clear(plan, swap) { found.push(swap) }
   }
 
-  found
-}
-
-// As many clear runs as could be listed, shortest first.
-fn best_runs(plan: Plan, from: End, to: End) -> List<Closure> {
-  proved require plan.layout.is_loose(from), plan.layout.is_loose(to), from != to
-  claim every run in result {
-    can_be_laid(plan.layout, run) and plan.tolerance.allows(run.misfit)
-  }
-
-  chains = Chains(plan.layout)
-  var found = List<Closure>()
-  for size in 0..=chains.longest() {
-    if found.size == most_listed { break }
-    found += clear_runs(plan, from, to, chains, size, most_listed - found.size)
-  }
-
+  opening.runs += runs.size
+  opening.size += 1
   found
 }
 

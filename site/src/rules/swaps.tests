@@ -3,7 +3,7 @@ import ./example { example }
 import ./geometry { point, pose }
 import ./loops { find_loops }
 import ./sections { slide }
-import ./swap_cases { Case, by_the_edge, lay_line, one_line, two_lines }
+import ./swap_cases { Case, by_the_edge, find_swaps, lay_line, one_line, two_lines }
 import ./tabletop { collisions }
 
 // What each takes up at A and at B, what it lays, and what's left over. A ' marks a piece that's

@@ -11,7 +11,7 @@ import ./drawn_gaps {
 import ./geometry { distance, turn_between }
 import ./helpers { backward, forward }
 import ./layout { End, Layout, PieceId }
-import ./swaps { find_swaps }
+import ./swap_cases { find_swaps }
 
 // Past the best 40 runs of a length, the search isn't sure to find one that has a switch, or that
 // 40 blocked runs could crowd out.

@@ -1,5 +1,6 @@
 // The suggestions for the two chosen ends. They're worked out from the plan as it is now, so they
 // can't be out of date. Swaps take longer, so those are worked out only when they're asked for.
+import worker
 import widgets/toasts
 import ../rules/building { Step }
 import ../rules/closures { Closure, Suggestions, suggest }
@@ -7,11 +8,19 @@ import ../rules/layout { End, Layout }
 import ../rules/outcome { outcome_of }
 import ../rules/plan { Plan }
 import ../rules/sections { Joint }
-import ../rules/swaps { Swap, find_swaps }
+import ../rules/swaps { Swap, SwapSearch }
 import ./checks { blame_joint, figures }
 import ./workbench
 
-data Answer { plan: Plan, chosen: List<End>, swaps: List<Swap>, previewed: Swap? = none }
+pub type Progress = looking | stopped | finished
+
+data Answer {
+  plan: Plan,
+  chosen: List<End>,
+  progress: Progress = :looking,
+  swaps: List<Swap> = [],
+  previewed: Swap? = none,
+}
 
 var previewed_steps: List<Step>? = none
 var answer: Answer? = none
@@ -22,18 +31,25 @@ pub live suggestions: Suggestions? = if workbench.chosen is [from, to] {
   none
 }
 
-// It's none unless they were asked for with just this plan and these ends.
-pub live listed_swaps: List<Swap>? = if @answer is some(it)
+// It's none unless swaps were asked for with just this plan and these ends.
+pub live progress: Progress? = if @answer is some(it)
     and it.plan == workbench.plan
     and it.chosen == workbench.chosen {
-  it.swaps
+  it.progress
+} else {
+  none
+}
+
+// They wait for the search to end, so that no card moves as it's about to be pressed.
+pub live listed_swaps: List<Swap>? = if @progress is some(:stopped | :finished) {
+  @answer?.swaps
 } else {
   none
 }
 
 // Otherwise Undo would bring an answer back unasked.
 task forget_answer {
-  run while @answer is not none and @listed_swaps is none
+  run while @answer is not none and @progress is none
 
   @answer = none
 }
@@ -64,15 +80,43 @@ pub fn lay(closure: Closure) {
   if tip is some(last) { report(before, closure, last) }
 }
 
-pub action ask_for_swaps() {
-  skip if running
+pub fn ask_for_swaps() {
+  if @progress != :looking {
+    @answer = Answer { plan: workbench.plan, chosen: workbench.chosen }
+  }
+}
 
-  // The search holds up the page, so this first lets a frame be painted that says it's under way.
-  _ = await Window.next_frame()
-  await sleep(10ms)
+pub fn stop_looking() {
+  if edit @answer is some(it) { it.progress = :stopped }
+}
 
-  [a, b] = workbench.chosen else return
-  @answer = Answer { plan: workbench.plan, chosen: [a, b], swaps: find_swaps(workbench.plan, a, b) }
+// Stopping this ends its worker, even in the middle of a step.
+task look_for_swaps {
+  run while @progress == :looking
+  restart on workbench.plan, workbench.chosen
+
+  (plan, chosen) = (copy workbench.plan, copy workbench.chosen)
+  [a, b] = chosen else return
+  var search = await worker.keep(() => SwapSearch(plan, a, b)) else {
+    toasts.show("The search couldn't be loaded. Check your connection.", kind: :error)
+    return stop_looking()
+  }
+
+  while @progress == :looking {
+    (swaps, is_done) = await advance_in_worker(edit search)
+    if edit @answer is some(it) {
+      it.swaps = swaps
+      if is_done { it.progress = :finished }
+    }
+  }
+}
+
+// Returns the best swaps so far, and whether the search is over.
+pub fn advance_in_worker(edit search: worker.Kept<SwapSearch>) -> (List<Swap>, Bool) {
+  await search.run((edit it) => {
+    it.advance()
+    (it.best(), it.is_done())
+  })
 }
 
 pub fn make_swap(swap: Swap) {

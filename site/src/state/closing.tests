@@ -1,5 +1,5 @@
 import json
-import test_tabs { BrowserTab, css, open_tab, wait }
+import test_tabs { BrowserTab, becomes_true, css, open_tab, wait }
 import ../page_helpers {
   enter, open_checks, open_file, open_saved, pick_new, place_of, plan_in, spares,
 }
@@ -29,8 +29,7 @@ fn choose_ends(tab: BrowserTab, case: Case) {
 fn try_swapping(tab: BrowserTab) {
   tab.click(ask)
   expect tab.is_visible("Looking for swaps…")
-  wait(100ms)
-  expect not tab.is_visible("Looking for swaps…")
+  expect becomes_true(1s, () => not tab.is_visible("Looking for swaps…"))
 }
 
 fn asked(case: Case) -> BrowserTab {
@@ -186,6 +185,41 @@ test "a long search can be stopped, and then says that it didn't try everything"
   wait(10s)
   expect tab.texts(css(".swaps")) == [stopped_empty] and tab.is_focused(ask)
   expect tab.is_disabled("Undo") and plan_in(tab) == case.plan
+}
+
+test "wherever it's stopped, it lists what it had found, and never says that there's no swap" {
+  set_time_limit(120s)
+  tab = open_saved(short_oval().plan)
+  choose_ends(tab, short_oval())
+  stopped_with_one =
+    "The search was stopped before it had tried everything, so there may be better swaps."
+
+  // In a test, each step of the search takes 10 ms.
+  var seen = List<Text>()
+  for steps in 0..100 {
+    tab.click(ask)
+    wait(10ms * steps)
+    if not tab.is_visible(stop) { break }
+    expect cards(tab) == []
+    tab.click(stop)
+    wait(1s)
+    seen.push(tab.texts(css(".swaps"))[0])
+  }
+
+  expect Set.of(seen).keys() == [stopped_empty, "{stopped_with_one} {short_oval_card}"]
+  expect tab.texts(css(".swaps")) == [short_oval_card]
+}
+
+test "a change to the plan ends a search, and nothing comes of it later" {
+  tab = open_saved(short_oval().plan)
+  choose_ends(tab, short_oval())
+  tab.click(ask)
+  wait(30ms)
+  for key in ["n", "d", "ctrl+z"] { tab.press(key) }
+  wait(1s)
+  expect tab.count(css(".swaps > *")) == 0
+  try_swapping(tab)
+  expect cards(tab) == [short_oval_card]
 }
 
 // ## On the table

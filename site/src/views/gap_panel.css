@@ -29,6 +29,7 @@
 .step [role=img] { display: flex }
 
 /* It's there before its answer, so that a screen reader hears that arrive, but takes no room. */
+.swaps { display: grid; gap: 0.5rem }
 .swaps:empty { position: absolute }
 .swap dl { display: grid; grid-template-columns: auto 1fr; align-items: baseline; gap: 0.3rem 0.6rem; margin: 0 }
 .swap dt { margin: 0; color: var(--muted-foreground); font-weight: normal }

@@ -121,15 +121,32 @@ view Suggestion(number: Int, closure: Closure) {
 }
 
 view Swaps() {
-  <button on.click={closing.ask_for_swaps()}>
+  fn stop() {
+    closing.stop_looking()
+    Window.focus("ask-for-swaps")
+  }
+
+  <button id="ask-for-swaps" on.click={closing.ask_for_swaps()}>
     <Icon name={icons.replace}/>"Try swapping track"
   </button>
   <div class="swaps" aria-live="polite">
-    if closing.ask_for_swaps.running { <p class="muted">"Looking for swaps…"</p> }
+    if closing.progress == :looking {
+      // The button is on the left, so that "Swap it" doesn't take its place under the pointer.
+      <div class="row">
+        <button class="small" on.click={stop()}>"Stop looking"</button>
+        <span class="muted">"Looking for swaps…"</span>
+      </div>
+    }
     found = closing.listed_swaps else return
-    if found.is_empty() {
+    if closing.progress == :stopped {
+      <p class="alert warning">
+        "The search was stopped before it had tried everything, "
+        if found.is_empty() { "and had found no swap." } else { "so there may be better swaps." }
+      </p>
+    } else if found.is_empty() {
       <p class="alert warning">"No swap of up to three pieces closes this gap."</p>
-    } else {
+    }
+    if not found.is_empty() {
       <ol class="closures" aria-label="Swaps">
         for i, swap in found key i { <SwapCard number={i + 1} swap={swap}/> }
       </ol>

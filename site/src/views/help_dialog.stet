@@ -19,7 +19,7 @@ pub view HelpDialog(on.close) {
         </li>
         <li>"Click two loose ends to search for spare pieces that join them."</li>
         <li>
-          "If nothing fits, press “Try swapping track”. A swap takes up one to three pieces beside the gap, and lays a run that may use them. Point at one to see its run, and a cross on each piece that would go."
+          "If nothing fits, press “Try swapping track”. A swap takes up one to three pieces beside the gap, and lays a run that may use them. Point at one to see its run, and a cross on each piece that would go. A large box can take minutes, and “Stop looking” lists what has been found so far."
         </li>
         <li>
           "A swap never takes up a switch. To protect any other piece, such as one that's glued down, click it and press “Keep this piece”."

@@ -1,5 +1,7 @@
 # Reviews
 
+Bugs 1, 3, 4, 5 and 6 have since been fixed. Bugs 2 and 7 are open, and README.md gives them as limits.
+
 ## 2027-01-08, at c9e8136
 
 I drove the built page in Chromium, with a mouse and keys. That covered mirroring again and again, Undo, keys in mid-drag and behind dialogs, two tabs, full storage, damaged files, odd numbers and a phone's width. Suggestions with up to 52 kinds in the box took under a second, and 20 close rings of 960 pieces in all took 2 to 4 s a change. On the rules alone, I compared the scrapes of 600 random tables with those of their mirror images. I also ran 400 random sessions of building, mirroring, reopening, laying and swapping. I found no lost plan, no panic and no fault in Mirror.

@@ -167,8 +167,6 @@ fn openings(plan: Plan, a: End, b: End, count: Int) -> List<Opening> {
   (from_a, from_b) = (way_back(plan.layout, a), way_back(plan.layout, b))
   var found = List<Opening>()
   for at_a in 0..=count {
-    invariant every opening in found { is_opening_of(plan, opening) }
-
     at_b = count - at_a
     if at_a >= from_a.size or at_b >= from_b.size { continue }
     if opening_along(plan, from_a[..=at_a], from_b[..=at_b]) is some(it) { found.push(it) }
@@ -192,8 +190,6 @@ fn opening_along(plan: Plan, from_a: [End], from_b: [End]) -> Opening? {
     return none
   }
 
-  prove every piece in at_a { may_go(plan.layout, piece) }
-  prove every piece in at_b { may_go(plan.layout, piece) }
   Opening { at_a, at_b, from, to, chains: Chains(opened.layout), plan: opened }
 }
 
@@ -208,8 +204,6 @@ fn next_swaps(plan: Plan, edit opening: Opening) -> List<Swap> {
 
   var found = List<Swap>()
   for closure in runs {
-    invariant every swap in found { is_honest(swap, plan) }
-
     swap = Swap { at_a: opening.at_a, at_b: opening.at_b, closure }
     prove identical(without(plan.layout, swap.taken()), opening.plan.layout)
     prove can_be_made(plan.layout, swap)

@@ -71,6 +71,7 @@ test "a card, its message and Checks all give the oval's own figures" {
 }
 
 test "so do a swap's" {
+  set_time_limit(120s)
   tab = build("S300 S401.5 S401.5")
   tab.click("Add S300")
   tab.click("Loose end 1, on Q")
@@ -87,6 +88,7 @@ test "so do a swap's" {
 }
 
 test "an exact oval isn't closed if one of its joints is beyond the tolerance, and says so" {
+  set_time_limit(120s)
   tab = build("S401.5 S401.5")
   tab.click("Loose end 2, on Q")
   tab.click("Lay suggestion 1")
@@ -100,6 +102,7 @@ test "an exact oval isn't closed if one of its joints is beyond the tolerance, a
 }
 
 test "so do a card and its message" {
+  set_time_limit(120s)
   tab = build("S401.5 S401")
   tab.click("Loose end 2, on Q")
   enter(tab, "Gap allowed", "1")

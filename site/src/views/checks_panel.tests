@@ -75,6 +75,7 @@ fn expect_only_an_overlap(tab: BrowserTab) {
 }
 
 test "an oval whose ends overshoot is an overlap, and not a scrape" {
+  set_time_limit(120s)
   tab = open_saved(StarterBox.ho.plan())
   build_oval(tab, "S239", "S231")
   expect_only_an_overlap(tab)

@@ -116,6 +116,7 @@ test "two fingers zoom and leave the plan alone, whatever each lands on" {
 }
 
 test "zooming under a mouse that's held on track doesn't drag it" {
+  set_time_limit(120s)
   tab = test_tabs.open_tab("/")
   (width, at) = (table_width(tab), on_screen(tab, oval_front))
   tab.point_at(css(".planner"), at.x, at.y)

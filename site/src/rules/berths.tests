@@ -1,6 +1,5 @@
-import ./drawn_gaps { build_on }
 import ./geometry { origin, pose }
-import ./helpers { empty_table, exit_of, fork, forward, line, long, put, quarter, short }
+import ./helpers { build_on, empty_table, exit_of, fork, forward, line, long, put, quarter, short }
 import ./layout { Kind }
 import ./shapes { Arc }
 

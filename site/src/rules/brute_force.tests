@@ -3,11 +3,10 @@
 import random { Rng }
 import ./building { Step, attach_all }
 import ./closures { Closure, suggest }
-import ./drawn_gaps {
-  Gap, crowded_gap, found_by_checks, full_turn_gap, random_gap, random_gap_in_loop,
-}
+import ./drawn_gaps { crowded_gap, full_turn_gap, random_gap, random_gap_in_loop }
 import ./fit { Hundredths, Misfit, Tolerance }
 import ./geometry { Pose, pose }
+import ./helpers { Gap, found_by_checks }
 import ./layout { KindId }
 import ./obstacles { Obstacle }
 import ./shapes { Route, Shape }

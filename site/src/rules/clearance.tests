@@ -1,8 +1,7 @@
 import random { Rng }
 import ./building { Step, attach }
-import ./drawn_gaps { build_on }
 import ./geometry { origin, pose }
-import ./helpers { exit_of, forward, line, put }
+import ./helpers { build_on, exit_of, forward, line, put }
 import ./layout { End, Kind }
 import ./shapes { Arc, Shape }
 import ./starter_boxes { StarterBox }

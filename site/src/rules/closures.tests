@@ -1,13 +1,14 @@
 import random
 import ./building { take_up }
 import ./drawn_gaps {
-  Gap, build_on, found_by_checks, gap_by_edge, gap_with_long_arms, hemmed_in_gap, random_gap,
-  random_gap_in_loop, shallow_switch, sharper_switch,
+  gap_by_edge, gap_with_long_arms, hemmed_in_gap, random_gap, random_gap_in_loop, shallow_switch,
+  sharper_switch,
 }
 import ./fit { perfect }
 import ./geometry { pose }
 import ./helpers {
-  backward, empty_table, entry_of, exit_of, fork, forward, line, long, plan_of, put, quarter, short,
+  Gap, backward, build_on, empty_table, entry_of, exit_of, fork, forward, found_by_checks, line,
+  long, plan_of, put, quarter, short,
 }
 import ./layout { Kind, Quantity }
 import ./loops { find_loops }

@@ -1,21 +1,15 @@
 // Random gaps for the tests of the search.
 import random { Rng }
 import ./building { Step, attach_all, take_up }
-import ./closures { Closure }
-import ./encounters { find_encounters }
 import ./fit { Tolerance }
 import ./geometry { Pose, pose }
-import ./helpers { entry_of, exit_of, forward, plan_of, put }
-import ./layout { End, Kind, KindId, Layout, PieceId }
-import ./obstacles { Obstacle }
+import ./helpers { Gap, build_on, entry_of, exit_of, forward, plan_of, put }
+import ./layout { End, Kind, KindId, Layout }
 import ./plan { Plan }
 import ./sections { carry, section_of }
 import ./shapes { Arc, Shape }
 import ./starter_boxes { StarterBox }
-import ./tabletop { Tabletop, any_collides, overhanging }
-
-// `missing` has the kinds of the pieces that were put back to make it.
-pub data Gap { plan: Plan, from: End, to: End, missing: List<KindId> }
+import ./tabletop { Tabletop, any_collides }
 
 pub const shallow_switch = Shape.switch(:right, 246.0, Arc { radius: 867.0, sweep: 10.0 })
 pub const sharper_switch = Shape.switch(:right, 228.6, Arc { radius: 457.2, sweep: 20.0 })
@@ -29,10 +23,6 @@ fn usual_shapes() -> List<Shape> {
 
 fn box_of(shapes: [Shape]) -> Layout {
   Layout(shapes.map(shape => Kind { name: "Piece", shape, owned: 99 }))
-}
-
-pub fn build_on(edit layout: Layout, end: End, steps: [Step]) -> End {
-  attach_all(edit layout, end, steps) else panic("the box has run out")
 }
 
 fn give_or_take(edit rng: Rng, most: F64) -> F64 { most * (2.0 * rng.float() - 1.0) }
@@ -300,27 +290,4 @@ pub fn with_wrong_turns(edit rng: Rng, take gap: Gap) -> Gap {
   }
 
   gap
-}
-
-// The pieces that Checks finds over the edge, and the pairs that it gathers into overlaps.
-fn troubles(plan: Plan, layout: Layout) -> (List<PieceId>, List<(PieceId, PieceId)>) {
-  all = layout.pieces.keys()
-  overlaps = find_encounters(layout, all, plan.scale.bed)
-  (
-    overhanging(layout, all, plan.table, plan.scale),
-    overlaps.map(it => (min(it.a.piece, it.b.piece), max(it.a.piece, it.b.piece))),
-  )
-}
-
-// What Checks finds anywhere on the table once a closure is laid, that it didn't find before.
-pub fn found_by_checks(plan: Plan, closure: Closure) -> Obstacle? {
-  var laid = copy plan.layout
-  expect closure.lay(edit laid, plan.tolerance) is not none
-  new_to_checks(plan, laid)
-}
-
-pub fn new_to_checks(plan: Plan, laid: Layout) -> Obstacle? {
-  (before, after) = (troubles(plan, plan.layout), troubles(plan, laid))
-  if after.0.any(piece => not before.0.has(piece)) { return :table_edge }
-  if after.1.any(pair => not before.1.has(pair)) { :other_track } else { none }
 }

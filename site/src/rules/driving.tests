@@ -3,9 +3,8 @@
 import random { Rng }
 import ./building { Step }
 import ./clearance { Car, find_scrapes }
-import ./drawn_gaps { build_on }
 import ./geometry { Point, Pose, point, pose }
-import ./helpers { put }
+import ./helpers { build_on, put }
 import ./layout { End, Kind, Layout }
 import ./shapes { Arc, Route, Shape }
 

@@ -1,11 +1,15 @@
+// What the tests of the rules and of the page share, to build tables and look at them.
 import ./building { Step, attach_all }
 import ./clearance { Car }
+import ./closures { Closure }
+import ./encounters { find_encounters }
 import ./fit { Tolerance }
 import ./geometry { Pose, distance, point, turn_between }
 import ./layout { End, Kind, KindId, Layout, PieceId }
+import ./obstacles { Obstacle }
 import ./plan { Plan }
-import ./shapes { Arc, Route }
-import ./tabletop { Tabletop }
+import ./shapes { Arc, Route, Shape }
+import ./tabletop { Tabletop, overhanging }
 
 // The kinds in `empty_table`'s box. Their sizes are round, so answers can be worked out by hand.
 pub const long = 0
@@ -30,6 +34,10 @@ pub fn plan_of(layout: Layout) -> Plan {
   Plan { table: Tabletop { width: 3000, depth: 2000 }, scale: :ho, tolerance: usual, car, layout }
 }
 
+// Two loose ends, A and then B. `missing` has the kinds of any pieces that were put back to make
+// it.
+pub data Gap { plan: Plan, from: End, to: End, missing: List<KindId> = [] }
+
 pub fn put(edit layout: Layout, kind: KindId, at: Pose) -> PieceId {
   layout.place(kind, at) else panic("the box has run out")
 }
@@ -44,13 +52,78 @@ pub fn forward(kind: KindId) -> Step { Step { kind, route: Route { from: :entry,
 // The other way round, which takes a curve to the left.
 pub fn backward(kind: KindId) -> Step { Step { kind, route: Route { from: :exit, to: :entry } } }
 
+pub fn build_on(edit layout: Layout, end: End, steps: [Step]) -> End {
+  attach_all(edit layout, end, steps) else panic("the box has run out")
+}
+
 // Lays a line of pieces forward, and returns its first and last ends, which it leaves loose.
 pub fn line(edit layout: Layout, start: Pose, kinds: [KindId]) -> (End, End) {
   first = put(edit layout, kinds[0], start)
-  last = attach_all(edit layout, exit_of(first), kinds[1..].map(forward))
-  (entry_of(first), last else panic("the box has run out"))
+  (entry_of(first), build_on(edit layout, exit_of(first), kinds[1..].map(forward)))
 }
 
 pub fn is_at(found: Pose, x: F64, y: F64, heading: F64) -> Bool {
   distance(found.at, point(x, y)) < 0.001 and turn_between(found.heading, heading).abs() < 0.001
+}
+
+// ## Pieces by name
+//
+// S200 is a 200 mm straight, Q and R are curves of 90° and 30°, and W is a 200 mm switch. A name
+// that's already in the box keeps its shape.
+
+fn shape_named(name: Str) -> Shape {
+  match name {
+    "Q" => :curve(Arc { radius: 400.0, sweep: 90.0 })
+    "R" => :curve(Arc { radius: 400.0, sweep: 30.0 })
+    "W" => :switch(:right, 200.0, Arc { radius: 400.0, sweep: 30.0 })
+    else => :straight(name[1..].to_float() else panic("no such piece"))
+  }
+}
+
+// Adds a piece to the box for each name, and returns their kinds.
+pub fn stock(edit layout: Layout, names: Str) -> List<KindId> {
+  var kinds = List<KindId>()
+  for name in names.words() {
+    if not layout.kinds.any((_, kind) => kind.name == name) {
+      layout.add_kind(Kind { name, shape: shape_named(name), owned: 0 })
+    }
+
+    id = layout.kinds.keys().first_where(it => layout.kinds[it].name == name)
+      else panic("it's gone")
+    expect layout.set_owned(id, layout.kinds[id].owned + 1)
+    kinds.push(id)
+  }
+
+  kinds
+}
+
+// Lays new pieces in a line, and returns its first and last ends.
+pub fn lay_line(edit layout: Layout, start: Pose, names: Str) -> (End, End) {
+  kinds = stock(edit layout, names)
+  line(edit layout, start, kinds)
+}
+
+// ## What Checks would find
+
+// The pieces that Checks finds over the edge, and the pairs that it gathers into overlaps.
+fn troubles(plan: Plan, layout: Layout) -> (List<PieceId>, List<(PieceId, PieceId)>) {
+  all = layout.pieces.keys()
+  overlaps = find_encounters(layout, all, plan.scale.bed)
+  (
+    overhanging(layout, all, plan.table, plan.scale),
+    overlaps.map(it => (min(it.a.piece, it.b.piece), max(it.a.piece, it.b.piece))),
+  )
+}
+
+// What Checks finds anywhere on the table once a closure is laid, that it didn't find before.
+pub fn found_by_checks(plan: Plan, closure: Closure) -> Obstacle? {
+  var laid = copy plan.layout
+  expect closure.lay(edit laid, plan.tolerance) is not none
+  new_to_checks(plan, laid)
+}
+
+pub fn new_to_checks(plan: Plan, laid: Layout) -> Obstacle? {
+  (before, after) = (troubles(plan, plan.layout), troubles(plan, laid))
+  if after.0.any(piece => not before.0.has(piece)) { return :table_edge }
+  if after.1.any(pair => not before.1.has(pair)) { :other_track } else { none }
 }

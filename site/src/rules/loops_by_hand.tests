@@ -3,10 +3,9 @@
 import random { Rng }
 import ./building { Step, take_up }
 import ./closures { suggest }
-import ./drawn_gaps { build_on }
 import ./fit { Misfit, Tolerance }
 import ./geometry { origin, pose }
-import ./helpers { line, plan_of, put, usual }
+import ./helpers { build_on, line, plan_of, put, usual }
 import ./layout { End, Kind, Layout, PieceId }
 import ./loops { find_loops }
 import ./outcome { foresee_laying, outcome_of }

@@ -1,9 +1,10 @@
 import ./building { pull_apart, snap, take_up }
 import ./clearance { find_scrapes }
 import ./closures { suggest }
-import ./drawn_gaps { found_by_checks }
 import ./fit { perfect }
-import ./helpers { empty_table, forward, line, long, plan_of, put, quarter, short, fork }
+import ./helpers {
+  empty_table, fork, forward, found_by_checks, line, long, plan_of, put, quarter, short,
+}
 import ./loops { find_loops }
 import ./sections { section_of, turn }
 

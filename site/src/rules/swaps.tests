@@ -1,16 +1,17 @@
 import ./closures { suggest }
 import ./example { example }
 import ./geometry { point, pose }
+import ./helpers { Gap, lay_line }
 import ./loops { find_loops }
 import ./sections { slide }
-import ./swap_cases { Case, by_the_edge, find_swaps, lay_line, one_line, two_lines }
+import ./swap_cases { by_the_edge, find_swaps, one_line, two_lines }
 import ./tabletop { collisions }
 
 // What each takes up at A and at B, what it lays, and what's left over. A ' marks a piece that's
 // laid from its other end, which takes a curve to the left.
-fn swaps_for(case: Case) -> List<Text> {
-  layout = case.plan.layout
-  find_swaps(case.plan, case.a, case.b).map(swap => {
+fn swaps_for(gap: Gap) -> List<Text> {
+  layout = gap.plan.layout
+  find_swaps(gap.plan, gap.from, gap.to).map(swap => {
     ends = [swap.at_a, swap.at_b].map(side => side.map(it => layout.kind_of(it).name).join(" "))
     run = swap.closure.steps.map(step => {
       "{layout.kinds[step.kind].name}{if step.route.from == :entry { "" } else { "'" }}"
@@ -21,30 +22,30 @@ fn swaps_for(case: Case) -> List<Text> {
   })
 }
 
-fn with_best_made(case: Case) -> Layout {
-  var layout = copy case.plan.layout
-  best = find_swaps(case.plan, case.a, case.b)[0]
-  expect best.make(edit layout, case.plan.tolerance) is not none
+fn with_best_made(gap: Gap) -> Layout {
+  var layout = copy gap.plan.layout
+  best = find_swaps(gap.plan, gap.from, gap.to)[0]
+  expect best.make(edit layout, gap.plan.tolerance) is not none
   layout
 }
 
 test "one straight makes way for two others" {
-  case = one_line("Q Q S300 Q Q S200", "S150 S150")
-  expect suggest(case.plan, case.a, case.b).closures == []
-  expect swaps_for(case) == ["A(S200) B() lay(S150 S150) 0.00 0.00"]
+  gap = one_line("Q Q S300 Q Q S200", "S150 S150")
+  expect suggest(gap.plan, gap.from, gap.to).closures == []
+  expect swaps_for(gap) == ["A(S200) B() lay(S150 S150) 0.00 0.00"]
 }
 
 test "the run may use a piece that was taken up" {
-  case = one_line("Q Q S200 Q S200", "Q")
-  expect swaps_for(case) == ["A(S200) B() lay(Q S200) 0.00 0.00"]
-  after = with_best_made(case)
+  gap = one_line("Q Q S200 Q S200", "Q")
+  expect swaps_for(gap) == ["A(S200) B() lay(Q S200) 0.00 0.00"]
+  after = with_best_made(gap)
   expect after.kinds.keys().all(kind => after.spare(kind) == 0)
 }
 
 test "a piece that's taken up is no longer in the way" {
-  case = one_line("Q Q S200 Q Q S300", "S200")
-  expect swaps_for(case) == ["A(S300) B() lay(S200) 0.00 0.00"]
-  after = with_best_made(case)
+  gap = one_line("Q Q S200 Q Q S300", "S200")
+  expect swaps_for(gap) == ["A(S300) B() lay(S200) 0.00 0.00"]
+  after = with_best_made(gap)
   expect collisions(after, after.pieces.keys(), :ho) == []
 }
 
@@ -96,11 +97,11 @@ test "working back stops at a switch" {
 }
 
 test "it stops at a kept piece too, though the run may start from one" {
-  var case = one_line("Q Q S500 Q Q S120 S110 S100", "S500")
-  pieces = case.plan.layout.pieces.keys()
+  var gap = one_line("Q Q S500 Q Q S120 S110 S100", "S500")
+  pieces = gap.plan.layout.pieces.keys()
   kept = each(4..8)
-  case.plan.layout.set_kept(pieces[kept], true)
-  expect swaps_for(case)
+  gap.plan.layout.set_kept(pieces[kept], true)
+  expect swaps_for(gap)
     == if kept == 4 { ["A(S100 S110 S120) B() lay(S500) 0.00 0.00"] } else { [] }
 }
 
@@ -116,25 +117,25 @@ test "nor is one whose other end has just been freed" {
 }
 
 test "a swap lays nothing if the ends that it frees already meet" {
-  case = one_line("Q Q S200 Q Q S200 S50", "")
-  expect swaps_for(case)[0] == "A(S50) B() lay() 0.00 0.00"
-  expect with_best_made(case).loose_ends() == []
+  gap = one_line("Q Q S200 Q Q S200 S50", "")
+  expect swaps_for(gap)[0] == "A(S50) B() lay() 0.00 0.00"
+  expect with_best_made(gap).loose_ends() == []
 }
 
 test "a run that leaves the table or hits other track gives way to one that takes up more" {
-  var case = by_the_edge()
-  expect swaps_for(case) == ["A(S100) B() lay(R R' R' R) 0.00 0.00"]
-  _ = lay_line(edit case.plan.layout, pose(1550.0, 165.0, 0.0), "S300")
-  expect swaps_for(case) == ["A(S100 S100) B() lay(S900) 0.00 0.00"]
+  var gap = by_the_edge()
+  expect swaps_for(gap) == ["A(S100) B() lay(R R' R' R) 0.00 0.00"]
+  _ = lay_line(edit gap.plan.layout, pose(1550.0, 165.0, 0.0), "S300")
+  expect swaps_for(gap) == ["A(S100 S100) B() lay(S900) 0.00 0.00"]
 }
 
 test "a piece that's laid back where it overhung counts as new" {
   // Half of the S100 is over the left edge, until everything is moved to the right.
-  var case =
+  var gap =
     two_lines((pose(-250.0, 500.0, 0.0), "S200 S100"), (pose(150.0, 500.0, 0.0), "S200"), "S100")
-  expect swaps_for(case) == []
-  slide(edit case.plan.layout, case.plan.layout.pieces.keys(), point(50.0, 0.0))
-  expect swaps_for(case) == ["A(S100) B() lay(S100 S100) 0.00 0.00"]
+  expect swaps_for(gap) == []
+  slide(edit gap.plan.layout, gap.plan.layout.pieces.keys(), point(50.0, 0.0))
+  expect swaps_for(gap) == ["A(S100) B() lay(S100 S100) 0.00 0.00"]
 }
 
 test "a swap isn't listed if it would swing a section over the edge" {
@@ -146,19 +147,18 @@ test "a swap isn't listed if it would swing a section over the edge" {
 
 test "nor if taking up would push a joint home, and so move track into trouble" {
   // Only a plan that was changed by hand in the browser's storage has such a joint.
-  var case = one_line("Q Q S300 Q Q S200", "S150 S150")
-  (_, last) = lay_line(edit case.plan.layout, pose(5650.0, 100.0, 0.0), "S200 S200")
-  expect swaps_for(case).size == 1
-  slide(edit case.plan.layout, [last.piece], point(-100.0, 0.0))
-  expect swaps_for(case) == []
+  var gap = one_line("Q Q S300 Q Q S200", "S150 S150")
+  (_, last) = lay_line(edit gap.plan.layout, pose(5650.0, 100.0, 0.0), "S200 S200")
+  expect swaps_for(gap).size == 1
+  slide(edit gap.plan.layout, [last.piece], point(-100.0, 0.0))
+  expect swaps_for(gap) == []
 }
 
 test "the example can be closed to within a millimeter" {
-  var case = Case { plan: example().plan, a: example().gap[0], b: example().gap[1] }
-  case.plan.tolerance.gap = 1
-  found = swaps_for(case)
+  var gap = Gap { plan: example().plan, from: example().gap[0], to: example().gap[1] }
+  gap.plan.tolerance.gap = 1
+  found = swaps_for(gap)
   expect found.all(it => it.starts_with("A() B(R2 R9) "))
   expect found[0] == "A() B(R2 R9) lay(R2 R2 R3 R3 S107) 0.01 0.00"
-  expect find_loops(with_best_made(case), case.plan.tolerance).map(it => it.is_closed)
-    == [true, true]
+  expect find_loops(with_best_made(gap), gap.plan.tolerance).map(it => it.is_closed) == [true, true]
 }

@@ -5,11 +5,11 @@ import ./brute_force { Run, find_runs, sure_to_be_tried, tolerances }
 import ./building { attach, take_up }
 import ./closures { Closure }
 import ./drawn_gaps {
-  Gap, crowded_gap, full_turn_gap, gap_by_edge, gap_with_long_arms, hemmed_in_gap, new_to_checks,
-  random_gap_in_loop, with_wrong_turns,
+  crowded_gap, full_turn_gap, gap_by_edge, gap_with_long_arms, hemmed_in_gap, random_gap_in_loop,
+  with_wrong_turns,
 }
 import ./geometry { distance, turn_between }
-import ./helpers { backward, forward }
+import ./helpers { Gap, backward, forward, new_to_checks }
 import ./layout { End, Layout, PieceId }
 import ./swap_cases { find_swaps }
 

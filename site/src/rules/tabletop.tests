@@ -1,8 +1,7 @@
 import random { Rng }
 import ./building { attach_all }
-import ./drawn_gaps { build_on }
 import ./geometry { distance, origin }
-import ./helpers { backward, empty_table, fork, forward, line, long, put, quarter }
+import ./helpers { backward, build_on, empty_table, fork, forward, line, long, put, quarter }
 import ./layout { End, Kind }
 import ./shapes { Arc }
 import ./starter_boxes { StarterBox }

@@ -2,10 +2,9 @@
 import json
 import test_tabs { BrowserTab, css, wait }
 import ../page_helpers { enter, open_checks, open_file, open_saved, pick_new, plan_in }
-import ../rules/helpers { plan_of }
+import ../rules/helpers { plan_of, stock }
 import ../rules/layout { Kind, Layout }
 import ../rules/shapes { Arc }
-import ../rules/swap_cases { stock }
 
 with test_tabs
 

@@ -5,7 +5,8 @@ import ../page_helpers {
 }
 import ../rules/fit { Tolerance }
 import ../rules/geometry { point, pose }
-import ../rules/swap_cases { Case, by_the_edge, lay_line, one_line, two_lines, walled_off }
+import ../rules/helpers { Gap, lay_line }
+import ../rules/swap_cases { by_the_edge, one_line, two_lines, walled_off }
 
 with test_tabs
 
@@ -13,14 +14,14 @@ const ask = "Try swapping track"
 const no_swap = "No swap of up to three pieces closes this gap."
 const first_swap = "Swap it, choice 1"
 
-fn short_oval() -> Case { one_line("Q Q S300 Q Q S200", "S150 S150") }
+fn short_oval() -> Gap { one_line("Q Q S300 Q Q S200", "S150 S150") }
 
 const short_oval_card =
   "Take up 1, lay 2 Swap it Take up at A S200 Lay from A S150 S150 Gap 0.00 mm Angle 0.00°"
 
-fn choose_ends(tab: BrowserTab, case: Case) {
-  layout = case.plan.layout
-  for end in [case.a, case.b] {
+fn choose_ends(tab: BrowserTab, gap: Gap) {
+  layout = gap.plan.layout
+  for end in [gap.from, gap.to] {
     number = 1 + (layout.loose_ends().find(end) else panic("it isn't loose"))
     tab.press_in("Loose end {number}, on {layout.kind_of(end.piece).name}", "enter")
   }
@@ -32,9 +33,9 @@ fn try_swapping(tab: BrowserTab) {
   expect becomes_true(1s, () => not tab.is_visible("Looking for swaps…"))
 }
 
-fn asked(case: Case) -> BrowserTab {
-  tab = open_saved(case.plan)
-  choose_ends(tab, case)
+fn asked(gap: Gap) -> BrowserTab {
+  tab = open_saved(gap.plan)
+  choose_ends(tab, gap)
   try_swapping(tab)
   tab
 }
@@ -66,8 +67,8 @@ test "a card names the pieces at each end, nearest the gap first" {
 test "each of four cards makes its own swap" {
   (number, left) =
     each((1, "×1 ×0 ×0 ×0 ×1"), (2, "×1 ×0 ×0 ×0 ×1"), (3, "×1 ×0 ×0 ×1 ×0"), (4, "×1 ×0 ×0 ×1 ×0"))
-  case = one_line("S100 Q Q S500 Q Q S100", "S400 S401")
-  tab = asked(case)
+  gap = one_line("S100 Q Q S500 Q Q S100", "S400 S401")
+  tab = asked(gap)
   expect tab.texts(css(".swap dl")) == [
     "Take up at A S100 Lay from A S400",
     "Take up at B S100 Lay from A S400",
@@ -77,25 +78,25 @@ test "each of four cards makes its own swap" {
 
   tab.click("Swap it, choice {number}")
   expect spares(tab) == left
-  expect plan_in(tab).layout.pieces.has(case.b.piece) == (number is 1 | 3)
+  expect plan_in(tab).layout.pieces.has(gap.to.piece) == (number is 1 | 3)
 }
 
 test "a swap between two lines says that they're joined" {
-  var case = by_the_edge()
-  _ = lay_line(edit case.plan.layout, pose(1550.0, 165.0, 0.0), "S300")
-  tab = asked(case)
+  var gap = by_the_edge()
+  _ = lay_line(edit gap.plan.layout, pose(1550.0, 165.0, 0.0), "S300")
+  tab = asked(gap)
   tab.click(first_swap)
   expect tab.is_visible("The two ends are joined.")
 }
 
 test "it's offered where every run that's within the tolerance is blocked" {
-  var case = two_lines(
+  var gap = two_lines(
     (pose(1000.0, 60.0, 0.0), "S300 S100"),
     (pose(2200.0, 60.0, 0.0), "S200"),
     "S900 R R R R",
   )
-  _ = lay_line(edit case.plan.layout, pose(1650.0, 165.0, 0.0), "S300")
-  tab = asked(case)
+  _ = lay_line(edit gap.plan.layout, pose(1650.0, 165.0, 0.0), "S300")
+  tab = asked(gap)
   expect tab.texts(css(".closure .badge")) == ["Leaves the table"]
   expect tab.texts(css(".swap dl")) == ["Take up at A S100 Lay from A S900"]
 }
@@ -174,17 +175,17 @@ const stopped_empty =
 
 test "a long search can be stopped, and then says that it didn't try everything" {
   set_time_limit(120s)
-  var case = walled_off()
-  case.plan.tolerance = each(Tolerance { gap: 2, angle: 1 }, Tolerance { gap: 20, angle: 10 })
-  tab = open_saved(case.plan)
-  choose_ends(tab, case)
+  var gap = walled_off()
+  gap.plan.tolerance = each(Tolerance { gap: 2, angle: 1 }, Tolerance { gap: 20, angle: 10 })
+  tab = open_saved(gap.plan)
+  choose_ends(tab, gap)
   tab.click(ask)
   wait(100ms)
   expect tab.is_visible("Looking for swaps…")
   tab.click(stop)
   wait(10s)
   expect tab.texts(css(".swaps")) == [stopped_empty] and tab.is_focused(ask)
-  expect tab.is_disabled("Undo") and plan_in(tab) == case.plan
+  expect tab.is_disabled("Undo") and plan_in(tab) == gap.plan
 }
 
 test "wherever it's stopped, it lists what it had found, and never says that there's no swap" {

@@ -1,12 +1,11 @@
 import test_tabs { BrowserTab, css, open_tab }
 import ../page_helpers { drawn_at, enter, open_checks, open_saved, place_of, plan_in, spares }
 import ../rules/geometry { Point, point, pose }
-import ../rules/helpers { forward, plan_of }
+import ../rules/helpers { forward, lay_line, plan_of, stock }
 import ../rules/layout { Kind }
 import ../rules/plan { Plan }
 import ../rules/sections { Joint }
 import ../rules/shapes { Arc }
-import ../rules/swap_cases { lay_line, stock }
 import ../rules/tabletop { Tabletop }
 
 with test_tabs

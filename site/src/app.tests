@@ -1,6 +1,6 @@
 import test_tabs { css, open_tab }
-import ./page_helpers { drawn_at, open_oval, open_with }
-import ./rules/helpers { empty_table }
+import ./page_helpers { drawn_at, open_with }
+import ./rules/helpers { empty_table, unfinished_oval }
 
 with test_tabs
 
@@ -28,7 +28,7 @@ test "the keyboard selects, moves, turns and puts back" {
 }
 
 test "keys in a field or a dialog leave the track alone" {
-  tab = open_with(open_oval())
+  tab = open_with(unfinished_oval())
   tab.press("p")
   tab.press_in("Gap allowed", "delete")
   tab.click("Help")

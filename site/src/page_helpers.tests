@@ -1,34 +1,26 @@
 import json
 import test_tabs { BrowserTab, css, open_blank_tab }
-import ./rules/geometry { Point, point, pose }
-import ./rules/helpers { empty_table, line, long, plan_of, quarter, short }
+import ./rules/geometry { Point, point }
+import ./rules/helpers { plan_of }
 import ./rules/layout { Layout }
 import ./rules/plan { Plan }
 
-pub fn open_with(layout: Layout) -> BrowserTab { open_saved(plan_of(layout)) }
-
-pub fn open_saved(plan: Plan) -> BrowserTab {
+// A phone is 390 × 844 pixels, with touch. With no `saved` plan, it's a first visit.
+pub fn open_on(is_phone: Bool, saved: Plan? = none) -> BrowserTab {
   tab = open_blank_tab()
-  tab.store(:local, "plan", json.encode(plan))
+  if is_phone {
+    tab.add_touch_screen()
+    tab.resize(390, 844)
+  }
+
+  if saved is some(plan) { tab.store(:local, "plan", json.encode(plan)) }
   tab.visit("/")
   tab
 }
 
-// An oval whose back straight is missing, from (800, 100) to (1000, 100).
-pub fn open_oval() -> Layout {
-  var layout = empty_table()
-  _ = line(edit layout, pose(1000.0, 100.0, 0.0), [quarter, quarter, long, quarter, quarter])
-  layout
-}
+pub fn open_saved(plan: Plan) -> BrowserTab { open_on(is_phone: false, saved: plan) }
 
-// Its front is a millimeter shorter than its back.
-pub fn closed_oval() -> Layout {
-  var layout = empty_table()
-  pieces = [long, quarter, quarter, short, short, quarter, quarter]
-  (first, last) = line(edit layout, pose(800.0, 100.0, 0.0), pieces)
-  expect layout.join(first, last)
-  layout
-}
+pub fn open_with(layout: Layout) -> BrowserTab { open_saved(plan_of(layout)) }
 
 pub fn enter(tab: BrowserTab, field: Str, text: Str) {
   tab.type(field, text)
@@ -68,19 +60,6 @@ pub fn plan_in(tab: BrowserTab) -> Plan {
   tab.click("Save")
   file = tab.downloads().last() else panic("nothing was saved")
   json.try_decode<Plan>(file.text()) else panic("it isn't a plan")
-}
-
-// With `is_phone`, it's 390 × 844 pixels, with touch.
-pub fn open_on(is_phone: Bool, plan: Plan) -> BrowserTab {
-  tab = open_blank_tab()
-  if is_phone {
-    tab.add_touch_screen()
-    tab.resize(390, 844)
-  }
-
-  tab.store(:local, "plan", json.encode(plan))
-  tab.visit("/")
-  tab
 }
 
 // Adds pieces from the HO box, for an oval whose ends miss by 8.14 mm.

@@ -8,7 +8,7 @@ import ./fit { perfect }
 import ./geometry { pose }
 import ./helpers {
   Gap, backward, build_on, empty_table, entry_of, exit_of, fork, forward, found_by_checks, line,
-  long, plan_of, put, quarter, short,
+  long, plan_of, put, quarter, short, unfinished_oval,
 }
 import ./layout { Kind, Quantity }
 import ./loops { find_loops }
@@ -17,11 +17,9 @@ import ./shapes { Arc, Length, Shape }
 import ./starter_boxes { StarterBox }
 import ./tabletop { Tabletop }
 
-// An oval that lacks one 200 mm straight.
-fn open_oval() -> (Plan, End, End) {
-  var layout = empty_table()
-  (first, last) =
-    line(edit layout, pose(1000.0, 100.0, 0.0), [quarter, quarter, long, quarter, quarter])
+fn gap_in_oval() -> (Plan, End, End) {
+  layout = unfinished_oval()
+  [first, last] = layout.loose_ends() else panic("it has two loose ends")
   (plan_of(layout), last, first)
 }
 
@@ -41,13 +39,13 @@ fn summary(plan: Plan, from: End, to: End) -> List<Text> {
 }
 
 test "the shortest come first, and plain track before a switch" {
-  (plan, from, to) = open_oval()
+  (plan, from, to) = gap_in_oval()
   expect summary(plan, from, to)
     == ["Long: 0.00 0.00 fits", "Fork: 0.00 0.00 fits", "Short Short: 1.00 0.00 fits"]
 }
 
 test "pieces that are already on the table aren't offered" {
-  var (plan, from, to) = open_oval()
+  var (plan, from, to) = gap_in_oval()
   expect plan.layout.set_owned(long, 1) and plan.layout.set_owned(fork, 0)
   expect summary(plan, from, to) == ["Short Short: 1.00 0.00 fits"]
   expect plan.layout.set_owned(short, 1)
@@ -55,7 +53,7 @@ test "pieces that are already on the table aren't offered" {
 }
 
 test "laying a closure that fits closes the loop, with the error that it showed" {
-  var (plan, from, to) = open_oval()
+  var (plan, from, to) = gap_in_oval()
   closure = suggest(plan, from, to).closures[each(0..3)]
   expect closure.lay(edit plan.layout, plan.tolerance) is not none
   expect find_loops(plan.layout, plan.tolerance).map(it => (it.is_closed, it.misfit))

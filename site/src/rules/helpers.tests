@@ -4,7 +4,7 @@ import ./clearance { Car }
 import ./closures { Closure }
 import ./encounters { find_encounters }
 import ./fit { Tolerance }
-import ./geometry { Pose, distance, point, turn_between }
+import ./geometry { Pose, distance, point, pose, turn_between }
 import ./layout { End, Kind, KindId, Layout, PieceId }
 import ./obstacles { Obstacle }
 import ./plan { Plan }
@@ -64,6 +64,22 @@ pub fn line(edit layout: Layout, start: Pose, kinds: [KindId]) -> (End, End) {
 
 pub fn is_at(found: Pose, x: F64, y: F64, heading: F64) -> Bool {
   distance(found.at, point(x, y)) < 0.001 and turn_between(found.heading, heading).abs() < 0.001
+}
+
+// An oval whose back straight is missing, from (800, 100) to (1000, 100).
+pub fn unfinished_oval() -> Layout {
+  var layout = empty_table()
+  _ = line(edit layout, pose(1000.0, 100.0, 0.0), [quarter, quarter, long, quarter, quarter])
+  layout
+}
+
+// Its front is a millimeter shorter than its back.
+pub fn closed_oval() -> Layout {
+  var layout = empty_table()
+  pieces = [long, quarter, quarter, short, short, quarter, quarter]
+  (first, last) = line(edit layout, pose(800.0, 100.0, 0.0), pieces)
+  expect layout.join(first, last)
+  layout
 }
 
 // ## Pieces by name

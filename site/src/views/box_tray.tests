@@ -1,6 +1,6 @@
 import test_tabs { css, open_tab }
-import ../page_helpers { drawn_at, open_oval, open_with, spares }
-import ../rules/helpers { empty_table }
+import ../page_helpers { drawn_at, open_with, spares }
+import ../rules/helpers { empty_table, unfinished_oval }
 
 with test_tabs
 
@@ -27,7 +27,7 @@ test "a piece that has run out can't be added" {
 }
 
 test "a piece goes on the end that was chosen last, and joins what it meets" {
-  tab = open_with(open_oval())
+  tab = open_with(unfinished_oval())
   tab.click("Loose end 1, on Quarter")
   tab.press_in("Loose end 2, on Quarter", "enter")
   expect tab.is_visible("Click a piece to snap it onto end B.")

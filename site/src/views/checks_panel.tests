@@ -1,9 +1,7 @@
 import test_tabs { BrowserTab, css, open_tab }
-import ../page_helpers {
-  build_oval, closed_oval, enter, open_checks, open_oval, open_saved, open_with, place_of,
-}
+import ../page_helpers { build_oval, enter, open_checks, open_saved, open_with, place_of }
 import ../rules/geometry { distance, point, pose }
-import ../rules/helpers { line, long }
+import ../rules/helpers { closed_oval, line, long, unfinished_oval }
 import ../rules/layout { Kind, Layout }
 import ../rules/plan { Plan }
 import ../rules/shapes { Arc }
@@ -104,7 +102,7 @@ test "trucks can't be further apart than the car is long" {
 }
 
 test "track that overhangs or overlaps is counted and marked" {
-  var layout = open_oval()
+  var layout = unfinished_oval()
   _ = line(edit layout, pose(900.0, 800.0, 90.0), [long; 8])
   tab = open_with(layout)
   open_checks(tab)

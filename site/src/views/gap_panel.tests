@@ -1,8 +1,10 @@
 import test_tabs { BrowserTab, css, open_tab }
-import ../page_helpers { closed_oval, drawn_at, enter, open_checks, open_oval, open_with, spares }
+import ../page_helpers { drawn_at, enter, open_checks, open_with, spares }
 import ../rules/building { attach_all, take_up }
 import ../rules/geometry { pose }
-import ../rules/helpers { empty_table, fork, forward, line, long, put, quarter, short }
+import ../rules/helpers {
+  closed_oval, empty_table, fork, forward, line, long, put, quarter, short, unfinished_oval,
+}
 import ../rules/layout { End, Kind, Layout }
 import ../rules/shapes { Arc, Shape }
 
@@ -17,7 +19,7 @@ fn search(layout: Layout) -> BrowserTab {
 }
 
 test "two ends get suggestions, each with its leftover error" {
-  tab = search(open_oval())
+  tab = search(unfinished_oval())
   expect tab.is_visible("They're 200.00 mm and 0.00° apart.")
   expect tab.texts(css(".closure")) == [
     "1 piece Fits Lay it Long Gap 0.00 mm Angle 0.00°",
@@ -27,7 +29,7 @@ test "two ends get suggestions, each with its leftover error" {
 }
 
 test "the suggestion under the pointer is drawn, and is laid where it was drawn" {
-  tab = search(open_oval())
+  tab = search(unfinished_oval())
   expect tab.count(css(".suggested")) == 1
   tab.hover("Lay suggestion 3")
   expect tab.count(css(`.suggested[transform="translate(899.5 100) rotate(0)"]`)) == 1
@@ -38,7 +40,7 @@ test "the suggestion under the pointer is drawn, and is laid where it was drawn"
 }
 
 test "a tighter tolerance makes a near miss, which is laid without being joined" {
-  tab = search(open_oval())
+  tab = search(unfinished_oval())
   enter(tab, "Gap allowed", "0.99")
   expect tab.texts(css(".closure .badge")) == ["Fits", "Fits", "Near miss"]
   expect tab.texts(css(".meter.over")) == ["Gap 1.00 mm"]
@@ -52,7 +54,7 @@ test "a tighter tolerance makes a near miss, which is laid without being joined"
 }
 
 test "a box that can't close the gap says so" {
-  var layout = open_oval()
+  var layout = unfinished_oval()
   expect layout.set_owned(long, 1) and layout.set_owned(fork, 0) and layout.set_owned(short, 1)
   tab = search(layout)
   expect tab.has_text(css(".alert"), "No run of up to 6 spare pieces joins them.")
@@ -60,7 +62,7 @@ test "a box that can't close the gap says so" {
 
 test "a tolerance that's out of range isn't taken" {
   set_time_limit(120s)
-  tab = search(open_oval())
+  tab = search(unfinished_oval())
   enter(tab, "Gap allowed", each("-1", "21", "", "wide"))
   tab.reload()
   expect tab.value("Gap allowed") == "2.00"
@@ -152,7 +154,7 @@ test "a straight that's a little long reads Fits, comes first and closes the loo
 
 // With 2 mm allowed, two Shorts are first and a Longer is a near miss.
 fn search_with_longer() -> BrowserTab {
-  var layout = open_oval()
+  var layout = unfinished_oval()
   expect layout.set_owned(long, 1) and layout.set_owned(fork, 0)
   layout.add_kind(Kind { name: "Longer", shape: :straight(204.5), owned: 1 })
   search(layout)
@@ -192,7 +194,7 @@ test "a near miss that lands on some other end isn't said to close the gap" {
   set_time_limit(120s)
 
   // B is 10 mm to one side of the end that a Long would meet, which may be the oval's own.
-  var layout = open_oval()
+  var layout = unfinished_oval()
   if each(false, true) { take_up(edit layout, [layout.pieces.keys()[2]]) }
   _ = put(edit layout, short, pose(1000.0, 110.0, 0.0))
   count = layout.loose_ends().size

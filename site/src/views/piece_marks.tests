@@ -1,8 +1,8 @@
 import json
 import test_tabs { BrowserTab, css, open_tab }
-import ../page_helpers { open_file, open_oval, open_with, pick_new, place_of, plan_in }
+import ../page_helpers { open_file, open_with, pick_new, place_of, plan_in }
 import ../rules/geometry { distance, point, pose }
-import ../rules/helpers { empty_table, fork, line, long, quarter }
+import ../rules/helpers { empty_table, fork, line, long, quarter, unfinished_oval }
 
 with test_tabs
 
@@ -14,7 +14,7 @@ fn is_marked_at(tab: BrowserTab, x: F64, y: F64) -> Bool {
 
 // The oval's Long is kept, and still selected. Its middle is at (900, 900).
 fn with_long_kept() -> BrowserTab {
-  tab = open_with(open_oval())
+  tab = open_with(unfinished_oval())
   for _ in 0..3 { tab.press("n") }
   expect tab.attribute(keep, "aria-pressed") == "false" and tab.count(css(".kept")) == 0
   tab.click(keep)

@@ -1,5 +1,5 @@
-import json
-import test_tabs { BrowserTab, css, open_blank_tab }
+import test_tabs { BrowserTab, css }
+import ../page_helpers { open_on }
 import ../rules/geometry { origin }
 import ../rules/helpers { line, plan_of }
 import ../rules/layout { Kind, Layout }
@@ -21,11 +21,9 @@ fn expect_all_in_view(tab: BrowserTab, pieces: Int) {
 
 test "all of a piece's buttons are in view, and selecting it doesn't shift the table" {
   set_time_limit(120s)
-  tab = open_blank_tab()
 
   // A touch screen gets larger buttons.
-  if each(true, false) { tab.add_touch_screen() }
-  tab.visit("/")
+  tab = open_on(is_phone: each(true, false))
   for width in [390, 360, 440, 820, 1150] {
     tab.resize(width, 800)
     table = tab.bounding_box(css("#table"))
@@ -40,10 +38,7 @@ test "the widest name and a long section leave room for the buttons" {
   set_time_limit(120s)
   var layout = Layout([Kind { name: "WWWWWWWWWWWW", shape: :straight(20.0), owned: 100 }])
   _ = line(edit layout, origin, [0; 100])
-  tab = open_blank_tab()
-  tab.add_touch_screen()
-  tab.store(:local, "plan", json.encode(plan_of(layout)))
-  tab.visit("/")
+  tab = open_on(is_phone: true, saved: plan_of(layout))
   tab.press("n")
   for width in [390, 1150] {
     tab.resize(width, 800)

@@ -1,5 +1,5 @@
-import test_tabs { BrowserTab, css, open_blank_tab, wait }
-import ../page_helpers { plan_in }
+import test_tabs { BrowserTab, css, wait }
+import ../page_helpers { open_on, plan_in }
 import ../rules/example { example }
 import ../rules/geometry { Point, point }
 
@@ -9,14 +9,6 @@ with test_tabs
 const bare_table = point(1400.0, 450.0)
 const oval_front = point(1300.0, 900.0)
 const oval_back = point(1300.0, 180.0)
-
-fn example_on_phone() -> BrowserTab {
-  tab = open_blank_tab()
-  tab.add_touch_screen()
-  tab.resize(390, 844)
-  tab.visit("/")
-  tab
-}
 
 // Where a place on the table is in the window. Fingers are moved by that, since zooming doesn't
 // shift it.
@@ -52,7 +44,7 @@ test "a pinch zooms in and moves no track, with either finger on track or both" 
     (oval_front, bare_table, 20.0),
   )
 
-  tab = example_on_phone()
+  tab = open_on(is_phone: true)
   (width, drawn) = (table_width(tab), first_piece(tab))
   (landed, b) = (on_screen(tab, first), on_screen(tab, second))
   a = landed + point(dragged, 0.0)
@@ -80,7 +72,7 @@ fn middle_of(tab: BrowserTab, target: Str) -> Point {
 
 test "two fingers zoom and leave the plan alone, whatever each lands on" {
   set_time_limit(120s)
-  tab = example_on_phone()
+  tab = open_on(is_phone: true)
   tab.press("n")
   (width, drawn) = (table_width(tab), first_piece(tab))
 
@@ -131,7 +123,7 @@ test "zooming under a mouse that's held on track doesn't drag it" {
 
 test "after a pinch, one finger drags track without panning the table" {
   set_time_limit(120s)
-  tab = example_on_phone()
+  tab = open_on(is_phone: true)
   (a, b) = (on_screen(tab, oval_front), on_screen(tab, oval_back))
   put_down(tab, 1, a)
   put_down(tab, 2, b)

@@ -1,7 +1,7 @@
 import test_tabs { BrowserTab, css }
-import ../page_helpers { drawn_at, enter, open_oval, open_with, spares }
+import ../page_helpers { drawn_at, enter, open_with, spares }
 import ../rules/geometry { pose }
-import ../rules/helpers { empty_table, line, long }
+import ../rules/helpers { empty_table, line, long, unfinished_oval }
 import ../rules/layout { Layout }
 
 with test_tabs
@@ -13,7 +13,7 @@ fn open_setup(layout: Layout) -> BrowserTab {
 }
 
 test "the list shows what's laid and what's left" {
-  tab = open_setup(open_oval())
+  tab = open_setup(unfinished_oval())
   enter(tab, "Long owned", "3")
   expect tab.texts(css("tbody tr:has(input)")) == [
     "Long Straight, 200 mm 1 2",
@@ -24,7 +24,7 @@ test "the list shows what's laid and what's left" {
 }
 
 test "pieces on the table can't be disowned or removed, but others can" {
-  tab = open_setup(open_oval())
+  tab = open_setup(unfinished_oval())
   enter(tab, "Quarter owned", "3")
   expect tab.is_visible("The table has 4 of Quarter. Put some back before you own fewer.")
   expect tab.value("Quarter owned") == "8" and tab.is_disabled("Remove Quarter")
@@ -54,7 +54,7 @@ test "a half-filled form says what's missing, and a new switch can then be laid"
 }
 
 test "a smaller table keeps stranded track within reach" {
-  var layout = open_oval()
+  var layout = unfinished_oval()
   _ = line(edit layout, pose(2500.0, 500.0, 0.0), [long])
   tab = open_setup(layout)
   enter(tab, "Table width", "1800")

@@ -1,7 +1,7 @@
 import test_tabs { BrowserTab, css }
-import ../page_helpers { drawn_at, open_oval, open_with, place_of, spares }
+import ../page_helpers { drawn_at, open_with, place_of, spares }
 import ../rules/geometry { Point, direction, distance, point, pose }
-import ../rules/helpers { empty_table, line, long }
+import ../rules/helpers { empty_table, line, long, unfinished_oval }
 
 with test_tabs
 
@@ -93,7 +93,7 @@ test "a section turns about its middle, by its handle or its buttons" {
 }
 
 test "a piece that's put back leaves its gap chosen" {
-  tab = open_with(open_oval())
+  tab = open_with(unfinished_oval())
   select(tab, 900.0, 900.0)
   tab.click("Put back")
   expect spares(tab) == "×10 ×4 ×4 ×2" and tab.is_visible("They're 200.00 mm and 0.00° apart.")
@@ -104,7 +104,7 @@ test "a piece that's put back leaves its gap chosen" {
 }
 
 test "uncoupling a piece splits its section, and each part can be put back" {
-  tab = open_with(open_oval())
+  tab = open_with(unfinished_oval())
   select(tab, 900.0, 900.0)
   tab.click("Uncouple")
   expect tab.count(css(".loose-end")) == 6

@@ -1,5 +1,6 @@
 import test_tabs { css, wait }
-import ../page_helpers { closed_oval, enter, open_with }
+import ../page_helpers { enter, open_with }
+import ../rules/helpers { closed_oval }
 
 test "a train runs only while its loop is closed" with test_tabs {
   tab = open_with(closed_oval())

@@ -3,53 +3,33 @@
 import random { Rng }
 import ./building { Step, take_up }
 import ./closures { suggest }
+import ./drawn_networks { add_inner_track, long_straights, random_oval, uneven_pieces }
 import ./fit { Misfit, Tolerance }
-import ./geometry { origin, pose }
-import ./helpers { build_on, line, plan_of, put, usual }
-import ./layout { End, Kind, Layout, PieceId }
+import ./geometry { origin }
+import ./helpers { build_on, put, usual }
+import ./layout { End, Layout, PieceId }
 import ./loops { find_loops }
 import ./outcome { foresee_laying, outcome_of }
 import ./plan { Plan }
 import ./sections { Joint, all_sections, tighten }
-import ./shapes { Arc, Route, Shape }
+import ./shapes { Route }
 import ./trains { courses }
-
-const arc = Arc { radius: 200.0, sweep: 90.0 }
-
-// Some are a little long, short or open, so errors may add up or cancel.
-const box_shapes: List<Shape> = [
-  :straight(201.3),
-  :straight(198.9),
-  :curve(arc),
-  :curve(Arc { ..arc, sweep: 89.8 }),
-  :switch(:right, 200.0, arc),
-  :switch(:left, 200.0, arc),
-]
 
 fn dead_end(layout: Layout) -> PieceId? {
   layout.pieces.keys().first_where(piece => layout.neighbors(piece).size == 1)
 }
 
-// An oval with switches, and random track inside it, where ends often meet. A few pieces are then
-// put back and laid again, so that any joint may be the last that was made.
+// A network with no dead ends. A few pieces are put back and laid again, so that any joint may be
+// the last that was made.
 fn random_network(edit rng: Rng) -> Plan {
-  var plan = plan_of(Layout(box_shapes.map(shape => Kind { name: "Piece", shape, owned: 40 })))
-  oval =
-    List.filled_by(12, i => (if i % 3 == 2 { [2, 2, 2, 3] } else { [0, 1, 4, 4] })[rng.below(4)])
-  (first, last) = line(edit plan.layout, pose(-200.0, -400.0, 0.0), oval)
-  expect plan.layout.join(first, last)
-
+  var plan = random_oval(edit rng, uneven_pieces)
   plan.tolerance = Tolerance { gap: 4, angle: 1 }
-  for round in 1..=400 {
-    (ends, kind) = (plan.layout.loose_ends(), [0, 1, 2, 3, 4, 4, 5, 5][rng.below(8)])
-    if ends.is_empty() { break }
-    routes = box_shapes[kind].routes()
-    (end, route) = (ends[rng.below(ends.size)], routes[rng.below(routes.size)])
-    next = plan.layout.end_pose(end).then(box_shapes[kind].advance(route))
-    if next.at.max_abs_component() < 450.0 { _ = plan.extend(end, Step { kind, route }) }
+  for _ in 0..40 {
+    add_inner_track(edit rng, edit plan, uneven_pieces, 10)
+    if plan.layout.loose_ends().is_empty() { break }
 
     // Clearing dead ends away makes room for track that leads somewhere.
-    while round % 10 == 0 and dead_end(plan.layout) is some(piece) { plan.layout.put_back(piece) }
+    while dead_end(plan.layout) is some(piece) { plan.layout.put_back(piece) }
   }
 
   for _ in 0..4 {
@@ -133,9 +113,7 @@ test "a loop has the figures of its own pieces, and is closed just when it shoul
   }
 }
 
-test "every circuit is listed or shares track with one that is, and so for trains" (seed: u32) {
-  var rng = random.new(seed)
-  plan = random_network(edit rng)
+fn expect_every_circuit_covered(plan: Plan) {
   (listed, circuits) = (find_loops(plan.layout, plan.tolerance), all_circuits(plan))
   on_circuits =
     listed.map(it => it.pieces().sorted()).filter(pieces => circuits.any(it => it.pieces == pieces))
@@ -150,6 +128,18 @@ test "every circuit is listed or shares track with one that is, and so for train
     expect circuit.pieces.any(piece => on_circuits.any(it => it.has(piece)))
     expect not circuit.is_closed or circuit.pieces.any(piece => in_use.has(piece))
   }
+}
+
+test "every circuit is listed or shares track with one that is, and so for trains" (seed: u32) {
+  var rng = random.new(seed)
+  expect_every_circuit_covered(random_network(edit rng))
+}
+
+test "that also holds with dead ends, and straights that are all a little long" (seed: u32) {
+  var rng = random.new(seed)
+  var plan = random_oval(edit rng, long_straights)
+  add_inner_track(edit rng, edit plan, long_straights, 100)
+  expect_every_circuit_covered(plan)
 }
 
 test "a circuit that's added is the best of those that share no track with an earlier one" (

@@ -1,49 +1,28 @@
 // Random tables are mirrored, and compared with what a real mirror would show.
 import random { Rng }
-import ./building { Step, attach_all }
+import ./building { attach_all }
+import ./drawn_networks { add_inner_track, long_straights, random_oval }
 import ./fit { Misfit }
 import ./loops { Form, find_loops }
 import ./geometry { Lane, Point, distance, point, pose, turn_between }
-import ./helpers { backward, entry_of, exit_of, forward, plan_of, put, usual }
-import ./layout { End, Kind, Layout, PieceId }
+import ./helpers { backward, exit_of, forward, put, usual }
+import ./layout { End, Layout, PieceId }
 import ./mirror { Shortage, mirror, mirrored_ends }
 import ./sections { Joint, section_of, turn }
-import ./shapes { Arc, Shape }
-
-const arc = Arc { radius: 200.0, sweep: 90.0 }
-
-// The straight is a little long, so some ways round have a gap.
-const box_shapes: List<Shape> = [
-  :straight(200.7),
-  :curve(arc),
-  :switch(:left, 200.0, arc),
-  :switch(:right, 200.0, arc),
-]
 
 data Drawn { layout: Layout, section: List<PieceId> }
 
-// An oval that starts with any piece, with random track inside it where ends often meet. It lies at
-// any angle, beside a second section, and some of its pieces are kept.
+// A network that starts with any piece. It lies at any angle, beside a second section, and some of
+// its pieces are kept.
 fn random_table(seed: u32) -> Drawn {
   var rng = random.new(seed)
-  var plan = plan_of(Layout(box_shapes.map(shape => Kind { name: "Piece", shape, owned: 40 })))
-  offset = rng.below(3)
-  oval = List.filled_by(12, i => if (i + offset) % 3 == 2 { 1 } else { [0, 3, 3][rng.below(3)] })
-  first = put(edit plan.layout, oval[0], pose(-200.0 + 200.0 * F64(offset), -400.0, 0.0))
-  last = attach_all(edit plan.layout, exit_of(first), oval[1..].map(forward)) else panic("no track")
-  expect plan.layout.join(entry_of(first), last)
-
-  for _ in 0..rng.below(80) {
-    (ends, kind) = (plan.layout.loose_ends(), rng.below(box_shapes.size))
-    if ends.is_empty() { break }
-    routes = box_shapes[kind].routes()
-    (end, route) = (ends[rng.below(ends.size)], routes[rng.below(routes.size)])
-    next = plan.layout.end_pose(end).then(box_shapes[kind].advance(route))
-    if next.at.max_abs_component() < 450.0 { _ = plan.extend(end, Step { kind, route }) }
-  }
+  oldest = rng.below(3)
+  var plan = random_oval(edit rng, long_straights, oldest: oldest)
+  tries = rng.below(80)
+  add_inner_track(edit rng, edit plan, long_straights, tries)
 
   var layout = plan.layout
-  section = section_of(layout, first).pieces()
+  section = section_of(layout, layout.pieces.keys()[0]).pieces()
   turn(edit layout, section, 360.0 * rng.float())
   for piece in section { layout.set_kept(piece, rng.chance(0.2)) }
   other = put(edit layout, 2, pose(500.0 * rng.float(), 0.0, 360.0 * rng.float()))

@@ -1,7 +1,7 @@
 import json
 import test_tabs { BrowserTab, css, open_blank_tab }
 import ./rules/geometry { Point, point }
-import ./rules/helpers { plan_of }
+import ./rules/helpers { Gap, plan_of }
 import ./rules/layout { Layout }
 import ./rules/plan { Plan }
 
@@ -25,6 +25,14 @@ pub fn open_with(layout: Layout) -> BrowserTab { open_saved(plan_of(layout)) }
 pub fn enter(tab: BrowserTab, field: Str, text: Str) {
   tab.type(field, text)
   tab.press("enter")
+}
+
+pub fn choose_ends(tab: BrowserTab, gap: Gap) {
+  layout = gap.plan.layout
+  for end in [gap.from, gap.to] {
+    number = 1 + (layout.loose_ends().find(end) else panic("it isn't loose"))
+    tab.press_in("Loose end {number}, on {layout.kind_of(end.piece).name}", "enter")
+  }
 }
 
 pub fn open_checks(tab: BrowserTab) { tab.click(css("[role=tab]", showing: "Checks")) }

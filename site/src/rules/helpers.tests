@@ -34,6 +34,10 @@ pub fn plan_of(layout: Layout) -> Plan {
   Plan { table: Tabletop { width: 3000, depth: 2000 }, scale: :ho, tolerance: usual, car, layout }
 }
 
+pub fn on_large_table(layout: Layout) -> Plan {
+  Plan { ..plan_of(layout), table: Tabletop { width: 4000, depth: 3000 } }
+}
+
 // Two loose ends, A and then B. `missing` has the kinds of any pieces that were put back to make
 // it.
 pub data Gap { plan: Plan, from: End, to: End, missing: List<KindId> = [] }

@@ -1,17 +1,26 @@
-// An oval with a reversing loop across it, which share a joint that's 1.5 mm out.
+// Ovals that share track with a second loop, where cards, messages and Checks have to agree.
 import json
 import test_tabs { BrowserTab, css, wait }
-import ../page_helpers { enter, open_checks, open_file, open_saved, pick_new, plan_in }
-import ../rules/helpers { plan_of, stock }
-import ../rules/layout { Kind, Layout }
-import ../rules/shapes { Arc }
+import ../page_helpers { choose_ends, enter, open_checks, open_file, open_saved, pick_new, plan_in }
+import ../rules/geometry { pose }
+import ../rules/helpers {
+  Gap, backward, build_on, entry_of, exit_of, forward, on_large_table, plan_of, put, stock,
+}
+import ../rules/layout { End, Kind, Layout, Quantity }
+import ../rules/shapes { Arc, Hand }
 
 with test_tabs
 
-// All but one straight, with the first W's straight leg chosen.
+// V is a left switch and W a right one. Each has the same bend as Q.
+fn switches(hand: Hand, owned: Quantity) -> Kind {
+  name = if hand == :left { "V" } else { "W" }
+  Kind { name, shape: :switch(hand, 400.0, Arc { radius: 400.0, sweep: 90.0 }), owned }
+}
+
+// An oval with a reversing loop across it, which share a joint that's 1.5 mm out. It has all but
+// one straight, with the first W's straight leg chosen.
 fn build(straights: Str) -> BrowserTab {
-  shape = shapes.Shape.switch(:right, 400.0, Arc { radius: 400.0, sweep: 90.0 })
-  var layout = Layout([Kind { name: "W", shape, owned: 2 }])
+  var layout = Layout([switches(:right, 2)])
   _ = stock(edit layout, "Q Q Q Q {straights}")
   tab = open_saved(plan_of(layout))
   for way in ["taking its branch", "from its branch"] { tab.click("Add W switch, {way}") }
@@ -112,4 +121,56 @@ test "so do a card and its message" {
 
   tab.click("Lay suggestion 1")
   expect tab.is_visible("{not_closed} 0.50 mm and 0.00° left over. {reason}")
+}
+
+// ## A second loop on a closed oval
+
+test "a passing loop can be closed, though the circuit by way of it isn't" {
+  set_time_limit(120s)
+  var layout = Layout([switches(:left, 1), switches(:right, 1)])
+  (v, w) = (0, 1)
+  first = put(edit layout, v, pose(1000.0, 1200.0, 0.0))
+  side = stock(edit layout, "S1000").map(forward) + [backward(w)]
+  w_entry = build_on(edit layout, exit_of(first), side)
+  rest = stock(edit layout, "Q Q S1798.5 Q Q").map(forward)
+  last = build_on(edit layout, w_entry, rest)
+  expect layout.join(last, entry_of(first))
+  siding = stock(edit layout, "Q S201.5").map(forward)
+  from = build_on(edit layout, End { piece: first, port: :branch }, siding)
+  _ = stock(edit layout, "Q")
+
+  gap = Gap { plan: on_large_table(layout), from, to: End { ..w_entry, port: :branch } }
+  tab = open_saved(gap.plan)
+  choose_ends(tab, gap)
+  expect tab.texts(css(".closure")) == [
+    "1 piece Fits Lay it Q Gap 1.50 mm Angle 0.00° Whole circuit Not closed Gap 3.00 mm Angle 0.00°",
+  ]
+
+  tab.click("Lay suggestion 1")
+  expect tab.is_visible("{not_closed} 3.00 mm and 0.00° left over.")
+  verdict = "Closed Gap 1.50 mm Angle 0.00°"
+  expect listed(tab, "Circuit 1") == [verdict] and listed(tab, "Passing loop 2") == [verdict]
+  expect tab.count(css(".loop")) == 2 and tab.is_enabled("Run trains")
+}
+
+test "a card gives the whole loop, where its run completes no circuit" {
+  set_time_limit(120s)
+  var layout = Layout([switches(:right, 2)])
+  _ = stock(edit layout, "S400 S401.5 S200 S200 S200 Q Q Q Q")
+  tab = open_saved(on_large_table(layout))
+  for straight in ["S400", "S401.5"] {
+    tab.click("Add W switch, going straight on")
+    for way in [straight, "Q to the right", "S200", "Q to the right"] { tab.click("Add {way}") }
+  }
+
+  for number in each([1, 2], [2, 1]) { tab.press_in("Loose end {number}, on W", "enter") }
+  verdict = "Closed Gap 1.50 mm Angle 0.00°"
+  expect tab.texts(css(".closure"))
+    == ["1 piece Fits Lay it S200 Gap 0.00 mm Angle 0.00° Whole loop {verdict}"]
+
+  tab.click("Lay suggestion 1")
+  expect tab.is_visible("{closed} 1.50 mm and 0.00° left over.")
+  expect listed(tab, "Circuit 1") == [verdict] and tab.count(css(".loop")) == 2
+  expect listed(tab, "Reversing loop 2")
+    == ["{verdict} On two-rail track, this needs insulated joints or it will short."]
 }

@@ -1,11 +1,11 @@
 import json
 import test_tabs { BrowserTab, becomes_true, css, open_tab, wait }
 import ../page_helpers {
-  enter, open_checks, open_file, open_saved, pick_new, place_of, plan_in, spares,
+  choose_ends, enter, open_checks, open_file, open_saved, pick_new, place_of, plan_in, spares,
 }
 import ../rules/fit { Tolerance }
 import ../rules/geometry { point, pose }
-import ../rules/helpers { Gap, lay_line }
+import ../rules/helpers { Gap, lay_line, on_large_table, stock }
 import ../rules/swap_cases { by_the_edge, one_line, two_lines, walled_off }
 
 with test_tabs
@@ -18,14 +18,6 @@ fn short_oval() -> Gap { one_line("Q Q S300 Q Q S200", "S150 S150") }
 
 const short_oval_card =
   "Take up 1, lay 2 Swap it Take up at A S200 Lay from A S150 S150 Gap 0.00 mm Angle 0.00°"
-
-fn choose_ends(tab: BrowserTab, gap: Gap) {
-  layout = gap.plan.layout
-  for end in [gap.from, gap.to] {
-    number = 1 + (layout.loose_ends().find(end) else panic("it isn't loose"))
-    tab.press_in("Loose end {number}, on {layout.kind_of(end.piece).name}", "enter")
-  }
-}
 
 fn try_swapping(tab: BrowserTab) {
   tab.click(ask)
@@ -62,6 +54,37 @@ test "a card names the pieces at each end, nearest the gap first" {
   expect cards(tab) == [
     "Take up 3, lay 1 Swap it Take up at A S110 S120 Take up at B S100 Lay from A S501 Gap 1.00 mm Angle 0.00°",
   ]
+}
+
+// As `one_line`, but from (1500, 500) on a table of 4,000 × 3,000 mm.
+fn line_on_large_table(names: Str, in_box: Str) -> Gap {
+  var layout = Layout([])
+  (to, from) = lay_line(edit layout, pose(1500.0, 500.0, 0.0), names)
+  _ = stock(edit layout, in_box)
+  Gap { plan: on_large_table(layout), from, to }
+}
+
+test "a swap that lays nothing says so, and closes the loop" {
+  tab = asked(line_on_large_table("Q Q S200 Q Q S200 S50", ""))
+  expect cards(tab) == [
+    "Take up 1, lay 0 Swap it Take up at A S50 Lay from A Nothing, since the ends meet Gap 0.00 mm Angle 0.00°",
+  ]
+
+  tab.click(first_swap)
+  expect tab.is_visible("The loop is closed, with 0.00 mm and 0.00° left over.")
+  expect tab.texts(css(".compartment .label")) == ["Q ×0", "S200 ×0", "S50 ×1"]
+  expect tab.is_visible("There's no gap to close. It takes two loose ends.")
+}
+
+test "near misses get a heading only once there are swaps above them" {
+  gap = line_on_large_table("Q Q S300 Q Q S200", "S95 S150 S150")
+  near_miss = "1 piece Near miss Lay it S95 Gap 5.00 mm Angle 0.00°"
+  listing = css(".swap, aside h3, .closure")
+  tab = open_saved(gap.plan)
+  choose_ends(tab, gap)
+  expect tab.texts(listing) == [near_miss]
+  try_swapping(tab)
+  expect tab.texts(listing) == [short_oval_card, "With spare pieces alone", near_miss]
 }
 
 test "each of four cards makes its own swap" {
@@ -253,6 +276,21 @@ test "a swap and a suggestion take turns on the table" {
   expect tab.count(css(".misses, .closure.previewed")) == 0
   tab.hover("Lay suggestion 2")
   expect tab.count(css(".going, .swap.previewed")) == 0 and tab.count(css(".misses")) == 4
+}
+
+test "when the swaps go, the suggestion that was last pointed at is drawn again" {
+  set_time_limit(120s)
+  gap = one_line("Q Q S300 Q Q S200", "S95 S90 S150 S150")
+  tab = asked(gap)
+  tab.focus("Lay suggestion 2")
+  tab.focus(first_swap)
+  expect tab.texts(css(".previewed .step")) == ["S200", "S150", "S150"]
+
+  // The same swap is listed again, and isn't drawn until it's pointed at again.
+  if each(true, false) { enter(tab, "Gap allowed", "3") }
+  try_swapping(tab)
+  expect cards(tab) == [short_oval_card] and tab.texts(css(".previewed .step")) == ["S90"]
+  expect tab.count(css(".going")) == 0 and tab.count(css(".suggested")) == 1
 }
 
 test "a cross on a short piece isn't hidden by the marker on its loose end" {

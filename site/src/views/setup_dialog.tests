@@ -1,7 +1,7 @@
 import test_tabs { BrowserTab, css }
-import ../page_helpers { drawn_at, enter, open_with, spares }
+import ../page_helpers { drawn_at, enter, open_checks, open_saved, open_with, spares }
 import ../rules/geometry { pose }
-import ../rules/helpers { empty_table, line, long, unfinished_oval }
+import ../rules/helpers { empty_table, lay_line, line, long, on_large_table, unfinished_oval }
 import ../rules/layout { Layout }
 
 with test_tabs
@@ -62,4 +62,19 @@ test "a smaller table keeps stranded track within reach" {
   tab.click("Done")
   expect tab.is_visible("1,800 × 700 mm, in 100 mm squares")
   expect drawn_at(tab, 1700, 500, 0) and drawn_at(tab, 1000, 100, 0)
+}
+
+test "a narrower gauge clears an overlap, and one Undo brings it back" {
+  var layout = Layout([])
+  for y in [1000.0, 1020.0] { _ = lay_line(edit layout, pose(1000.0, y, 0.0), "S200") }
+  tab = open_saved(on_large_table(layout))
+  open_checks(tab)
+  expect tab.is_visible("Track runs into other track in 1 place.")
+
+  tab.click("Table and box")
+  tab.type("Gauge", "N")
+  tab.click("Done")
+  expect tab.is_visible("Nothing hangs over the edge or runs into other track.")
+  tab.click("Undo")
+  expect tab.is_visible("Track runs into other track in 1 place.")
 }

@@ -1,15 +1,15 @@
 // Suggests ways to join two loose ends. The search proposes chains, and each is then laid on a copy
 // of the table and measured there, so a suggestion shows what would really happen.
 import ./building { Step, attach_all, end_of_run, is_in_box, join_meeting_ends }
-import ./chains { Chains, Window }
+import ./chains { Chains }
 import ./fit { Misfit, Tolerance, misfit_between }
-import ./geometry { Pose }
 import ./layout {
   End, KindId, Layout, Piece, PieceId, has_no_old_ids, has_same_pieces, keeps_joints,
 }
 import ./obstacles { Obstacle, new_obstacle }
 import ./plan { Plan }
 import ./sections { Joint, ends_meet, tighten }
+import ./shortlists { Candidates, shortlist_size }
 import ./sieve { Sieve }
 import ./tabletop { collisions, overhanging }
 
@@ -26,10 +26,6 @@ pub data Closure {
 // `longest` is the most pieces that were tried together.
 pub data Suggestions { closures: List<Closure>, longest: Int }
 
-// This is wider than any tolerance.
-const near_misses = Window { gap: 25.0, angle: 12.0 }
-
-const shortlist_size = 40
 const kept_of_each_size = 3
 const enough_suggestions = 4
 
@@ -120,30 +116,15 @@ fn parts_of(steps: [Step]) -> List<KindId> { steps.map(step => step.kind).sorted
 fn best_of_size(plan: Plan, from: End, to: End, chains: Chains, size: Int) -> List<Closure> {
   claim every closure in result { is_honest(closure, plan, from, to) }
 
-  target = plan.layout.end_pose(from).step_to(plan.layout.end_pose(to))
+  candidates = Candidates(plan, from, to, chains, size)
+  first = candidates.first_look(with_near_misses: true)
+  var tried = try_each(plan, from, to, first.runs, kept_of_each_size)
 
-  // Near misses are left out where there would be too many.
-  var windows = windows_within(plan.tolerance)
-  if not chains.is_crowded(size) { windows.push(near_misses) }
-
-  // Any closure would still meet with a whole circle added, and most such runs cross themselves. So
-  // they're set aside, or they would crowd out the others.
-  var has_set_aside = false
-  best = shortlist(plan, chains, target, size, windows, it => {
-    if it.rank.is_circle and not it.rank.misses { has_set_aside = true }
-    not it.rank.is_circle
-  })
-
-  var tried = try_each(plan, from, to, best, kept_of_each_size)
-
-  // If none of those will do, a run that fits and wasn't tried may be clear.
-  has_more = has_set_aside or tried.count(it => it.fits) == shortlist_size
+  // One clear run is enough. If there's none, a run that fits and wasn't tried may be clear.
+  has_more = first.has_left_circles or tried.count(it => it.fits) == shortlist_size
   if has_more and not tried.any(it => it.is_sound()) {
     var sieve = Sieve(plan, from, to)
-    sifted = shortlist(plan, chains, target, size, windows_within(plan.tolerance), it => {
-      not it.rank.misses and sieve.passes(it.steps)
-    })
-
+    sifted = candidates.second_look(edit sieve, (_, _) => true)
     tried += try_each(plan, from, to, sifted, kept_of_each_size).filter(it => it.is_sound())
   }
 
@@ -162,30 +143,19 @@ pub fn clear_runs(
 ) -> List<Closure> {
   claim every closure in result { is_honest(closure, plan, from, to) and closure.fits }
 
-  target = plan.layout.end_pose(from).step_to(plan.layout.end_pose(to))
-  windows = windows_within(plan.tolerance)
-
-  // As for a suggestion, the first look sets full circles aside.
-  var has_set_aside = false
-  best = shortlist(plan, chains, target, size, windows, it => {
-    if it.rank.is_circle and not it.rank.misses { has_set_aside = true }
-    not it.rank.is_circle and not it.rank.misses
-  })
-
-  var found = best_clear(plan.layout, try_each(plan, from, to, best, enough), enough)
-  if not has_set_aside and best.size < shortlist_size { return found }
+  candidates = Candidates(plan, from, to, chains, size)
+  first = candidates.first_look(with_near_misses: false)
+  var found = best_clear(plan.layout, try_each(plan, from, to, first.runs, enough), enough)
+  if not first.has_left_circles and first.runs.size < shortlist_size { return found }
 
   // A shortlist can be full of blocked runs, or of the same pieces in other orders. So each further
   // look takes only runs that would improve on what has been found.
   var sieve = Sieve(plan, from, to)
   loop {
     held = found.map(it => (it.merit(plan.layout), it.parts()))
-    sifted = shortlist(plan, chains, target, size, windows, it => {
-      ahead = held.filter(((merit, _)) => merit <= (it.rank.switches, it.rank.strain))
-      not it.rank.misses
-        and ahead.size < enough
-        and ahead.all(((_, parts)) => parts != parts_of(it.steps))
-        and sieve.passes(it.steps)
+    sifted = candidates.second_look(edit sieve, (steps, merit) => {
+      ahead = held.filter(((other, _)) => other <= merit)
+      ahead.size < enough and ahead.all(((_, parts)) => parts != parts_of(steps))
     })
 
     tried = try_each(plan, from, to, sifted, enough)
@@ -195,14 +165,17 @@ pub fn clear_runs(
   }
 }
 
-// Its switches, and then its strain. Among clear runs of one size, the least is the best.
-pub fn Closure.merit(self, layout: Layout) -> (Int, Int) {
-  (switches_in(layout, @steps), @misfit.strain())
+// Among runs of one size, the least is the best. A switch is too dear to use as plain track if
+// something else will do.
+pub type Merit { switches: Int, strain: Int }
+pub Merit is Ordered
+
+pub fn Merit.new(layout: Layout, steps: [Step], misfit: Misfit) -> Merit {
+  switches = steps.count(step => layout.kinds[step.kind].shape is :switch(..))
+  Merit { switches, strain: misfit.strain() }
 }
 
-fn switches_in(layout: Layout, steps: [Step]) -> Int {
-  steps.count(step => layout.kinds[step.kind].shape is :switch(..))
-}
+pub fn Closure.merit(self, layout: Layout) -> Merit { Merit(layout, @steps, @misfit) }
 
 fn best_clear(layout: Layout, closures: [Closure], enough: Int) -> List<Closure> {
   claim every closure in result {
@@ -242,72 +215,6 @@ fn try_each(plan: Plan, from: End, to: End, runs: [List<Step>], enough: Int) -> 
   }
 
   tried
-}
-
-// Proposals sort best first. A switch is too dear to use as plain track if something else will do.
-data Rank { misses: Bool, is_circle: Bool, switches: Int, strain: Int }
-Rank is Ordered
-
-data Proposal { rank: Rank, steps: List<Step> }
-
-fn shortlist(
-  plan: Plan,
-  chains: Chains,
-  target: Pose,
-  size: Int,
-  windows: [Window],
-  is_wanted: fn(Proposal) -> Bool,
-) -> List<List<Step>> {
-  var best = List<Proposal>()
-  for window in windows {
-    best = best_in_window(plan, chains, target, size, window, is_wanted)
-    if best.count(proposal => not proposal.rank.misses) == shortlist_size { break }
-  }
-
-  best.map(proposal => proposal.steps)
-}
-
-// The search looks closely first, since a wide window holds a great many chains.
-fn windows_within(tolerance: Tolerance) -> List<Window> {
-  allowed = Window {
-    gap: F64(tolerance.gap.units + 1) / 100.0,
-    angle: F64(tolerance.angle.units + 1) / 100.0,
-  }
-
-  var found: List<Window> = [Window { ..allowed, gap: 1.0 }]
-  if allowed.gap > 1.0 { found.push(allowed) }
-  found
-}
-
-fn best_in_window(
-  plan: Plan,
-  chains: Chains,
-  target: Pose,
-  size: Int,
-  window: Window,
-  is_wanted: fn(Proposal) -> Bool,
-) -> List<Proposal> {
-  var best = List<Proposal>()
-  chains.each_reaching(target.reversed(), size, window, (steps, end, turn) => {
-    misfit = misfit_between(end, target)
-    rank = Rank {
-      misses: not plan.tolerance.allows(misfit),
-      is_circle: turn.abs() > 359.0,
-      switches: switches_in(plan.layout, steps),
-      strain: misfit.strain(),
-    }
-
-    place = best.partition_point(other => other.rank <= rank)
-    if place == shortlist_size { return }
-
-    proposal = Proposal { rank, steps }
-    if is_wanted(proposal) {
-      best.insert(place, proposal)
-      best.truncate(shortlist_size)
-    }
-  })
-
-  best
 }
 
 fn try_out(plan: Plan, from: End, to: End, steps: [Step]) -> Closure? {

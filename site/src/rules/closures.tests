@@ -5,7 +5,7 @@ import ./drawn_gaps {
   sharper_switch,
 }
 import ./fit { perfect }
-import ./geometry { pose }
+import ./geometry { Pose, pose }
 import ./helpers {
   Gap, backward, build_on, empty_table, entry_of, exit_of, fork, forward, found_by_checks, line,
   long, plan_of, put, quarter, short, unfinished_oval,

@@ -2,7 +2,7 @@
 // trigonometry and takes its numbers from README.md, so a slip in the search can't change it too.
 import random { Rng }
 import ./building { Step, attach_all }
-import ./closures { Closure, suggest }
+import ./closures { Closure }
 import ./drawn_gaps { crowded_gap, full_turn_gap, random_gap, random_gap_in_loop }
 import ./fit { Hundredths, Misfit, Tolerance }
 import ./geometry { Pose, pose }
@@ -10,6 +10,7 @@ import ./helpers { Gap, found_by_checks }
 import ./layout { KindId }
 import ./obstacles { Obstacle }
 import ./shapes { Route, Shape }
+import ./suggestions { suggest }
 import ./tabletop { collisions, overhanging }
 
 // `gap` and `angle` are in hundredths.

@@ -1,6 +1,6 @@
 import ./clearance { find_scrapes }
-import ./closures { suggest }
 import ./loops { find_loops }
+import ./suggestions { suggest }
 import ./tabletop { collisions, overhanging }
 
 test "the example fits its table, and has one closed loop and one scrape" {

@@ -2,7 +2,6 @@
 // pieces on a table of their own. The model is written from README.md's words.
 import random { Rng }
 import ./building { Step, take_up }
-import ./closures { suggest }
 import ./drawn_networks { add_inner_track, long_straights, random_oval, uneven_pieces }
 import ./fit { Misfit, Tolerance }
 import ./geometry { origin }
@@ -13,6 +12,7 @@ import ./outcome { foresee_laying, outcome_of }
 import ./plan { Plan }
 import ./sections { Joint, all_sections, tighten }
 import ./shapes { Route }
+import ./suggestions { suggest }
 import ./trains { courses }
 
 fn dead_end(layout: Layout) -> PieceId? {

@@ -1,12 +1,12 @@
 // Random tables are mirrored, and compared with what a real mirror would show.
-import random { Rng }
+import random
 import ./building { attach_all }
 import ./drawn_networks { add_inner_track, long_straights, random_oval }
 import ./fit { Misfit }
 import ./loops { Form, find_loops }
 import ./geometry { Lane, Point, distance, point, pose, turn_between }
 import ./helpers { backward, exit_of, forward, put, usual }
-import ./layout { End, Layout, PieceId }
+import ./layout { Layout, PieceId }
 import ./mirror { Shortage, mirror, mirrored_ends }
 import ./sections { Joint, section_of, turn }
 

@@ -1,12 +1,12 @@
 import ./building { pull_apart, snap, take_up }
 import ./clearance { find_scrapes }
-import ./closures { suggest }
 import ./fit { perfect }
 import ./helpers {
   empty_table, fork, forward, found_by_checks, line, long, plan_of, put, quarter, short,
 }
 import ./loops { find_loops }
 import ./sections { section_of, turn }
+import ./suggestions { suggest }
 
 // The numbers pick from whatever there is at the time.
 type Edit =

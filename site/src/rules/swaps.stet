@@ -1,11 +1,12 @@
 // Closes a gap that no spare pieces will, by taking up some of the track beside it first.
 import ./building { is_left_without, take_up }
 import ./chains { Chains }
-import ./closures { Closure, can_be_laid, clear_runs }
+import ./closures { Closure, can_be_laid }
 import ./fit { Tolerance }
 import ./layout { End, KindId, Layout, PieceId }
 import ./obstacles { new_obstacle }
 import ./plan { Plan }
+import ./swap_runs { clear_runs }
 
 // The pieces that go are nearest the gap first. The closure joins the ends that they leave loose.
 pub data Swap { at_a: List<PieceId>, at_b: List<PieceId>, closure: Closure }

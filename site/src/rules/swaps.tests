@@ -1,9 +1,9 @@
-import ./closures { suggest }
 import ./example { example }
 import ./geometry { point, pose }
 import ./helpers { Gap, lay_line }
 import ./loops { find_loops }
 import ./sections { slide }
+import ./suggestions { suggest }
 import ./swap_cases { by_the_edge, find_swaps, one_line, two_lines }
 import ./tabletop { collisions }
 

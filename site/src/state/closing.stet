@@ -3,11 +3,12 @@
 import worker
 import widgets/toasts
 import ../rules/building { Step }
-import ../rules/closures { Closure, Suggestions, suggest }
+import ../rules/closures { Closure }
 import ../rules/layout { End, Layout }
 import ../rules/outcome { outcome_of }
 import ../rules/plan { Plan }
 import ../rules/sections { Joint }
+import ../rules/suggestions { Suggestions, suggest }
 import ../rules/swaps { Swap, SwapSearch }
 import ./checks { blame_joint, figures }
 import ./workbench

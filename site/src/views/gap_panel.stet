@@ -1,10 +1,11 @@
 // The panel that lists ways to join the two chosen ends.
 import icons { Icon }
 import ../rules/building { Step }
-import ../rules/closures { Closure, Suggestions }
+import ../rules/closures { Closure }
 import ../rules/fit { misfit_between }
 import ../rules/loops { Loop }
 import ../rules/outcome { foresee_laying, foresee_swapping }
+import ../rules/suggestions { Suggestions }
 import ../rules/swaps { Swap }
 import ../state/closing
 import ../state/workbench

@@ -4,18 +4,20 @@ import ./drawn_gaps {
   gap_by_edge, gap_with_long_arms, hemmed_in_gap, random_gap, random_gap_in_loop, shallow_switch,
   sharper_switch,
 }
-import ./fit { perfect }
+import ./fit { Tolerance }
 import ./geometry { Pose, pose }
 import ./helpers {
   Gap, backward, build_on, empty_table, entry_of, exit_of, fork, forward, found_by_checks, line,
   long, plan_of, put, quarter, short, unfinished_oval,
 }
-import ./layout { Kind, Quantity }
+import ./layout { Kind, Layout, Quantity }
 import ./loops { find_loops }
+import ./obstacles { Obstacle }
 import ./outcome { outcome_of }
+import ./sections { Joint }
 import ./shapes { Arc, Length, Shape }
 import ./starter_boxes { StarterBox }
-import ./tabletop { Tabletop }
+import ./tabletop { Tabletop, collisions, overhanging }
 
 fn gap_in_oval() -> (Plan, End, End) {
   layout = unfinished_oval()

@@ -8,7 +8,8 @@ import ./geometry { origin }
 import ./helpers { build_on, put, usual }
 import ./layout { End, Layout, PieceId }
 import ./loops { find_loops }
-import ./outcome { foresee_laying, outcome_of }
+import ./offers { Offer }
+import ./outcome { outcome_of }
 import ./plan { Plan }
 import ./sections { Joint, all_sections, tighten }
 import ./shapes { Route }
@@ -183,7 +184,7 @@ test "a run that completes a circuit gives that circuit's figures, before and af
     var after = copy plan
     tip = closure.lay(edit after.layout, plan.tolerance) else panic("it can't be laid")
     outcome = outcome_of(plan.layout, after.layout, Joint { near: tip, far: to }, plan.tolerance)
-    on_card = foresee_laying(plan, closure).map(it => (it.misfit, it.is_closed))
+    on_card = Offer.suggestion(closure).loop_for_card(plan).map(it => (it.misfit, it.is_closed))
     if outcome is :completed(ring) {
       expect (ring.misfit, ring.is_closed) == (on_card else (closure.misfit, true))
     }

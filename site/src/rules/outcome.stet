@@ -1,20 +1,18 @@
 // What comes of laying a suggestion or making a swap. It's read from the table afterward, since
 // laying can move a section, and can join more ends than the two that were chosen.
-import ./closures { Closure }
 import ./fit { Misfit, Tolerance }
 import ./layout { Layout }
 import ./loops { Loop, best_circuit, find_loops, is_judged_fairly }
-import ./plan { Plan }
 import ./sections { Joint, is_joined, joints_of }
-import ./swaps { Swap }
 
-pub type Outcome = completed(Loop) | joined | joined_elsewhere | missed(Misfit)
+// After a near miss, `ends` are the two that are still apart.
+pub type Outcome = completed(Loop) | joined | joined_elsewhere | missed(ends: Joint, misfit: Misfit)
 
 // `last` is from the end of the last piece to the end that was chosen for it.
 pub fn outcome_of(before: Layout, after: Layout, last: Joint, tolerance: Tolerance) -> Outcome {
   claim (result is :completed(_) | :joined) == is_joined(after, last)
-  claim (result is :missed(_)) == (after.is_loose(last.near) and after.is_loose(last.far))
-  claim if result is :missed(misfit) { misfit == last.misfit(after) }
+  claim (result is :missed(..)) == (after.is_loose(last.near) and after.is_loose(last.far))
+  claim if result is :missed(ends, misfit) { ends == last and misfit == last.misfit(after) }
 
   // A loop that's reported is a new one, and is judged as Checks would judge it.
   claim if result is :completed(ring) {
@@ -35,7 +33,10 @@ pub fn outcome_of(before: Layout, after: Layout, last: Joint, tolerance: Toleran
     }
   }
 
-  if after.is_loose(last.near) and after.is_loose(last.far) { return :missed(last.misfit(after)) }
+  if after.is_loose(last.near) and after.is_loose(last.far) {
+    return :missed(last, last.misfit(after))
+  }
+
   if after.partners.get(last.near) != last.far { return :joined_elsewhere }
 
   listed = find_loops(after, tolerance)
@@ -78,38 +79,4 @@ fn is_new(ring: Loop, before: Layout, last: Joint) -> Bool {
 
 fn passes_through(ring: Loop, joint: Joint) -> Bool {
   ring.joints.any(it => it.near == joint.near or it.near == joint.far)
-}
-
-// ## For the cards
-//
-// These give the loop that would be reported, if its figures or its verdict aren't those at B.
-
-pub fn foresee_laying(plan: Plan, closure: Closure) -> Loop? {
-  if not closure.fits { return none }
-
-  var after = copy plan.layout
-  tip = try closure.lay(edit after, plan.tolerance)
-  surprise(plan, after, Joint { near: tip, far: closure.to }, closure.misfit)
-}
-
-pub fn foresee_swapping(plan: Plan, swap: Swap) -> Loop? {
-  var after = copy plan.layout
-  tip = try swap.make(edit after, plan.tolerance)
-  surprise(plan, after, Joint { near: tip, far: swap.closure.to }, swap.closure.misfit)
-}
-
-fn surprise(plan: Plan, after: Layout, last: Joint, at_b: Misfit) -> Loop? {
-  // The message gives the card's loop. If the card has none, it can only give the figures at B.
-  claim if outcome_of(plan.layout, after, last, plan.tolerance) is :completed(ring) {
-    if result is none {
-      ring.is_closed and ring.misfit == at_b
-    } else {
-      identical(result, some(ring))
-    }
-  } else {
-    result is none
-  }
-
-  :completed(ring) = outcome_of(plan.layout, after, last, plan.tolerance) else return none
-  if ring.is_closed and ring.misfit == at_b { none } else { ring }
 }

@@ -1,6 +1,5 @@
 // What the page has found out about the plan.
 import ../rules/clearance { find_scrapes }
-import ../rules/fit { Misfit }
 import ../rules/layout { PieceId }
 import ../rules/loops { find_loops }
 import ../rules/tabletop
@@ -30,10 +29,3 @@ task clear_highlight {
 }
 
 pub fn highlight(pieces: [PieceId]) { @highlighted = pieces }
-
-pub fn figures(misfit: Misfit) -> Text { "{misfit.gap} mm and {misfit.angle}°" }
-
-// Says why a loop isn't closed, where its own figures don't.
-pub fn blame_joint(misfit: Misfit) -> Text {
-  "One of its joints is out by {figures(misfit)}, which is more than you allow."
-}

@@ -4,13 +4,12 @@ import worker
 import widgets/toasts
 import ../rules/building { Step }
 import ../rules/closures { Closure }
-import ../rules/layout { End, Layout }
-import ../rules/outcome { outcome_of }
+import ../rules/layout { End }
+import ../rules/offers { Laid, Offer }
 import ../rules/plan { Plan }
-import ../rules/sections { Joint }
 import ../rules/suggestions { Suggestions, suggest }
 import ../rules/swaps { Swap, SwapSearch }
-import ./checks { blame_joint, figures }
+import ./messages
 import ./workbench
 
 pub type Progress = looking | stopped | finished
@@ -74,11 +73,12 @@ pub fn preview_swap(take swap: Swap?) {
   if edit @answer is some(it) { it.previewed = swap }
 }
 
-pub fn lay(closure: Closure) {
-  before = copy workbench.layout
-  var tip: End? = none
-  workbench.change(plan => tip = closure.lay(edit plan.layout, plan.tolerance))
-  if tip is some(last) { report(before, closure, last) }
+pub fn lay(offer: Offer) {
+  Laid { layout, outcome } = offer.laid_on(workbench.plan) else return
+  workbench.change(plan => plan.layout = layout)
+  if outcome is :missed(ends, _) { workbench.choose([ends.near, ends.far]) }
+  @previewed_steps = none
+  messages.announce(outcome)
 }
 
 pub fn ask_for_swaps() {
@@ -118,35 +118,4 @@ pub fn advance_in_worker(edit search: worker.Kept<SwapSearch>) -> (List<Swap>, B
     it.advance()
     (it.best(), it.is_done())
   })
-}
-
-pub fn make_swap(swap: Swap) {
-  before = copy workbench.layout
-  var tip: End? = none
-  workbench.change(plan => tip = swap.make(edit plan.layout, plan.tolerance))
-  if tip is some(last) { report(before, swap.closure, last) }
-}
-
-// Says what came of a run that has just been laid, and that ends at `last`.
-fn report(before: Layout, closure: Closure, last: End) {
-  @previewed_steps = none
-
-  joint = Joint { near: last, far: closure.to }
-  match outcome_of(before, workbench.layout, joint, workbench.plan.tolerance) {
-    :completed(ring) if ring.is_closed =>
-      toasts.show("The loop is closed, with {figures(ring.misfit)} left over.", kind: :success)
-    :completed(ring) => {
-      reason = ring.bad_joint.map(misfit => " {blame_joint(misfit)}") else ""
-      toasts.show(
-        "The two ends are joined, but the circuit isn't closed, with {figures(ring.misfit)} left over.{reason}",
-        kind: :warning,
-      )
-    }
-    :joined => toasts.show("The two ends are joined.")
-    :joined_elsewhere => toasts.show("Laid, but it joined up at a different end.", kind: :warning)
-    :missed(misfit) => {
-      workbench.choose([last, closure.to])
-      toasts.show("Laid, but not joined. The ends still miss by {figures(misfit)}.", kind: :warning)
-    }
-  }
 }

@@ -6,6 +6,7 @@ import ../page_helpers {
 import ../rules/fit { Tolerance }
 import ../rules/geometry { point, pose }
 import ../rules/helpers { Gap, lay_line, on_large_table, stock }
+import ../rules/layout { Layout }
 import ../rules/swap_cases { by_the_edge, one_line, two_lines, walled_off }
 
 with test_tabs

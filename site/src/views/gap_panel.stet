@@ -4,7 +4,7 @@ import ../rules/building { Step }
 import ../rules/closures { Closure }
 import ../rules/fit { misfit_between }
 import ../rules/loops { Loop }
-import ../rules/outcome { foresee_laying, foresee_swapping }
+import ../rules/offers { Offer }
 import ../rules/suggestions { Suggestions }
 import ../rules/swaps { Swap }
 import ../state/closing
@@ -90,7 +90,7 @@ fn key_of(steps: [Step]) -> Text {
 
 view Suggestion(number: Int, closure: Closure) {
   live verb = if closure.steps.is_empty() { "Join" } else { "Lay" }
-  live completed = foresee_laying(workbench.plan, closure)
+  live completed = Offer.suggestion(closure).loop_for_card(workbench.plan)
 
   <li
     class="closure"
@@ -106,7 +106,7 @@ view Suggestion(number: Int, closure: Closure) {
           class="small"
           class.primary={number == 1 and closure.is_sound()}
           aria-label="{@verb} suggestion {number}"
-          on.click={closing.lay(closure)}
+          on.click={closing.lay(:suggestion(closure))}
         >
           "{@verb} it"
         </button>
@@ -156,7 +156,7 @@ view Swaps() {
 }
 
 view SwapCard(number: Int, swap: Swap) {
-  live completed = foresee_swapping(workbench.plan, swap)
+  live completed = Offer.swap(swap).loop_for_card(workbench.plan)
 
   <li
     class="swap"
@@ -170,7 +170,7 @@ view SwapCard(number: Int, swap: Swap) {
         class="small"
         class.primary={number == 1}
         aria-label="Swap it, choice {number}"
-        on.click={closing.make_swap(swap)}
+        on.click={closing.lay(:swap(swap))}
       >
         "Swap it"
       </button>

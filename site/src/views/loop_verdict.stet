@@ -1,6 +1,6 @@
 // Whether a loop is closed, and by how much it misses. The children name it.
 import ../rules/loops { Loop }
-import ../state/checks
+import ../state/messages
 import ./leftover { Leftover }
 
 pub view LoopVerdict(ring: Loop, children: view()) {
@@ -13,5 +13,5 @@ pub view LoopVerdict(ring: Loop, children: view()) {
     }
   </div>
   <Leftover misfit={ring.misfit}/>
-  if ring.bad_joint is some(misfit) { <small>{checks.blame_joint(misfit)}</small> }
+  if ring.bad_joint is some(misfit) { <small>{messages.blame_joint(misfit)}</small> }
 }

@@ -6,8 +6,8 @@ import ./rules/closures
 import ./rules/layout { Layout }
 import ./rules/mirror
 import ./rules/swap_runs
-import ./state/closing
 import ./state/commands
+import ./state/swap_search
 import ./views/box_tray { BoxTray }
 import ./views/piece_tools { PieceTools }
 import ./views/side_panel { SidePanel }
@@ -27,7 +27,7 @@ claim never uses Layout.join except [
 claim never uses Layout.reverse_joints except [mirror.mirror]
 
 // Looking for a swap's runs can take minutes, so it's never done on the page's own thread.
-claim never uses swap_runs.clear_runs except [closing.advance_in_worker]
+claim never uses swap_runs.clear_runs except [swap_search.advance_in_worker]
 
 view Page() {
   <div class="planner" on.keydown={commands.press(event)}>

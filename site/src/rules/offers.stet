@@ -17,6 +17,14 @@ pub fn Offer.closure(self) -> read Closure {
   }
 }
 
+// The pieces that it would take up first.
+pub fn Offer.taken(self) -> List<PieceId> { if self is :swap(swap) { swap.taken() } else { [] } }
+
+// Whether two offers do the same thing, even if the track has moved between finding them.
+pub fn Offer.is_same_as(self, other: Offer) -> Bool {
+  @taken() == other.taken() and @closure().steps == other.closure().steps
+}
+
 pub data Laid { layout: Layout, outcome: Outcome }
 
 // The table with the run laid, and what came of that. It's none if the run can't be laid there.

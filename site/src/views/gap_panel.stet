@@ -8,6 +8,7 @@ import ../rules/offers { Offer }
 import ../rules/suggestions { Suggestions }
 import ../rules/swaps { Swap }
 import ../state/closing
+import ../state/swap_search
 import ../state/workbench
 import ./leftover { Leftover }
 import ./loop_verdict { LoopVerdict }
@@ -72,7 +73,7 @@ view Results(found: Suggestions) {
   }
   if not found.closures.any(closure => closure.is_sound()) {
     <Swaps/>
-    if closing.listed_swaps is not none and not found.closures.is_empty() {
+    if swap_search.listed is not none and not found.closures.is_empty() {
       <h3>"With spare pieces alone"</h3>
     }
   }
@@ -90,14 +91,9 @@ fn key_of(steps: [Step]) -> Text {
 
 view Suggestion(number: Int, closure: Closure) {
   live verb = if closure.steps.is_empty() { "Join" } else { "Lay" }
-  live completed = Offer.suggestion(closure).loop_for_card(workbench.plan)
+  live offer = Offer.suggestion(closure)
 
-  <li
-    class="closure"
-    class.previewed={closing.previewed?.steps == closure.steps}
-    on.pointerenter={closing.preview(closure)}
-    on.focusin={closing.preview(closure)}
-  >
+  <Card class="closure" offer={@offer}>
     <div class="heading">
       <strong>{closure.steps.size.with_noun("piece", "pieces")}</strong>
       <Verdict closure={closure}/>
@@ -106,7 +102,7 @@ view Suggestion(number: Int, closure: Closure) {
           class="small"
           class.primary={number == 1 and closure.is_sound()}
           aria-label="{@verb} suggestion {number}"
-          on.click={closing.lay(:suggestion(closure))}
+          on.click={closing.lay(@offer)}
         >
           "{@verb} it"
         </button>
@@ -116,30 +112,28 @@ view Suggestion(number: Int, closure: Closure) {
       if closure.steps.is_empty() { "The ends as they are" }
       for i, step in closure.steps key i { <StepChip step={step}/> }
     </p>
-    <Leftover misfit={closure.misfit}/>
-    if @completed is some(ring) { <Completed ring={ring}/> }
-  </li>
+  </Card>
 }
 
 view Swaps() {
   fn stop() {
-    closing.stop_looking()
+    swap_search.stop_looking()
     Window.focus("ask-for-swaps")
   }
 
-  <button id="ask-for-swaps" on.click={closing.ask_for_swaps()}>
+  <button id="ask-for-swaps" on.click={swap_search.ask()}>
     <Icon name={icons.replace}/>"Try swapping track"
   </button>
   <div class="swaps" aria-live="polite">
-    if closing.progress == :looking {
+    if swap_search.progress == :looking {
       // The button is on the left, so that "Swap it" doesn't take its place under the pointer.
       <div class="row">
         <button class="small" on.click={stop()}>"Stop looking"</button>
         <span class="muted">"Looking for swaps…"</span>
       </div>
     }
-    found = closing.listed_swaps else return
-    if closing.progress == :stopped {
+    found = swap_search.listed else return
+    if swap_search.progress == :stopped {
       <p class="alert warning">
         "The search was stopped before it had tried everything, "
         if found.is_empty() { "and had found no swap." } else { "so there may be better swaps." }
@@ -156,21 +150,16 @@ view Swaps() {
 }
 
 view SwapCard(number: Int, swap: Swap) {
-  live completed = Offer.swap(swap).loop_for_card(workbench.plan)
+  live offer = Offer.swap(swap)
 
-  <li
-    class="swap"
-    class.previewed={closing.previewed_swap == swap}
-    on.pointerenter={closing.preview_swap(swap)}
-    on.focusin={closing.preview_swap(swap)}
-  >
+  <Card class="swap" offer={@offer}>
     <div class="heading">
       <strong>"Take up {swap.taken().size}, lay {swap.closure.steps.size}"</strong>
       <button
         class="small"
         class.primary={number == 1}
         aria-label="Swap it, choice {number}"
-        on.click={closing.lay(:swap(swap))}
+        on.click={closing.lay(@offer)}
       >
         "Swap it"
       </button>
@@ -192,7 +181,21 @@ view SwapCard(number: Int, swap: Swap) {
         for i, step in swap.closure.steps key i { <StepChip step={step}/> }
       </dd>
     </dl>
-    <Leftover misfit={swap.closure.misfit}/>
+  </Card>
+}
+
+// The children say what's on offer, and this adds what it would leave over.
+view Card(offer: Offer, children: view(), ...li) {
+  live completed = offer.loop_for_card(workbench.plan)
+
+  <li
+    class.previewed={closing.previewed?.is_same_as(offer) else false}
+    on.pointerenter={closing.preview(offer)}
+    on.focusin={closing.preview(offer)}
+    ...
+  >
+    children()
+    <Leftover misfit={offer.closure().misfit}/>
     if @completed is some(ring) { <Completed ring={ring}/> }
   </li>
 }

@@ -1,4 +1,4 @@
-// A suggestion, drawn where it would lie.
+// The run of a suggestion or a swap, drawn where it would lie.
 import ../rules/closures { Closure }
 import ../rules/geometry { pose }
 import ../state/workbench

@@ -37,8 +37,8 @@ live view_width = F64(workbench.plan.table.width) + 2.0 * @margin
 live view_height = F64(workbench.plan.table.depth) + 2.0 * @margin
 
 // The pieces that the swap on show would take up.
-live going: List<PieceId> = if closing.previewed_swap is some(swap) and not handling.is_dragging {
-  swap.taken()
+live going: List<PieceId> = if closing.previewed is some(offer) and not handling.is_dragging {
+  offer.taken()
 } else {
   []
 }
@@ -101,9 +101,8 @@ pub view TableView() {
       <Baseboard table={workbench.plan.table}/>
       <Pieces/>
       if not handling.is_dragging {
-        if closing.previewed is some(closure) { <Ghost closure={closure} unit={@marker_unit}/> }
-        if closing.previewed_swap is some(swap) {
-          <Ghost closure={swap.closure} unit={@marker_unit}/>
+        if closing.previewed is some(offer) {
+          <Ghost closure={offer.closure()} unit={@marker_unit}/>
         }
         if running.is_running { <Trains/> }
         <Warnings unit={@marker_unit}/>

@@ -9,8 +9,8 @@ import ./shapes { Route }
 // Each switch can double the ways round, so a search for a circuit gives up after this many pieces.
 const most_pieces_driven = 20_000
 
-// A ring of joined track. Its `joints` are in order, starting with its seam. Other files can't make
-// one, so they can't call a loop closed.
+// A ring of joined track. Its `joints` are in order, from the one at which it was found. Other
+// files can't make one, so they can't call a loop closed.
 pub type Loop {
   pub readonly joints: List<Joint>,
   // Which of them is the worst, and what its own pieces leave there with the others pushed home.
@@ -21,6 +21,28 @@ pub type Loop {
   pub readonly is_closed: Bool,
 }
   claim @joints.size >= 2 and 0 <= @worst < @joints.size
+
+// ## What "closed" means
+
+// SPEC.md says that "a loop is called closed only when both its gap and its angle are within the
+// owner's tolerance". So is each of its joints, or a train would meet one that's worse than that.
+pub spec fn is_judged_fairly(layout: Layout, ring: Loop, tolerance: Tolerance) -> Bool {
+  loop_fits = ring.misfit.gap <= tolerance.gap and ring.misfit.angle <= tolerance.angle
+  joints_fit = every joint in ring.joints {
+    joint.misfit(layout).gap <= tolerance.gap and joint.misfit(layout).angle <= tolerance.angle
+  }
+
+  is_ring(layout, ring.joints)
+    and has_own_figures(layout, ring)
+    and ring.is_closed == (loop_fits and joints_fit)
+    and (ring.bad_joint is not none) == (loop_fits and not joints_fit)
+}
+
+// Its figures are those of its own kinds of piece, laid end to end, and not of where any lies.
+spec fn has_own_figures(layout: Layout, ring: Loop) -> Bool {
+  end_of_run(layout.kinds, origin, steps_round(layout, ring.joints, ring.worst)) is some(end)
+    and ring.misfit == misfit_between(end, origin.reversed())
+}
 
 // Real joints that lead from piece to piece and back to the start, through no piece twice, and not
 // just out and back through one joint.
@@ -43,28 +65,12 @@ pub spec fn is_path(layout: Layout, joints: [Joint], from: PieceId, to: PieceId)
     }
 }
 
+// ## The loops that Checks lists
+
 // There's one for each seam, and then any circuit that would otherwise go unlisted. Any other way
 // round is made of parts of these.
 pub fn find_loops(layout: Layout, tolerance: Tolerance) -> List<Loop> {
-  claim every ring in result { is_ring(layout, ring.joints) }
-
-  claim every ring in result { has_own_figures(layout, ring) }
-
-  claim every ring in result {
-    is_within = ring.misfit.gap <= tolerance.gap and ring.misfit.angle <= tolerance.angle
-    ring.is_closed
-        == (is_within and every it in ring.joints { tolerance.allows(it.misfit(layout)) })
-      and (ring.bad_joint is not none) == (is_within and not ring.is_closed)
-  }
-
-  // A train on a closed loop never meets a joint that's worse than the owner allows.
-  claim every ring in result {
-    every joint in ring.joints {
-      if ring.is_closed {
-        joint.misfit(layout).gap <= tolerance.gap and joint.misfit(layout).angle <= tolerance.angle
-      }
-    }
-  }
+  claim every ring in result { is_judged_fairly(layout, ring, tolerance) }
 
   var found = List<Loop>()
   for section in all_sections(layout) {
@@ -78,6 +84,43 @@ pub fn find_loops(layout: Layout, tolerance: Tolerance) -> List<Loop> {
   with_circuits(layout, found, tolerance)
 }
 
+// Goes toward the root from both sides of the seam, until the two ways meet. Only the proof needs
+// the layout.
+fn ring_through(layout: Layout, section: Section, seam: Joint) -> List<Joint> {
+  proved require is_section_of(layout, section), section.seams.has(seam)
+  claim is_ring(layout, result)
+
+  var inward: List<Joint> = [seam], outward = List<Joint>()
+  var ahead = seam.far.piece, behind = seam.near.piece
+  for at, link in reverse section.links {
+    invariant is_path(layout, inward, seam.near.piece, ahead) and inward.first() == seam
+    invariant is_path(layout, outward, behind, seam.near.piece)
+    invariant reaches(section, at, ahead) and reaches(section, at, behind)
+
+    // The pieces that have been passed are beyond the links that are left, so none comes up again.
+    invariant every i in 0..inward.size - 1 { not reaches(section, at, inward[i].far.piece) }
+    invariant every it in outward { not reaches(section, at, it.far.piece) }
+    invariant every a in inward {
+      every b in outward { a.far.piece != b.far.piece }
+    }
+
+    // Neither way goes back through the seam.
+    invariant every i in 1..inward.size { inward[i].near != seam.far }
+    invariant every it in outward { it.near != seam.far }
+
+    if ahead == behind { break }
+    if link.far.piece == ahead {
+      inward.push(Joint { near: link.far, far: link.near })
+      ahead = link.near.piece
+    } else if link.far.piece == behind {
+      outward.insert(0, link)
+      behind = link.near.piece
+    }
+  }
+
+  inward + outward
+}
+
 // A circuit may go through several seams, as an oval with a line across it can, and then it's no
 // seam's own loop.
 fn with_circuits(layout: Layout, loops: [Loop], tolerance: Tolerance) -> List<Loop> {
@@ -88,22 +131,37 @@ fn with_circuits(layout: Layout, loops: [Loop], tolerance: Tolerance) -> List<Lo
   claim result.size >= loops.size
   claim every i, ring in loops { ring.is_closed or identical(result[i], ring) }
 
-  // A closed one that has room for a train takes the place of one of their loops.
-  var found: List<Loop> = loops
-  var in_use = Set.of(separate_circuits(loops).flat_map(ring => ring.pieces()))
-  closed_seams = loops.filter(ring => ring.is_closed).map(ring => ring.joints[0])
-  while best_circuit(layout, closed_seams, in_use, tolerance) is some(circuit)
-      and circuit.is_closed {
+  // A closed one that has room for a train takes the place of the closed loop at its seam.
+  (closed, with_trains) = (loops.filter(ring => ring.is_closed), separate_circuits(loops))
+  roomy = more_circuits(layout, closed, with_trains, tolerance, only_closed: true)
+  var listed: List<Loop> = loops
+  for circuit in roomy {
     place = loops.find_where(ring => ring.is_closed and ring.joints[0] == circuit.joints[0])
       else panic("it starts from one of those seams")
-    for piece in circuit.pieces() { in_use.add(piece) }
-    found[place] = circuit
+    listed[place] = circuit
   }
 
   // Any other is added, unless it shares track with a circuit that's listed.
-  in_use = Set.of(found.filter(ring => ring.form() == :circuit).flat_map(ring => ring.pieces()))
-  seams = loops.map(ring => ring.joints[0])
-  while best_circuit(layout, seams, in_use, tolerance) is some(circuit) {
+  circuits = listed.filter(ring => ring.form() == :circuit)
+  listed + more_circuits(layout, loops, circuits, tolerance, only_closed: false)
+}
+
+// Takes the best circuit that starts where one of `loops` does, then the next best, and so on. They
+// share no track with `avoided`, or with each other.
+fn more_circuits(
+  layout: Layout,
+  loops: [Loop],
+  avoided: [Loop],
+  tolerance: Tolerance,
+  only_closed: Bool,
+) -> List<Loop> {
+  proved require every ring in loops { is_judged_fairly(layout, ring, tolerance) }
+  claim every ring in result { is_judged_fairly(layout, ring, tolerance) }
+
+  starts = loops.map(ring => ring.joints[0])
+  var found = List<Loop>(), in_use = Set.of(avoided.flat_map(ring => ring.pieces()))
+  while best_circuit(layout, starts, in_use, tolerance) is some(circuit) {
+    if only_closed and not circuit.is_closed { break }
     for piece in circuit.pieces() { in_use.add(piece) }
     found.push(circuit)
   }
@@ -113,21 +171,16 @@ fn with_circuits(layout: Layout, loops: [Loop], tolerance: Tolerance) -> List<Lo
 
 // The closed circuits, but for any that shares track with one that was taken before it.
 pub fn separate_circuits(loops: [Loop]) -> List<Loop> {
-  var found = List<Loop>(), in_use = List<PieceId>()
+  var found = List<Loop>()
   for ring in loops {
-    if ring.is_closed
-        and ring.form() == :circuit
-        and ring.pieces().all(piece => not in_use.has(piece)) {
-      found.push(ring)
-      in_use += ring.pieces()
-    }
+    if not ring.is_closed or ring.form() != :circuit { continue }
+    if not found.any(other => other.shares_track_with(ring)) { found.push(ring) }
   }
 
   found
 }
 
-// Of several loops, the least is the best.
-pub fn Loop.rank(self) -> (Bool, Int) { (not @is_closed, @misfit.strain()) }
+// ## Searching for a circuit
 
 // The best circuit that goes through one of `starts`, and keeps off the pieces `avoided`.
 pub fn best_circuit(
@@ -207,21 +260,7 @@ spec fn sets_out_through(layout: Layout, path: [Joint], start: Joint) -> Bool {
     and path.get(1)?.near != start.far
 }
 
-// Its figures are those of its own kinds of piece, laid end to end, and not of where any lies.
-spec fn has_own_figures(layout: Layout, ring: Loop) -> Bool {
-  end_of_run(layout.kinds, origin, steps_round(layout, ring.joints, ring.worst)) is some(end)
-    and ring.misfit == misfit_between(end, origin.reversed())
-}
-
-// The claims of `find_loops`, for one loop.
-pub spec fn is_judged_fairly(layout: Layout, ring: Loop, tolerance: Tolerance) -> Bool {
-  is_within = tolerance.allows(ring.misfit)
-  is_ring(layout, ring.joints)
-    and has_own_figures(layout, ring)
-    and ring.is_closed
-      == (is_within and every it in ring.joints { tolerance.allows(it.misfit(layout)) })
-    and (ring.bad_joint is not none) == (is_within and not ring.is_closed)
-}
+// ## Measuring a loop
 
 // Track that a loop shares can leave errors at several of its joints, which may add up or cancel.
 // So it's measured as if it lay by itself.
@@ -275,44 +314,16 @@ fn left_over(kinds: Map<KindId, Kind>, steps: [Step]) -> Misfit {
   misfit_between(tip, origin.reversed())
 }
 
-// Goes toward the root from both sides of the seam, until the two ways meet. Only the proof needs
-// the layout.
-fn ring_through(layout: Layout, section: Section, seam: Joint) -> List<Joint> {
-  proved require is_section_of(layout, section), section.seams.has(seam)
-  claim is_ring(layout, result)
+// ## What a loop is like
 
-  var inward: List<Joint> = [seam], outward = List<Joint>()
-  var ahead = seam.far.piece, behind = seam.near.piece
-  for at, link in reverse section.links {
-    invariant is_path(layout, inward, seam.near.piece, ahead) and inward.first() == seam
-    invariant is_path(layout, outward, behind, seam.near.piece)
-    invariant reaches(section, at, ahead) and reaches(section, at, behind)
-
-    // The pieces that have been passed are beyond the links that are left, so none comes up again.
-    invariant every i in 0..inward.size - 1 { not reaches(section, at, inward[i].far.piece) }
-    invariant every it in outward { not reaches(section, at, it.far.piece) }
-    invariant every a in inward {
-      every b in outward { a.far.piece != b.far.piece }
-    }
-
-    // Neither way goes back through the seam.
-    invariant every i in 1..inward.size { inward[i].near != seam.far }
-    invariant every it in outward { it.near != seam.far }
-
-    if ahead == behind { break }
-    if link.far.piece == ahead {
-      inward.push(Joint { near: link.far, far: link.near })
-      ahead = link.near.piece
-    } else if link.far.piece == behind {
-      outward.insert(0, link)
-      behind = link.near.piece
-    }
-  }
-
-  inward + outward
-}
+// Of several loops, the least is the best.
+pub fn Loop.rank(self) -> (Bool, Int) { (not @is_closed, @misfit.strain()) }
 
 pub fn Loop.pieces(self) -> List<PieceId> { @joints.map(joint => joint.far.piece) }
+
+fn Loop.shares_track_with(self, other: Loop) -> Bool {
+  @joints.any(ours => other.joints.any(theirs => ours.far.piece == theirs.far.piece))
+}
 
 // The lane through each piece in turn, but for any where a train would have to back up.
 pub fn Loop.lanes(self, layout: Layout) -> List<Lane> {

@@ -18,7 +18,9 @@ pub fn Offer.closure(self) -> read Closure {
 }
 
 // The pieces that it would take up first.
-pub fn Offer.taken(self) -> List<PieceId> { if self is :swap(swap) { swap.taken() } else { [] } }
+pub fn Offer.taken(self) -> List<PieceId> {
+  if self is :swap(swap) { swap.taken() } else { [] }
+}
 
 // Whether two offers do the same thing, even if the track has moved between finding them.
 pub fn Offer.is_same_as(self, other: Offer) -> Bool {

@@ -8,6 +8,16 @@ import ./sections { Joint, is_joined, joints_of }
 // After a near miss, `ends` are the two that are still apart.
 pub type Outcome = completed(Loop) | joined | joined_elsewhere | missed(ends: Joint, misfit: Misfit)
 
+// The claims have these two to themselves, so a slip in `passes_through` or `is_new` can't change
+// what they say.
+spec fn has_joint(ring: Loop, joint: Joint) -> Bool {
+  ring.joints.has(joint) or ring.joints.has(Joint { near: joint.far, far: joint.near })
+}
+
+spec fn has_new_part(ring: Loop, before: Layout, last: Joint) -> Bool {
+  has_joint(ring, last) or any joint in ring.joints { not before.pieces.has(joint.near.piece) }
+}
+
 // `last` is from the end of the last piece to the end that was chosen for it.
 pub fn outcome_of(before: Layout, after: Layout, last: Joint, tolerance: Tolerance) -> Outcome {
   claim (result is :completed(_) | :joined) == is_joined(after, last)
@@ -16,19 +26,19 @@ pub fn outcome_of(before: Layout, after: Layout, last: Joint, tolerance: Toleran
 
   // A loop that's reported is a new one, and is judged as Checks would judge it.
   claim if result is :completed(ring) {
-    is_judged_fairly(after, ring, tolerance) and is_new(ring, before, last)
+    is_judged_fairly(after, ring, tolerance) and has_new_part(ring, before, last)
   }
 
   // If Checks lists any new circuits, the best of them is reported, closed or not.
   claim every listed in find_loops(after, tolerance) {
-    if is_joined(after, last) and listed.form() == :circuit and is_new(listed, before, last) {
+    if is_joined(after, last) and listed.form() == :circuit and has_new_part(listed, before, last) {
       result is :completed(ring) and ring.form() == :circuit and ring.rank() <= listed.rank()
     }
   }
 
   // If it lists a closed loop through the new joint, the best is reported, unless a circuit is.
   claim every listed in find_loops(after, tolerance) {
-    if listed.is_closed and passes_through(listed, last) and is_joined(after, last) {
+    if listed.is_closed and has_joint(listed, last) and is_joined(after, last) {
       result is :completed(ring) and (ring.form() == :circuit or ring.rank() <= listed.rank())
     }
   }
@@ -55,7 +65,7 @@ fn unlisted_circuit(before: Layout, after: Layout, last: Joint, tolerance: Toler
   claim if result is some(ring) {
     is_judged_fairly(after, ring, tolerance)
       and ring.form() == :circuit
-      and is_new(ring, before, last)
+      and has_new_part(ring, before, last)
   }
 
   // One that misses `last` has to leave the run by the spare leg of a switch.

@@ -9,12 +9,7 @@ import ./workbench
 
 pub type Progress = looking | stopped | finished
 
-data Answer {
-  plan: Plan,
-  chosen: List<End>,
-  progress: Progress = :looking,
-  swaps: List<Swap> = [],
-}
+data Answer { plan: Plan, chosen: List<End>, progress: Progress = :looking, swaps: List<Swap> = [] }
 
 var answer: Answer? = none
 

@@ -1,6 +1,6 @@
 // Where a car can stand. That's with both of its trucks on the center line of joined track, by any
 // route that a train can drive.
-import ./clearance { Car }
+import ./cars { Car }
 import ./geometry { Point, Pose, bearing, distance, point }
 import ./guides { Guide }
 import ./layout { End, Layout, PieceId }

@@ -1,12 +1,13 @@
+import ./cars { CarLength }
 import ./geometry { origin, pose }
 import ./helpers { build_on, empty_table, exit_of, fork, forward, line, long, put, quarter, short }
 import ./layout { Kind }
 import ./shapes { Arc }
 
-fn car_with(trucks: clearance.CarLength) -> Car { Car { length: 600.0, width: 36.0, trucks } }
+fn car_with(trucks: CarLength) -> Car { Car { length: 600.0, width: 36.0, trucks } }
 
 // Where the back and the front truck are, for each place that the car can stand.
-fn truck_places(layout: Layout, trucks: clearance.CarLength) -> List<(Point, Point)> {
+fn truck_places(layout: Layout, trucks: CarLength) -> List<(Point, Point)> {
   berths_of(layout, car_with(trucks)).flat_map(berth => berth.stands).map(it => {
     (it.middle - it.axis * trucks / 2.0, it.middle + it.axis * trucks / 2.0)
   })

@@ -1,29 +1,11 @@
 // Finds where cars on neighboring tracks would scrape. On a curve, the middle of a long car cuts
 // inside the rails and its ends swing outside them, so tracks need to be further apart there.
-import json { Json }
 import ./berths { Berth, berths_of, stand_spacing }
-import ./geometry { Point, Pose, average, bearing, distance }
+import ./cars { Car }
+import ./depths { ceiling_of, precision, span_of }
+import ./geometry { Point, Pose, average, distance }
 import ./layout { Layout, PieceId }
-import ./overlaps { ceiling_of, precision, span_of }
 import ./touches { Touch, Traffic }
-
-pub type CarLength = F64 where 20.0 <= it <= 600.0, "Enter 20 to 600 mm."
-pub type CarWidth = F64 where 10.0 <= it <= 80.0, "Enter 10 to 80 mm."
-
-// `trucks` is the distance between the pivots of its two trucks, which follow the center line.
-pub data Car { length: CarLength, width: CarWidth, trucks: CarLength } where trucks <= length
-pub Car is Json
-
-// If the trucks would no longer fit under the car, they move in to the same share of its length.
-pub fn Car.with_length(self, length: CarLength) -> Car {
-  if @trucks <= length { return Car { ..self, length } }
-  Car { ..self, length, trucks: (length * @trucks / @length).round().clamp(20.0, length) }
-}
-
-// Where a car's middle is, when its trucks are at these two points.
-pub fn car_pose(back: Point, front: Point) -> Pose {
-  Pose { at: (back + front) / 2.0, heading: bearing(back, front) }
-}
 
 // A stretch where two cars would touch. `extent` dots the line between its tracks, and the rest
 // describes its worst place. There, `needed` is the `spacing` and the depth of the overlap

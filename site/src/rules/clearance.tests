@@ -1,5 +1,6 @@
 import random { Rng }
 import ./building { Step, attach }
+import ./cars { car_pose }
 import ./geometry { origin, pose }
 import ./helpers { build_on, exit_of, forward, line, put }
 import ./layout { End, Kind }

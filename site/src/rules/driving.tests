@@ -2,7 +2,8 @@
 // model has its own geometry, so a slip in the rules can't change it too.
 import random { Rng }
 import ./building { Step }
-import ./clearance { Car, find_scrapes }
+import ./cars { Car }
+import ./clearance { find_scrapes }
 import ./geometry { Point, Pose, point, pose }
 import ./helpers { build_on, put }
 import ./layout { End, Kind, Layout }

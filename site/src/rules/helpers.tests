@@ -1,6 +1,6 @@
 // What the tests of the rules and of the page share, to build tables and look at them.
 import ./building { Step, attach_all }
-import ./clearance { Car }
+import ./cars { Car }
 import ./closures { Closure }
 import ./encounters { find_encounters }
 import ./fit { Tolerance }

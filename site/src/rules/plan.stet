@@ -1,7 +1,7 @@
 // Everything that the owner has entered. This is what's saved, and what Undo brings back.
 import json { Json }
 import ./building { Step, attach, join_meeting_ends, uses_of }
-import ./clearance { Car }
+import ./cars { Car }
 import ./fit { Tolerance }
 import ./geometry { origin, pose }
 import ./layout { End, KindId, Layout }

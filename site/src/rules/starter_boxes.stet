@@ -1,5 +1,5 @@
 // Boxes to start from, with sizes that are typical of sectional track in each scale.
-import ./clearance { Car }
+import ./cars { Car }
 import ./fit { Tolerance }
 import ./layout { Kind, Layout, Name, Quantity }
 import ./plan { Plan }

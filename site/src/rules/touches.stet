@@ -1,11 +1,11 @@
 // Where cars on two tracks touch, and which tracks are let off.
 import ./berths { Berth, Stand }
-import ./clearance { Car }
+import ./cars { Car }
+import ./depths { climb, deepest, deepest_against, depth_of }
 import ./encounters { Throat, spreading_from, station_spacing, throats_of }
 import ./geometry { Point, Pose, direction, distance }
 import ./guides { Place }
 import ./layout { Layout, PieceId }
-import ./overlaps { climb, deepest, deepest_against, depth_of }
 
 // Tracks that meet at a wider angle than this are crossing, and not running side by side.
 const widest_parallel = 30.0

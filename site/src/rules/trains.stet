@@ -1,5 +1,5 @@
 // Where a train's cars are, as it runs round a circuit.
-import ./clearance { Car, car_pose }
+import ./cars { Car, car_pose }
 import ./geometry { Lane, Point, Pose }
 import ./layout { Layout }
 import ./loops { Loop, separate_circuits }

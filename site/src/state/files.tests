@@ -1,6 +1,6 @@
 import test_tabs { BrowserTab, css, open_blank_tab, open_tab }
 import ../page_helpers { open_file, open_saved, pick_new, plan_in }
-import ../rules/clearance { Car }
+import ../rules/cars { Car }
 import ../rules/fit { Tolerance }
 import ../rules/geometry { point, pose }
 import ../rules/helpers { put }

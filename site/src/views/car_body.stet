@@ -1,5 +1,5 @@
 // A passenger car from above, drawn to scale.
-import ../rules/clearance { Car }
+import ../rules/cars { Car }
 import ../rules/geometry { Pose }
 import ./paths
 

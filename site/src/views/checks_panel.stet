@@ -1,6 +1,7 @@
 // The panel that reports on loops, clearance and room.
 import widgets/toasts
-import ../rules/clearance { CarLength, Scrape }
+import ../rules/cars { CarLength }
+import ../rules/clearance { Scrape }
 import ../rules/layout { PieceId }
 import ../rules/loops { Form, Loop }
 import ../state/checks

@@ -1,6 +1,6 @@
-// How deep two cars overlap, and the search for where that's worst.
+// How deep two scraping cars cut into each other, and the search for where that's worst.
 import ./berths { Berth, Stand, stand_spacing }
-import ./clearance { Car }
+import ./cars { Car }
 import ./geometry { distance }
 
 // The search may fall this far short of the worst depth. The card's rounding can add 0.2 mm more.

@@ -9,9 +9,10 @@ import ./geometry { Pose, pose }
 import ./helpers { Gap, found_by_checks }
 import ./layout { KindId }
 import ./obstacles { Obstacle }
+import ./overlaps { has_overlap }
 import ./shapes { Route, Shape }
 import ./suggestions { suggest }
-import ./tabletop { collisions, overhanging }
+import ./tabletop { overhanging }
 
 // `gap` and `angle` are in hundredths.
 pub data Run {
@@ -96,7 +97,7 @@ fn obstacle_to(gap: Gap, run: Run) -> Obstacle? {
   expect attach_all(edit trial, from, run.steps) is not none
   added = trial.pieces.keys().filter(piece => not plan.layout.pieces.has(piece))
   if overhanging(trial, added, plan.table, plan.scale) != [] { return :table_edge }
-  if collisions(trial, added, plan.scale) != [] { :other_track } else { none }
+  if has_overlap(trial, added, plan.scale, :outward) { :other_track } else { none }
 }
 
 fn is_sound(gap: Gap, run: Run) -> Bool { run.fits and obstacle_to(gap, run) is none }

@@ -6,9 +6,10 @@ import ./layout {
   End, KindId, Layout, Piece, PieceId, has_no_old_ids, has_same_pieces, keeps_joints,
 }
 import ./obstacles { Obstacle, new_obstacle }
+import ./overlaps { has_overlap }
 import ./plan { Plan }
 import ./sections { Joint, ends_meet, tighten }
-import ./tabletop { collisions, overhanging }
+import ./tabletop { overhanging }
 
 pub data Closure {
   from: End,
@@ -131,7 +132,7 @@ fn obstacle_to(plan: Plan, trial: Layout, added: [PieceId], last: Joint) -> Obst
   // A near miss is only ranked by this, and is judged as it lies.
   if not plan.tolerance.allows(last.misfit(trial)) {
     if overhanging(trial, added, plan.table, plan.scale) != [] { return :table_edge }
-    return if collisions(trial, added, plan.scale) != [] { :other_track } else { none }
+    return if has_overlap(trial, added, plan.scale, :outward) { :other_track } else { none }
   }
 
   // Joints decide which tracks may touch, and making one can move a section. So this looks at the

@@ -5,11 +5,12 @@ import ./fit { Tolerance }
 import ./geometry { Pose, pose }
 import ./helpers { Gap, build_on, entry_of, exit_of, forward, plan_of, put }
 import ./layout { End, Kind, KindId, Layout }
+import ./overlaps { has_overlap }
 import ./plan { Plan }
 import ./sections { carry, section_of }
 import ./shapes { Arc, Shape }
 import ./starter_boxes { StarterBox }
-import ./tabletop { Tabletop, any_collides }
+import ./tabletop { Tabletop }
 
 pub const shallow_switch = Shape.switch(:right, 246.0, Arc { radius: 867.0, sweep: 10.0 })
 pub const sharper_switch = Shape.switch(:right, 228.6, Arc { radius: 457.2, sweep: 20.0 })
@@ -185,7 +186,7 @@ pub fn hemmed_in_gap(edit rng: Rng) -> Gap {
     for side in [-1.5, 1.5] {
       piece =
         put(edit layout, stray, layout.end_pose(tip).then(pose(-75.0, side * plan.scale.bed, 0.0)))
-      if any_collides(layout, [piece], plan.scale) { layout.put_back(piece) }
+      if has_overlap(layout, [piece], plan.scale, :both_ways) { layout.put_back(piece) }
     }
   }
 
@@ -196,7 +197,9 @@ pub fn hemmed_in_gap(edit rng: Rng) -> Gap {
 
   // A switch's spare leg may cross the run, which is then no proof that there's a clear way.
   run = tips[1..=size]
-  if any_collides(layout, run.map(end => end.piece), plan.scale) { return hemmed_in_gap(edit rng) }
+  if has_overlap(layout, run.map(end => end.piece), plan.scale, :both_ways) {
+    return hemmed_in_gap(edit rng)
+  }
 
   gap = open_up(layout, tips[0], run)
   Gap { ..gap, plan: Plan { ..plan, layout: gap.plan.layout } }

@@ -1,13 +1,14 @@
 import ./clearance { find_scrapes }
 import ./loops { find_loops }
+import ./overlaps { find_overlaps }
 import ./suggestions { suggest }
-import ./tabletop { collisions, overhanging }
+import ./tabletop { overhanging }
 
 test "the example fits its table, and has one closed loop and one scrape" {
   plan = example().plan
   pieces = plan.layout.pieces.keys()
   expect overhanging(plan.layout, pieces, plan.table, plan.scale) == []
-  expect collisions(plan.layout, pieces, plan.scale) == []
+  expect find_overlaps(plan.layout, plan.scale) == []
   expect find_loops(plan.layout, plan.tolerance).map(it => it.is_closed) == [true]
   expect find_scrapes(plan.layout, plan.car).size == 1
 }

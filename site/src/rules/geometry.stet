@@ -110,6 +110,9 @@ pub fn Lane.distance_to(self, spot: Point) -> F64 {
   min(distance(spot, @start.at), distance(spot, @finish().at))
 }
 
+// Track is checked at stations this many millimeters apart, which is well under its width.
+pub const station_spacing = 8.0
+
 // Cuts the lane into equal parts of at most `spacing`, and says how far along each one's middle is.
 pub fn Lane.stations(self, spacing: F64) -> List<F64> {
   count = (@length / spacing).ceil().to_int_clamped(1, 10_000)

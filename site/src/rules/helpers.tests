@@ -2,11 +2,11 @@
 import ./building { Step, attach_all }
 import ./cars { Car }
 import ./closures { Closure }
-import ./encounters { find_encounters }
 import ./fit { Tolerance }
 import ./geometry { Pose, distance, point, pose, turn_between }
 import ./layout { End, Kind, KindId, Layout, PieceId }
 import ./obstacles { Obstacle }
+import ./overlaps { Pair, find_overlaps }
 import ./plan { Plan }
 import ./shapes { Arc, Route, Shape }
 import ./tabletop { Tabletop, overhanging }
@@ -126,12 +126,10 @@ pub fn lay_line(edit layout: Layout, start: Pose, names: Str) -> (End, End) {
 // ## What Checks would find
 
 // The pieces that Checks finds over the edge, and the pairs that it gathers into overlaps.
-fn troubles(plan: Plan, layout: Layout) -> (List<PieceId>, List<(PieceId, PieceId)>) {
-  all = layout.pieces.keys()
-  overlaps = find_encounters(layout, all, plan.scale.bed)
+fn troubles(plan: Plan, layout: Layout) -> (List<PieceId>, List<Pair>) {
   (
-    overhanging(layout, all, plan.table, plan.scale),
-    overlaps.map(it => (min(it.a.piece, it.b.piece), max(it.a.piece, it.b.piece))),
+    overhanging(layout, layout.pieces.keys(), plan.table, plan.scale),
+    find_overlaps(layout, plan.scale).flat_map(overlap => overlap.pairs),
   )
 }
 

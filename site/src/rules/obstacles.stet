@@ -1,8 +1,8 @@
 // The trouble that a change to the table would bring.
-import ./encounters { pairs_within }
 import ./layout { Layout }
+import ./overlaps { has_overlap, overlapping_pairs }
 import ./plan { Plan }
-import ./tabletop { any_collides, overhanging }
+import ./tabletop { overhanging }
 
 pub type Obstacle = table_edge | other_track
 
@@ -19,13 +19,13 @@ pub fn new_obstacle(plan: Plan, after: Layout) -> Obstacle? {
   if overhanging(before, hanging, plan.table, plan.scale) != hanging { return :table_edge }
 
   if moved.is_empty() {
-    return if any_collides(after, added, plan.scale) { :other_track } else { none }
+    return if has_overlap(after, added, plan.scale, :both_ways) { :other_track } else { none }
   }
 
-  pairs = pairs_within(after, all, plan.scale.bed).keys()
+  pairs = overlapping_pairs(after, all, plan.scale).keys()
   involved = Set.of(pairs.flat_map(((a, b)) => [a, b])).keys()
   if involved.any(piece => added.has(piece)) { return :other_track }
 
-  older = pairs_within(before, involved, plan.scale.bed)
+  older = overlapping_pairs(before, involved, plan.scale)
   if pairs.all(it => older.has(it)) { none } else { :other_track }
 }

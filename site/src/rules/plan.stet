@@ -5,8 +5,9 @@ import ./cars { Car }
 import ./fit { Tolerance }
 import ./geometry { origin, pose }
 import ./layout { End, KindId, Layout }
+import ./overlaps { has_overlap }
 import ./sections { all_sections, center_of, slide, tighten }
-import ./tabletop { Scale, Side, Tabletop, any_collides }
+import ./tabletop { Scale, Side, Tabletop }
 
 pub data Plan { table: Tabletop, scale: Scale, tolerance: Tolerance, car: Car, layout: Layout }
 pub Plan is Json
@@ -34,7 +35,7 @@ pub fn Plan.start_line(edit self, step: Step) -> End? {
   for row in 2..15 {
     start = pose(F64(@table.width) * 0.4, F64(@table.depth) * F64(row) / 16.0, 0.0)
     @layout.set_pose(piece, @layout.kind_of(piece).shape.pose_against(step.route.from, start))
-    if not any_collides(@layout, [piece], @scale) { break }
+    if not has_overlap(@layout, [piece], @scale, :both_ways) { break }
   }
 
   End { piece, port: step.route.to }

@@ -5,6 +5,7 @@ import ./helpers {
   empty_table, fork, forward, found_by_checks, line, long, plan_of, put, quarter, short,
 }
 import ./loops { find_loops }
+import ./overlaps { find_overlaps }
 import ./sections { section_of, turn }
 import ./suggestions { suggest }
 
@@ -105,7 +106,7 @@ test "a new line isn't started with other track ending against its side" {
   var plan = plan_of(empty_table())
   _ = put(edit plan.layout, long, pose(1300.0, 40.0, 90.0))
   expect plan.start_line(forward(long)) is not none
-  expect tabletop.collisions(plan.layout, plan.layout.pieces.keys(), plan.scale) == []
+  expect find_overlaps(plan.layout, plan.scale) == []
 }
 
 test "a joint that a file has pulled open is pushed home, so it can't hide a loop's error" {

@@ -2,8 +2,7 @@
 // That's far quicker than a trial of each. But it knows nothing of joints, so what gets through
 // still needs one.
 import ./building { Step }
-import ./encounters { Track, comes_near, tracks_of }
-import ./geometry { Lane, Pose, distance, turn_between }
+import ./geometry { Lane, Point, Pose, distance, station_spacing, turn_between }
 import ./layout { End, PieceId }
 import ./obstacles { new_obstacle }
 import ./plan { Plan }
@@ -21,7 +20,8 @@ pub type Sieve {
   // The end that stays where it is once a run is laid, and whether that's the run's last.
   anchor: Pose,
   is_backward: Bool,
-  others: List<Track>,
+  // The lanes that stay where they are, each with its middle.
+  others: List<(Lane, Point)>,
   // The section that laying would move, if there is one, and its end of the gap.
   moving: List<PieceId>,
   moving_end: Pose,
@@ -41,10 +41,11 @@ pub fn Sieve.new(plan: Plan, from: End, to: End) -> Sieve {
   moving: [PieceId] = if is_backward { near } else if near.has(to.piece) { [] } else { far }
 
   // Only a trial can judge a run against the track that moves, or that's beside an end.
-  fixed = tracks_of(layout, layout.pieces.keys().filter(piece => not moving.has(piece)))
-  others = fixed.filter(track => {
-    [start, finish].all(end => track.lane.distance_to(end.at) >= plan.scale.bed)
-  })
+  fixed = layout.pieces.keys().filter(piece => not moving.has(piece))
+  others = fixed
+    .flat_map(piece => layout.lanes_of(piece))
+    .filter(lane => [start, finish].all(end => lane.distance_to(end.at) >= plan.scale.bed))
+    .map(lane => (lane, lane.middle().at))
 
   (anchor, moving_end) = if is_backward { (finish, start) } else { (start, finish) }
   Sieve { plan, anchor, is_backward, others, moving, moving_end }
@@ -96,6 +97,19 @@ fn Sieve.can_swing_to(edit self, tip: Pose) -> Bool {
   is_clear
 }
 
+// Whether a lane would be on the table and overlap none of the others, whatever it was joined to.
 fn Sieve.has_room_for(self, lane: Lane) -> Bool {
-  @plan.table.carries(lane, @plan.scale) and not comes_near(lane, @others, @plan.scale.bed)
+  (middle, limit) = (lane.middle().at, @plan.scale.bed)
+  @plan.table.carries(lane, @plan.scale) and not @others.any(((other, other_middle)) => {
+    distance(middle, other_middle) <= (lane.length + other.length) / 2.0 + limit
+      and other.distance_to(middle) <= lane.length / 2.0 + limit
+      and (passes_within(lane, other, limit) or passes_within(other, lane, limit))
+  })
+}
+
+fn passes_within(lane: Lane, other: Lane, limit: F64) -> Bool {
+  lane.stations(station_spacing).any(along => {
+    here = lane.pose_at(along).at
+    other.abreast_of(here) is some(across) and distance(here, other.pose_at(across).at) < limit
+  })
 }

@@ -14,10 +14,11 @@ import ./layout { Kind, Layout, Quantity }
 import ./loops { find_loops }
 import ./obstacles { Obstacle }
 import ./outcome { outcome_of }
+import ./overlaps { find_overlaps }
 import ./sections { Joint }
 import ./shapes { Arc, Length, Shape }
 import ./starter_boxes { StarterBox }
-import ./tabletop { Tabletop, collisions, overhanging }
+import ./tabletop { Tabletop, overhanging }
 
 fn gap_in_oval() -> (Plan, End, End) {
   layout = unfinished_oval()
@@ -184,9 +185,7 @@ fn with_best_laid(plan: Plan, from: End, to: End) -> Plan {
 }
 
 // How many places Checks would report.
-fn collision_count(plan: Plan) -> Int {
-  collisions(plan.layout, plan.layout.pieces.keys(), plan.scale).size
-}
+fn overlap_count(plan: Plan) -> Int { find_overlaps(plan.layout, plan.scale).size }
 
 // A switch, with a gap of one 200 mm straight between its branch and the next straight.
 fn gap_at_branch(shape: Shape) -> (Plan, End, End) {
@@ -210,7 +209,7 @@ test "a straight fits onto a switch's branch, whichever end is chosen first" {
   (plan, branch, other) = gap_at_branch(each(shallow_switch, sharper_switch))
   (from, to) = each((branch, other), (other, branch))
   expect verdicts(plan, from, to) == ["1: 0.00 0.00 fits"]
-  expect collision_count(with_best_laid(plan, from, to)) == 0
+  expect overlap_count(with_best_laid(plan, from, to)) == 0
 }
 
 test "a run that's a little long fits, as one that's a little short does" {
@@ -219,7 +218,7 @@ test "a run that's a little long fits, as one that's a little short does" {
   expect verdicts(plan, from, to) == ["1: 4.50 0.00 fits"]
   laid = with_best_laid(plan, from, to)
   expect find_loops(laid.layout, laid.tolerance).map(it => it.is_closed) == [true]
-  expect collision_count(laid) == 0
+  expect overlap_count(laid) == 0
 }
 
 test "a run that's a little long comes before one of more pieces" {
@@ -260,7 +259,7 @@ test "a run hits a siding that ends against its side" {
   _ = put(edit plan.layout, long, pose(400.0, 510.0, 90.0))
   expect plan.layout.set_owned(short, 0) and plan.layout.set_owned(fork, 0)
   (from, to) = each((a, b), (b, a))
-  expect collision_count(with_best_laid(plan, from, to)) == 1
+  expect overlap_count(with_best_laid(plan, from, to)) == 1
   expect verdicts(plan, from, to) == ["1: 0.00 0.00 other_track"]
 }
 
@@ -271,7 +270,7 @@ test "a run hits the track that laying it would pull it into" {
   newer = put(edit layout, 0, pose(100.0, 500.0, 0.0))
   _ = put(edit layout, 1, pose(350.0, 530.0, 0.0))
   (plan, from, to) = (plan_of(layout), exit_of(newer), entry_of(older))
-  expect collision_count(with_best_laid(plan, from, to)) == 1
+  expect overlap_count(with_best_laid(plan, from, to)) == 1
   expect verdicts(plan, from, to) == ["1: 1.50 0.00 other_track"]
 }
 
@@ -289,7 +288,7 @@ test "a run hits the very piece that it starts from or ends on, if it crosses it
   beyond = entry_of(put(edit layout, 2, pose(900.0, 400.0, 270.0)))
   (from, to) = each((crossed, beyond), (beyond, crossed))
   expect verdicts(plan_of(layout), from, to) == ["4: 0.00 0.00 other_track"]
-  expect collision_count(with_best_laid(plan_of(layout), from, to)) == 1
+  expect overlap_count(with_best_laid(plan_of(layout), from, to)) == 1
 }
 
 test "a run is said to hit other track just when Checks finds that once it's laid" (seed: u32) {
@@ -386,7 +385,7 @@ test "a run leaves the table if it swings a section over the edge, and can still
 test "a run hits other track if it swings a section into some" {
   (plan, from, to) = swinging_gap(500.0, pose(3900.0, 450.0, 0.0))
   expect verdicts(plan, from, to) == ["1: 0.53 0.90 other_track"]
-  expect collision_count(plan) == 0 and collision_count(with_best_laid(plan, from, to)) == 1
+  expect overlap_count(plan) == 0 and overlap_count(with_best_laid(plan, from, to)) == 1
 }
 
 test "trouble that older track already had doesn't count" {

@@ -2,10 +2,10 @@ import ./example { example }
 import ./geometry { point, pose }
 import ./helpers { Gap, lay_line }
 import ./loops { find_loops }
+import ./overlaps { find_overlaps }
 import ./sections { slide }
 import ./suggestions { suggest }
 import ./swap_cases { by_the_edge, find_swaps, one_line, two_lines }
-import ./tabletop { collisions }
 
 // What each takes up at A and at B, what it lays, and what's left over. A ' marks a piece that's
 // laid from its other end, which takes a curve to the left.
@@ -46,7 +46,7 @@ test "a piece that's taken up is no longer in the way" {
   gap = one_line("Q Q S200 Q Q S300", "S200")
   expect swaps_for(gap) == ["A(S300) B() lay(S200) 0.00 0.00"]
   after = with_best_made(gap)
-  expect collisions(after, after.pieces.keys(), :ho) == []
+  expect find_overlaps(after, :ho) == []
 }
 
 test "it works back from both ends, unless fewer pieces will do" {

@@ -1,7 +1,6 @@
-// The table, and whether the track has room on it.
+// The table, and whether the track stays on it.
 import json { Json }
-import ./encounters { find_encounters, has_encounter, station_spacing, stretches }
-import ./geometry { Lane, Point, point, pose }
+import ./geometry { Lane, Point, point, pose, station_spacing }
 import ./layout { Layout, PieceId }
 
 pub type Side = Int where 300 <= it <= 10_000, "Enter 300 to 10,000 mm."
@@ -45,17 +44,4 @@ pub fn overhanging(
   scale: Scale,
 ) -> List<PieceId> {
   pieces.filter(piece => not layout.lanes_of(piece).all(lane => table.carries(lane, scale)))
-}
-
-// One point for each place where one of `pieces` runs into other track. That leaves out other track
-// that ends against their sides, so ask `any_collides` whether they're clear.
-pub fn collisions(layout: Layout, pieces: [PieceId], scale: Scale) -> List<Point> {
-  stretches(layout, find_encounters(layout, pieces, scale.bed)).filter_map(stretch => {
-    stretch.min_by(encounter => encounter.spacing).map(closest => closest.a.pose().at)
-  })
-}
-
-// Whether one of `pieces` has a part in any of the whole table's collisions.
-pub fn any_collides(layout: Layout, pieces: [PieceId], scale: Scale) -> Bool {
-  has_encounter(layout, pieces, scale.bed)
 }

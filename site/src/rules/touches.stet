@@ -2,10 +2,10 @@
 import ./berths { Berth, Stand }
 import ./cars { Car }
 import ./depths { climb, deepest, deepest_against, depth_of }
-import ./encounters { Throat, spreading_from, station_spacing, throats_of }
-import ./geometry { Point, Pose, direction, distance }
+import ./geometry { Point, Pose, direction, distance, station_spacing }
 import ./guides { Place }
 import ./layout { Layout, PieceId }
+import ./throats { Throat, spreading_from, throats_of }
 
 // Tracks that meet at a wider angle than this are crossing, and not running side by side.
 const widest_parallel = 30.0

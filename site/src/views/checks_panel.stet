@@ -117,12 +117,12 @@ view Room() {
       "{checks.overhanging.size.with_noun("piece hangs", "pieces hang")} over the edge."
     </p>
   }
-  if not checks.collisions.is_empty() {
+  if not checks.overlaps.is_empty() {
     <p class="alert warning">
-      "Track runs into other track in {checks.collisions.size.with_noun("place", "places")}."
+      "Track runs into other track in {checks.overlaps.size.with_noun("place", "places")}."
     </p>
   }
-  if checks.overhanging.is_empty() and checks.collisions.is_empty() {
+  if checks.overhanging.is_empty() and checks.overlaps.is_empty() {
     <p class="muted">"Nothing hangs over the edge or runs into other track."</p>
   }
 }

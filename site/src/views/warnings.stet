@@ -15,7 +15,7 @@ pub view Warnings(unit: F64) {
     }
     <Flag at={scrape.at} unit={unit} words="Scrape {i + 1}"/>
   }
-  for i, spot in checks.collisions key i { <Flag at={spot} unit={unit} words="Overlap"/> }
+  for i, overlap in checks.overlaps key i { <Flag at={overlap.at} unit={unit} words="Overlap"/> }
   for i, ring in checks.all_loops key i {
     if not ring.is_closed {
       <Flag

@@ -4,7 +4,7 @@ import ./cars { Car }
 import ./geometry { Point, Pose, bearing, distance, point }
 import ./guides { Guide }
 import ./layout { End, Layout, PieceId }
-import ./shapes { Port, Route }
+import ./shapes { Route }
 
 // A berth's stands are at most this many millimeters apart.
 pub const stand_spacing = 16.0

@@ -1,6 +1,6 @@
 import ./building { Step, attach_all }
 import ./geometry { distance, origin, pose }
-import ./helpers { empty_table, fork, forward, line, long, put, quarter, short, usual }
+import ./helpers { empty_table, fork, line, long, put, quarter, short, usual }
 import ./layout { End, Kind }
 import ./shapes { Arc }
 

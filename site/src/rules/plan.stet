@@ -41,10 +41,14 @@ pub fn Plan.start_line(edit self, step: Step) -> End? {
   End { piece, port: step.route.to }
 }
 
-// A section that a smaller table leaves wholly in the air is moved to the edge, where it can still
-// be reached.
 pub fn Plan.resize(edit self, width: Side, depth: Side) {
   @table = Tabletop { width, depth }
+  @bring_track_within_reach()
+}
+
+// If no piece of a section has its middle on the table, the section slides until the nearest middle
+// is at the edge.
+fn Plan.bring_track_within_reach(edit self) {
   for section in all_sections(@layout) {
     middles = section.pieces().map(piece => center_of(@layout, [piece]))
     offset = middles.map(middle => @table.nearest_to(middle) - middle).min_by(it => it.length())
@@ -63,6 +67,8 @@ pub fn read_plan(text: Str) -> Plan? {
   }
 
   tighten(edit plan.layout)
-  plan.resize(plan.table.width, plan.table.depth)
+
+  // A file may have track far off its table, where it couldn't be seen or dragged.
+  plan.bring_track_within_reach()
   plan
 }

@@ -1,4 +1,4 @@
-// Which plan is kept as the previous one, when New or Open replaces the plan.
+// Which plan becomes the previous one, when New or Open replaces the plan.
 import ./example { example }
 import ./geometry { distance, turn_between }
 import ./layout { Piece }
@@ -9,7 +9,7 @@ import ./starter_boxes { StarterBox }
 const untouched: List<Plan> = StarterBox.all.map(starter => starter.plan()) + [example().plan]
 
 pub fn previous_after(replaced: Plan, by: Plan, previous: Plan?) -> Plan? {
-  // A plan that has been worked on is kept whole, unless it's still there.
+  // A plan that has been worked on becomes the previous one, whole, unless it's still there.
   claim is_untouched(replaced) or are_alike(replaced, by) or identical(result, some(replaced))
 
   // Nothing else pushes the previous plan out.

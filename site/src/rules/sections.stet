@@ -114,8 +114,8 @@ pub fn all_sections(layout: Layout) -> List<Section> {
   sections
 }
 
-// Pushes every link fully home. All of a loop's error is then at its seam, and a loop that has been
-// opened springs back into shape.
+// Pushes every link fully home, so only seams are left with any error. A loop may go through
+// several of those. One that has been opened springs back into shape.
 pub fn tighten(edit layout: Layout) {
   claim has_same_pieces(old layout, layout) and identical(layout.partners, old layout.partners)
 

@@ -1,7 +1,7 @@
 // What the keyboard can do. The arrows are left to the table's frame, which pans with them.
 import widgets/shortcuts { Command, Listener }
 import ../rules/geometry { point }
-import ./handling { handle_step }
+import ./handling { handle_step, turn_step }
 import ./running
 import ./workbench
 
@@ -30,8 +30,8 @@ pub const all: List<Command<Action>> = [
   Command { id: :move(-nudge, 0.0), label: "Move it left", keys: "a" },
   Command { id: :move(0.0, nudge), label: "Move it down", keys: "s" },
   Command { id: :move(nudge, 0.0), label: "Move it right", keys: "d" },
-  Command { id: :turn(-15.0), label: "Turn it left", keys: "q" },
-  Command { id: :turn(15.0), label: "Turn it right", keys: "e" },
+  Command { id: :turn(-turn_step), label: "Turn it left", keys: "q" },
+  Command { id: :turn(turn_step), label: "Turn it right", keys: "e" },
   Command { id: :move(0.0, -1.0), label: "Move it up 1 mm", keys: "shift+w" },
   Command { id: :move(-1.0, 0.0), label: "Move it left 1 mm", keys: "shift+a" },
   Command { id: :move(0.0, 1.0), label: "Move it down 1 mm", keys: "shift+s" },

@@ -7,6 +7,9 @@ import ../rules/mirror { Shortage, mirror, mirrored_ends }
 import ../rules/sections { center_of, section_of, slide, turn }
 import ./workbench
 
+// The buttons and the keys turn a section by this many degrees.
+pub const turn_step = 15.0
+
 // The turning handle moves in steps that the usual curves' angles are all multiples of.
 pub const handle_step = 1.25
 
@@ -63,7 +66,8 @@ fn dragged(drag: Drag) -> Layout {
   layout
 }
 
-// A second pointer is ignored.
+// Only one pointer drags at a time. A second finger never gets here, since pinch.stet hears it
+// first and cancels the drag.
 pub fn grab(piece: PieceId, grip: Grip, pointer: Pointer, pixel: F64) {
   if @drag is some(drag) and drag.start.id != pointer.id { return }
   workbench.select(piece)

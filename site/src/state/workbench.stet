@@ -11,7 +11,7 @@ import ../rules/plan { Plan }
 import ../rules/previous { previous_after }
 
 // Undo brings back the chosen ends too, so that work goes on from the same place. It also brings
-// back the previous plan, or undoing a swap would lose one of the two.
+// back the previous plan, or undoing "Bring back the previous plan" would lose one of the two.
 data Snapshot { plan: Plan, previous: Plan?, chosen: List<End> }
 
 pub const first_visit = example()
@@ -22,7 +22,9 @@ var history = History<Snapshot>.new(max_steps: 200)
 
 // Undo would erase another tab's work, and the same numbers may be other pieces there.
 live saved = storage.slot(plan_key, first_visit.plan, on.outside_change: forget_session())
-live kept = storage.slot<Plan?>("previous-plan", none, on.outside_change: forget_session())
+
+live saved_previous =
+  storage.slot<Plan?>("previous-plan", none, on.outside_change: forget_session())
 
 // It's none until something has been chosen, and the example then shows its own gap.
 var clicked_ends: List<End>? = none
@@ -30,7 +32,7 @@ var clicked_ends: List<End>? = none
 var clicked_piece: PieceId? = none
 
 pub live plan = @saved.value
-pub live previous_plan = @kept.value
+pub live previous_plan = @saved_previous.value
 pub live layout = @plan.layout
 
 // There are up to two. New pieces are joined to the last.
@@ -68,7 +70,7 @@ fn snapshot() -> Snapshot {
 }
 
 fn restore(state: Snapshot) {
-  if state.previous != @previous_plan { @kept.set(state.previous) }
+  if state.previous != @previous_plan { @saved_previous.set(state.previous) }
   @saved.set(state.plan)
   choose(state.chosen)
 
@@ -82,9 +84,9 @@ pub fn replace_plan(other: Plan) -> Bool {
   var state = snapshot()
   previous = previous_after(state.plan, other, state.previous)
   if previous != state.previous {
-    @kept.set(previous)
-    if @kept.has_failed and Storage.get(:local, plan_key) is not none {
-      @kept.set(state.previous)
+    @saved_previous.set(previous)
+    if @saved_previous.has_failed and Storage.get(:local, plan_key) is not none {
+      @saved_previous.set(state.previous)
       return false
     }
   }

@@ -1,6 +1,6 @@
 // The buttons for the selected piece and its section.
 import icons { Icon }
-import ../state/handling
+import ../state/handling { turn_step }
 import ../state/workbench
 
 pub view PieceTools() {
@@ -12,16 +12,16 @@ pub view PieceTools() {
         <button
           class="small icon"
           aria-label="Turn left"
-          data-tip="Turn the section 15° left"
-          on.click={handling.turn_section(-15.0)}
+          data-tip="Turn the section {turn_step}° left"
+          on.click={handling.turn_section(-turn_step)}
         >
           <Icon name={icons.rotate_ccw}/>
         </button>
         <button
           class="small icon"
           aria-label="Turn right"
-          data-tip="Turn the section 15° right"
-          on.click={handling.turn_section(15.0)}
+          data-tip="Turn the section {turn_step}° right"
+          on.click={handling.turn_section(turn_step)}
         >
           <Icon name={icons.rotate_cw}/>
         </button>

@@ -1,7 +1,7 @@
 import test_tabs { BrowserTab, css }
-import ../page_helpers { open_on }
-import ../rules/geometry { origin }
-import ../rules/helpers { line, plan_of }
+import ../page_helpers { open_on, open_with, plan_in }
+import ../rules/geometry { origin, pose }
+import ../rules/helpers { empty_table, line, long, plan_of }
 import ../rules/layout { Kind, Layout }
 
 with test_tabs
@@ -44,4 +44,16 @@ test "the widest name and a long section leave room for the buttons" {
     tab.resize(width, 800)
     expect_all_in_view(tab, 100)
   }
+}
+
+test "a button turns a section by 15°, as its tip says and as its key does" {
+  (button, key, heading) = each(("left", "q", 345), ("right", "e", 15))
+  var layout = empty_table()
+  _ = line(edit layout, pose(1000.0, 1000.0, 0.0), [long])
+  tab = open_with(layout)
+  tab.press("n")
+  expect tab.attribute("Turn {button}", "data-tip") == "Turn the section 15° {button}"
+
+  if each(true, false) { tab.click("Turn {button}") } else { tab.press(key) }
+  expect plan_in(tab).layout.pieces.values().map(piece => piece.pose.heading) == [F64(heading)]
 }

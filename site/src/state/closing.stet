@@ -1,4 +1,5 @@
 // What's on offer for the two chosen ends, which offer is drawn on the table, and laying one.
+import ../rules/layout { PieceId }
 import ../rules/offers { Laid, Offer }
 import ../rules/suggestions { Suggestions, suggest }
 import ./messages
@@ -23,6 +24,14 @@ live offers = @from_box + (swap_search.listed else []).map(swap => Offer.swap(sw
 pub live previewed: Offer? = {
   still_listed = @pointed_at.filter_map(offer => @offers.first_where(it => it.is_same_as(offer)))
   still_listed.first() else @from_box.first()
+}
+
+// The pieces that it would take up. Every piece on the table reads this, so it follows the pointer
+// only while swaps are listed.
+pub live previewed_taken: List<PieceId> = if swap_search.listed is none {
+  []
+} else {
+  @previewed?.taken() else []
 }
 
 // Otherwise a swap would be drawn unasked, if a later search listed it again.

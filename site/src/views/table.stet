@@ -37,11 +37,7 @@ live view_width = F64(workbench.plan.table.width) + 2.0 * @margin
 live view_height = F64(workbench.plan.table.depth) + 2.0 * @margin
 
 // The pieces that the swap on show would take up.
-live going: List<PieceId> = if closing.previewed is some(offer) and not handling.is_dragging {
-  offer.taken()
-} else {
-  []
-}
+live going: List<PieceId> = if handling.is_dragging { [] } else { closing.previewed_taken }
 
 fn pixel_size(event: PointerEvent) -> F64 {
   max(@view_width / event.width, @view_height / event.height)

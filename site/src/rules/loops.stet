@@ -25,7 +25,7 @@ pub type Loop {
 // ## What "closed" means
 
 // SPEC.md says that "a loop is called closed only when both its gap and its angle are within the
-// owner's tolerance". So is each of its joints, or a train would meet one that's worse than that.
+// owner's tolerance". Each of its joints has to be too, so a train never meets a worse one.
 pub spec fn is_judged_fairly(layout: Layout, ring: Loop, tolerance: Tolerance) -> Bool {
   loop_fits = ring.misfit.gap <= tolerance.gap and ring.misfit.angle <= tolerance.angle
   joints_fit = every joint in ring.joints {
@@ -136,6 +136,8 @@ fn with_circuits(layout: Layout, loops: [Loop], tolerance: Tolerance) -> List<Lo
   roomy = more_circuits(layout, closed, with_trains, tolerance, only_closed: true)
   var listed: List<Loop> = loops
   for circuit in roomy {
+    invariant every ring in listed { is_judged_fairly(layout, ring, tolerance) }
+
     place = loops.find_where(ring => ring.is_closed and ring.joints[0] == circuit.joints[0])
       else panic("it starts from one of those seams")
     listed[place] = circuit
